@@ -1,0 +1,117 @@
+// The first rule: a line qualifies only if it reaches her stop after the boarding point, in that
+// direction and on that day.
+import ./city { Place, Stop, busy_stop }
+import ./geometry { walking_minutes }
+import ./line { Day, Direction, Gap, Line }
+
+pub const shortest_walk = 100
+pub const longest_walk = 1000
+
+pub type WalkLimit = Int where shortest_walk <= it <= longest_walk
+
+// All that the rider tells us. `walk_limit` is in meters.
+pub data Question { place: Place, walk_limit: WalkLimit, day: Day, direction: Direction }
+
+// A way of getting there. She boards the line `number`, and gets off at `stop` after `minutes`.
+pub data Ride { key number: Text, gap: Gap, minutes: Int, stop: Stop }
+
+// Why a line doesn't qualify.
+pub type Miss = not_today | drives_past(Stop) | already_been(Stop) | nowhere_near
+
+pub type Reach = arrives(Ride) | misses(Miss)
+
+// She'd get off at a stop that's within her limit, unless it's no closer than where she started.
+pub fn Question.accepts(self, stop: Stop) -> Bool {
+  meters = stop.meters_to(@place)
+  meters <= @walk_limit and meters < busy_stop.meters_to(@place)
+}
+
+// The stop that a bus comes to `step` stops into its run. This doesn't use `Line.path_toward`, so
+// that a slip there can't hide in the claims too.
+spec fn stop_at(line: Line, direction: Direction, step: Int) -> Stop {
+  require 0 <= step < line.path.size
+
+  line.path[if direction == :sea { step } else { line.path.size - 1 - step }]
+}
+
+// Whether she can board at the square and get off at `stop` later in the same run.
+pub spec fn calls_after_boarding(line: Line, direction: Direction, stop: Stop) -> Bool {
+  not line.skipped.has(stop) and any later in 0..line.path.size {
+    stop_at(line, direction, later) == stop
+      and any earlier in 0..later { stop_at(line, direction, earlier) == busy_stop }
+  }
+}
+
+// Whether `ride` is one that she can really take on `line`, and one that she asked for.
+pub spec fn is_true_ride(ride: Ride, line: Line, question: Question) -> Bool {
+  ride.number == line.number
+    and line.gap_on(question.day) == some(ride.gap)
+    and calls_after_boarding(line, question.direction, ride.stop)
+    and ride.stop.meters_to(question.place) <= question.walk_limit
+}
+
+pub spec fn qualifies(line: Line, question: Question) -> Bool {
+  line.gap_on(question.day) is not none and any stop: Stop {
+    calls_after_boarding(line, question.direction, stop) and question.accepts(stop)
+  }
+}
+
+pub fn reach(line: Line, question: Question) -> Reach {
+  claim (result is :arrives(_)) == qualifies(line, question)
+  claim if result is :arrives(ride) { is_true_ride(ride, line, question) }
+
+  // No bus leaves her with more walking than if she'd never boarded.
+  claim if result is :arrives(ride) {
+    ride.stop.meters_to(question.place) < busy_stop.meters_to(question.place)
+  }
+
+  gap = line.gap_on(question.day) else return :misses(:not_today)
+  path = line.path_toward(question.direction)
+  boarding = path.find(busy_stop) else return :misses(:nowhere_near)
+  leaving =
+    best_exit(line, path, boarding, question) else return :misses(why_not(path, boarding, question))
+
+  prove stop_at(line, question.direction, boarding) == busy_stop
+  prove stop_at(line, question.direction, leaving) == path[leaving]
+  prove calls_after_boarding(line, question.direction, path[leaving])
+
+  minutes = line.minutes_along(path[boarding..=leaving])
+  :arrives(Ride { number: line.number, gap, minutes, stop: path[leaving] })
+}
+
+fn can_get_off(line: Line, stop: Stop, question: Question) -> Bool {
+  question.accepts(stop) and not line.skipped.has(stop)
+}
+
+// The position in `path` at which to get off. Of the stops that will do, it's the one that gets
+// her to the door soonest, so she isn't carried round a loop to save a few steps.
+fn best_exit(line: Line, path: [Stop], boarding: Size, question: Question) -> Int? {
+  claim match result {
+    some(found) => boarding < found < path.size and can_get_off(line, path[found], question)
+    none => every later in boarding + 1..path.size { not can_get_off(line, path[later], question) }
+  }
+
+  var best: Int? = none, soonest = 0
+  for position in boarding + 1..path.size {
+    stop = path[position]
+    if not can_get_off(line, stop, question) { continue }
+    riding = line.minutes_along(path[boarding..=position])
+    to_the_door = riding + walking_minutes(stop.meters_to(question.place))
+    if best is none or to_the_door < soonest { (best, soonest) = (position, to_the_door) }
+  }
+
+  best
+}
+
+// Explains a line that runs today, but has no stop ahead at which she can get off.
+fn why_not(path: [Stop], boarding: Size, question: Question) -> Miss {
+  if path[boarding..].first_where(stop => question.accepts(stop)) is some(stop) {
+    return :drives_past(stop)
+  }
+
+  if path[..boarding].last_where(stop => question.accepts(stop)) is some(stop) {
+    return :already_been(stop)
+  }
+
+  :nowhere_near
+}

@@ -1,0 +1,64 @@
+import ./line { Gaps }
+
+// The beach is 332 m from Orla, and 454 m from Coqueiros.
+const to_the_beach = Question { place: :beach, walk_limit: 400, day: :weekday, direction: :sea }
+
+fn line_along(path: List<Stop>) -> Line {
+  Line { number: "1", gaps: Gaps { weekday: 10, saturday: 30 }, path }
+}
+
+const avenue = line_along([:estacao, :relogio, :matriz, :ouvidor, :paineiras, :orla])
+
+test "the ride is timed from the square, and has that day's gap" {
+  expect reach(avenue, to_the_beach)
+    == :arrives(Ride { number: "1", gap: 10, minutes: 16, stop: :orla })
+  expect reach(avenue, Question { ..to_the_beach, day: :saturday })
+    is :arrives(Ride { gap: 30, .. })
+}
+
+test "a line doesn't qualify on its day off" {
+  expect reach(avenue, Question { ..to_the_beach, day: :sunday }) == :misses(:not_today)
+}
+
+test "a stop that the bus has already been to doesn't count" {
+  expect reach(avenue, Question { ..to_the_beach, direction: :hills })
+    == :misses(:already_been(:orla))
+}
+
+test "a stop that the bus drives past doesn't count" {
+  expect reach(Line { ..avenue, skipped: [:orla] }, to_the_beach) == :misses(:drives_past(:orla))
+}
+
+test "a walk of exactly her limit will do, and one meter more won't" {
+  expect reach(avenue, Question { ..to_the_beach, walk_limit: 332 }) is :arrives(_)
+  expect reach(avenue, Question { ..to_the_beach, walk_limit: 331 }) == :misses(:nowhere_near)
+}
+
+test "a circular line doesn't carry her through its terminus" {
+  circle =
+    line_along([:paineiras, :orla, :saude, :rosario, :relogio, :matriz, :ouvidor, :paineiras])
+  expect reach(circle, to_the_beach) == :misses(:already_been(:orla))
+  expect reach(circle, Question { ..to_the_beach, direction: :hills }) is :arrives(_)
+}
+
+test "a circular line's terminus counts, though it was also the first stop" {
+  circle = line_along([:orla, :saude, :rosario, :relogio, :matriz, :ouvidor, :paineiras, :orla])
+  expect reach(circle, to_the_beach) is :arrives(Ride { minutes: 16, stop: :orla, .. })
+}
+
+test "she gets off wherever gets her to the door soonest" {
+  far = Question { ..to_the_beach, walk_limit: 1000 }
+
+  // Paineiras comes 4 minutes before Orla, but the walk from it is 8 minutes longer.
+  expect reach(avenue, far) is :arrives(Ride { stop: :orla, .. })
+
+  // Orla comes 4 minutes after Coqueiros, and the walk from it is only 2 minutes shorter.
+  coast = line_along([:relogio, :rosario, :bosque, :saude, :coqueiros, :orla])
+  expect reach(coast, far) is :arrives(Ride { stop: :coqueiros, .. })
+}
+
+test "a bus that only takes her farther away doesn't qualify" {
+  question = Question { ..to_the_beach, place: :theater, walk_limit: 1000 }
+  expect (busy_stop.meters_to(:theater), Stop.paineiras.meters_to(:theater)) == (924, 962)
+  expect reach(line_along([:relogio, :paineiras]), question) == :misses(:nowhere_near)
+}
