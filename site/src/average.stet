@@ -1,0 +1,57 @@
+// How long the trip takes on average, for a rider who boards whichever of some lines comes first.
+//
+// There's no timetable, so each line's buses come at random, at the rate that its gap gives. In one
+// period, the chosen lines then send `buses`, and she waits `period / buses` for the first of them.
+// Each of those buses is as likely as any other to be the first, so her ride is their mean ride.
+import ./line { period }
+import ./reach { Ride }
+
+pub spec fn bus_count(rides: [Ride]) -> Int { rides.sum(ride => period / ride.gap) }
+
+// The expected total of waiting and riding is `minute_count(rides) / bus_count(rides)`.
+pub spec fn minute_count(rides: [Ride]) -> Int {
+  period + rides.sum(ride => period / ride.gap * ride.minutes)
+}
+
+// Whether `a` has a lower expected total than `b`. With no lines she waits forever, so any lines
+// at all are quicker than none.
+pub spec fn is_quicker(a: [Ride], b: [Ride]) -> Bool {
+  minute_count(a) * bus_count(b) < minute_count(b) * bus_count(a)
+}
+
+// An expected total, as the exact fraction `minutes / buses`. Nothing is decided by a rounded one.
+pub type Average { pub readonly minutes: Int = period, pub readonly buses: Int = 0 }
+
+// An average as it's shown, in tenths of a minute.
+pub data Estimate { wait: Int, ride: Int, total: Int }
+
+pub fn Average.of(rides: [Ride]) -> Average {
+  claim result.buses == bus_count(rides) and result.minutes == minute_count(rides)
+
+  var average = Average {}
+  for ride in rides { average.add(ride) }
+  average
+}
+
+pub fn Average.add(edit self, ride: Ride) {
+  buses = period / ride.gap
+  @buses += buses
+  @minutes += buses * ride.minutes
+}
+
+// Whether a bus that's here now, with a ride of `minutes`, beats waiting on.
+pub fn Average.is_beaten_by(self, minutes: Int) -> Bool { minutes * @buses < @minutes }
+
+pub fn Average.is_below(self, other: Average) -> Bool {
+  @minutes * other.buses < other.minutes * @buses
+}
+
+// This is none if there's no bus to wait for. The ride is what's left of the total, so that the
+// figures add up after they've been rounded.
+pub fn Average.estimate(self) -> Estimate? {
+  if @buses == 0 { return none }
+  (wait, total) = (nearest_tenths(period, @buses), nearest_tenths(@minutes, @buses))
+  Estimate { wait, ride: total - wait, total }
+}
+
+fn nearest_tenths(minutes: Int, buses: Int) -> Int { (20 * minutes + buses) / (2 * buses) }

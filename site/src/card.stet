@@ -1,0 +1,40 @@
+// The second rule: a slower line joins the card only when including it lowers the expected total of
+// waiting and riding. card_proofs.stet shows that this follows from the claims here.
+import ./average { Average, bus_count, minute_count }
+import ./reach { Ride }
+
+// The lines that get there, split into those to flag down and those to let pass.
+pub type Card { pub readonly flagged: List<Ride>, pub readonly passed: List<Ride> }
+  // The card's own expected total is the cutoff. A line is on it just when its ride is shorter.
+  claim every ride in @flagged { ride.minutes * bus_count(@flagged) < minute_count(@flagged) }
+  claim every ride in @passed { ride.minutes * bus_count(@flagged) >= minute_count(@flagged) }
+
+// Takes the lines from the fastest to the slowest, for as long as each beats waiting for those that
+// came before it.
+pub fn Card.new(rides: [Ride]) -> Card {
+  claim is_permutation(result.flagged + result.passed, rides)
+
+  // She's never left with an empty card while some bus would get her there.
+  claim result.flagged.is_empty() == rides.is_empty()
+
+  fastest_first = rides.sorted_by(ride => ride.minutes)
+  var average = Average.of([]), taken = 0
+  while taken < fastest_first.size and average.is_beaten_by(fastest_first[taken].minutes) {
+    invariant 0 <= taken <= fastest_first.size and average.buses >= 0
+    invariant average.buses == bus_count(fastest_first[..taken])
+    invariant average.minutes == minute_count(fastest_first[..taken])
+    invariant taken == 0 or fastest_first[taken - 1].minutes * average.buses < average.minutes
+
+    average.add(fastest_first[taken])
+    taken += 1
+  }
+
+  Card { flagged: fastest_first[..taken], passed: fastest_first[taken..] }
+}
+
+// All the lines that get there, fastest first.
+pub fn Card.rides(self) -> List<Ride> { @flagged + @passed }
+
+pub fn Card.average(self) -> Average { Average.of(@flagged) }
+
+pub fn Card.flags(self, number: Str) -> Bool { @flagged.any(ride => ride.number == number) }

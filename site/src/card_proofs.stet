@@ -1,0 +1,61 @@
+// What a card promises, in the brief's own terms.
+import ./average { bus_count, is_quicker, minute_count }
+import ./card { Card }
+import ./line { period }
+import ./reach { Ride }
+
+// Each line on the card lowers the expected total: she'd be worse off without it.
+pub proof fn every_flagged_line_helps(card: Card, index: Int) {
+  require 0 <= index < card.flagged.size
+  claim is_quicker(card.flagged, card.flagged.without(index))
+}
+
+// No line that she lets pass would lower it.
+pub proof fn no_passed_line_helps(card: Card, index: Int) {
+  require 0 <= index < card.passed.size
+  claim not is_quicker(card.flagged + [card.passed[index]], card.flagged)
+}
+
+// Following the card never costs her time. No other choice of the lines that get there is quicker.
+pub proof fn no_choice_is_quicker(card: Card, numbers: Set<Text>) {
+  spec choice = (card.flagged + card.passed).filter(ride => numbers.has(ride.number))
+  claim not is_quicker(choice, card.flagged)
+
+  spec buses = bus_count(card.flagged)
+  spec minutes = minute_count(card.flagged)
+  spec kept = card.flagged.filter(ride => numbers.has(ride.number))
+  spec added = card.passed.filter(ride => numbers.has(ride.number))
+
+  // Dropping a flagged line gives up a saving, and adding a passed one brings a cost.
+  dropping_never_helps(card.flagged, numbers, buses, minutes)
+  adding_never_helps(added, buses, minutes)
+  prove choice == kept + added
+  prove bus_count(choice) == bus_count(kept) + bus_count(added)
+  prove minute_count(choice) == minute_count(kept) + minute_count(added) - period
+  prove excess(choice, buses, minutes)
+    == excess(kept, buses, minutes) + excess(added, buses, minutes)
+  prove excess(choice, buses, minutes) >= -period * buses
+}
+
+// How far `rides` are above the cutoff `minutes / buses`, added up over their buses, times `buses`.
+spec fn excess(rides: [Ride], buses: Int, minutes: Int) -> Int {
+  (minute_count(rides) - period) * buses - bus_count(rides) * minutes
+}
+
+proof fn dropping_never_helps(rides: [Ride], numbers: Set<Text>, buses: Int, minutes: Int) {
+  require every ride in rides { ride.minutes * buses < minutes }
+
+  spec kept = rides.filter(ride => numbers.has(ride.number))
+  claim excess(kept, buses, minutes) >= excess(rides, buses, minutes)
+
+  if rides.size > 0 {
+    dropping_never_helps(rides[..rides.size - 1], numbers, buses, minutes)
+  }
+}
+
+proof fn adding_never_helps(rides: [Ride], buses: Int, minutes: Int) {
+  require every ride in rides { ride.minutes * buses >= minutes }
+  claim excess(rides, buses, minutes) >= 0
+
+  if rides.size > 0 { adding_never_helps(rides[..rides.size - 1], buses, minutes) }
+}
