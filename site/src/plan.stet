@@ -1,0 +1,54 @@
+// Puts the two rules together, to answer a rider's question about a whole network.
+import ./card { Card }
+import ./line { Line }
+import ./reach { Miss, Question, Ride, is_true_ride, qualifies, reach }
+
+// What to do when a line's bus comes.
+pub type Verdict = flag_down(Ride) | too_slow(Ride) | misses(Miss)
+
+pub fn card_for(lines: [Line], question: Question) -> Card {
+  // She's never told to flag down a bus that won't take her there.
+  claim every ride in result.flagged {
+    any line in lines { is_true_ride(ride, line, question) }
+  }
+
+  // No line that qualifies is overlooked.
+  claim every line in lines {
+    if qualifies(line, question) {
+      any ride in result.rides() { is_true_ride(ride, line, question) }
+    }
+  }
+
+  rides = rides_for(lines, question)
+  card = Card(rides)
+  prove every ride in rides { card.rides().has(ride) }
+  card
+}
+
+fn rides_for(lines: [Line], question: Question) -> List<Ride> {
+  claim every ride in result {
+    any line in lines { is_true_ride(ride, line, question) }
+  }
+
+  claim every line in lines {
+    if qualifies(line, question) {
+      any ride in result { is_true_ride(ride, line, question) }
+    }
+  }
+
+  var rides = List<Ride>()
+  for line in lines {
+    if reach(line, question) is :arrives(ride) { rides.push(ride) }
+  }
+
+  rides
+}
+
+// `card` has to be the one for `question`.
+pub fn verdict(line: Line, question: Question, card: Card) -> Verdict {
+  match reach(line, question) {
+    :arrives(ride) if card.flags(line.number) => :flag_down(ride)
+    :arrives(ride) => :too_slow(ride)
+    :misses(miss) => :misses(miss)
+  }
+}

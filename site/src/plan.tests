@@ -1,0 +1,40 @@
+import ./city { Place }
+import ./line { Day, Direction }
+import ./network { line_numbered, lines }
+
+const to_the_beach = Question { place: :beach, walk_limit: 500, day: :weekday, direction: :sea }
+
+fn listed(rides: [Ride]) -> Text { rides.map(ride => "{ride.number}:{ride.minutes}").join(" ") }
+
+test "five of the eight lines that reach the beach are worth taking" {
+  card = card_for(lines, to_the_beach)
+  expect listed(card.flagged) == "875X:9 875A:16 875P:16 857C:20 857A:21"
+  expect listed(card.passed) == "407M:28 637G:30 857P:36"
+}
+
+test "each line gets its own verdict" {
+  card = card_for(lines, to_the_beach)
+  expect verdict(line_numbered("875A"), to_the_beach, card) is :flag_down(_)
+  expect verdict(line_numbered("857P"), to_the_beach, card) is :too_slow(_)
+  expect verdict(line_numbered("875C"), to_the_beach, card) == :misses(:already_been(:coqueiros))
+}
+
+test "being willing to walk farther never makes the expected total worse" {
+  (place, day, direction) = (each(Place.all), each(Day.all), each(Direction.all))
+  averages = [100, 350, 450, 600, 800, 1000].map(walk_limit => {
+    card_for(lines, Question { place, walk_limit, day, direction }).average()
+  })
+
+  for i in 1..averages.size { expect not averages[i - 1].is_below(averages[i]) }
+}
+
+test "every place can be reached on every day, with a walk of 500 m" {
+  for place in Place.all {
+    for day in Day.all {
+      expect Direction.all.any(direction => {
+        question = Question { place, walk_limit: 500, day, direction }
+        not card_for(lines, question).flagged.is_empty()
+      })
+    }
+  }
+}
