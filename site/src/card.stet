@@ -1,6 +1,7 @@
 // The second rule: a slower line joins the card only when including it lowers the expected total of
 // waiting and riding. card_proofs.stet shows that this follows from the claims here.
 import ./average { Average, bus_count, minute_count }
+import ./city { Stop }
 import ./reach { Ride }
 
 // The lines that get there, split into those to flag down and those to let pass.
@@ -38,3 +39,13 @@ pub fn Card.rides(self) -> List<Ride> { @flagged + @passed }
 pub fn Card.average(self) -> Average { Average.of(@flagged) }
 
 pub fn Card.flags(self, number: Str) -> Bool { @flagged.any(ride => ride.number == number) }
+
+// The stops at which the flagged lines let her off, beginning with the fastest line's.
+pub fn Card.exits(self) -> List<Stop> {
+  var stops = List<Stop>()
+  for ride in @flagged {
+    if not stops.has(ride.stop) { stops.push(ride.stop) }
+  }
+
+  stops
+}

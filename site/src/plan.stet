@@ -1,6 +1,6 @@
 // Puts the two rules together, to answer a rider's question about a whole network.
 import ./card { Card }
-import ./line { Line }
+import ./line { Direction, Line }
 import ./reach { Miss, Question, Ride, is_true_ride, qualifies, reach }
 
 // What to do when a line's bus comes.
@@ -51,4 +51,12 @@ pub fn verdict(line: Line, question: Question, card: Card) -> Verdict {
     :arrives(ride) => :too_slow(ride)
     :misses(miss) => :misses(miss)
   }
+}
+
+// The side of the avenue with the lower expected total. In a tie, she stays where she is.
+pub fn quicker_direction(lines: [Line], question: Question) -> Direction {
+  across = Question { ..question, direction: question.direction.opposite() }
+  is_worth_crossing =
+    card_for(lines, across).average().is_below(card_for(lines, question).average())
+  if is_worth_crossing { across.direction } else { question.direction }
 }

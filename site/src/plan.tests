@@ -1,5 +1,5 @@
 import ./city { Place }
-import ./line { Day, Direction }
+import ./line { Day }
 import ./network { line_numbered, lines }
 
 const to_the_beach = Question { place: :beach, walk_limit: 500, day: :weekday, direction: :sea }

@@ -6,6 +6,7 @@ import ./line { Day, Direction, Gap, Line }
 
 pub const shortest_walk = 100
 pub const longest_walk = 1000
+pub const walk_step = 50
 
 pub type WalkLimit = Int where shortest_walk <= it <= longest_walk
 

@@ -1,0 +1,62 @@
+.masthead {
+  border-bottom: 4px solid #ffd23f;
+  background: #0a4a36;
+  color: #fffbea;
+}
+
+.masthead > div,
+.planner {
+  box-sizing: border-box;
+  max-width: var(--page-width);
+  margin-inline: auto;
+  padding-inline: var(--page-margin);
+}
+
+.masthead > div {
+  display: flex;
+  flex-wrap: wrap;
+  align-items: center;
+  gap: 0.3rem 0.8rem;
+  padding-block: 0.8rem;
+}
+
+.logo {
+  display: grid;
+  place-items: center;
+  width: 2.3rem;
+  height: 2.3rem;
+  border-radius: 50%;
+  background: #ffd23f;
+  color: #0a4a36;
+  font-size: 1.2rem;
+}
+
+h1 {
+  margin-right: auto;
+  font-size: 1.55rem;
+  font-weight: 800;
+}
+
+.masthead p {
+  color: #cfe8db;
+}
+
+.planner {
+  display: grid;
+  grid-template-columns: minmax(0, 35rem) minmax(0, 1fr);
+  align-items: start;
+  gap: 2.5rem 2rem;
+  padding-block: 1.4rem 3rem;
+}
+
+.answer {
+  display: grid;
+  gap: 1.2rem;
+}
+
+@media (width < 62rem) {
+  .planner {
+    grid-template-columns: minmax(0, 1fr);
+    max-width: 46rem;
+  }
+}

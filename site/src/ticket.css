@@ -1,0 +1,95 @@
+/* The card is yellow paper with dark ink, in a dark room too. */
+.ticket {
+  --ink: #261f08;
+  --soft-ink: #5c4b10;
+  display: grid;
+  gap: 1rem;
+  padding: 1.25rem 1.4rem;
+  border-radius: 1rem;
+  background: linear-gradient(160deg, #ffe37a, #ffd23f);
+  color: var(--ink);
+  box-shadow: 0 10px 24px -14px #4a380099;
+}
+
+h2 {
+  font-size: 1.45rem;
+  line-height: 1.2;
+}
+
+header p {
+  margin-top: 0.2rem;
+  color: var(--soft-ink);
+}
+
+.exit ul {
+  display: flex;
+  flex-wrap: wrap;
+  gap: 0.5rem 0.6rem;
+  margin: 0;
+  padding: 0;
+  list-style: none;
+}
+
+.exit li {
+  margin: 0;
+  display: grid;
+  justify-items: center;
+  font-size: 1.85rem;
+}
+
+.exit small {
+  color: var(--soft-ink);
+  font-size: 0.78rem;
+}
+
+.exit p {
+  display: flex;
+  align-items: center;
+  gap: 0.45rem;
+  margin-top: 0.3rem;
+}
+
+.figures {
+  position: relative;
+  display: grid;
+  grid-template-columns: repeat(3, auto);
+  justify-content: space-between;
+  gap: 0.5rem;
+  margin: 0 -1.4rem;
+  padding: 1rem 1.4rem 0;
+  border-top: 2px dashed #261f0840;
+}
+
+/* These are the notches at each end of the perforation. */
+.figures::before,
+.figures::after {
+  content: "";
+  position: absolute;
+  top: -10px;
+  left: -9px;
+  width: 18px;
+  height: 18px;
+  border-radius: 50%;
+  background: var(--page);
+}
+
+.figures::after {
+  right: -9px;
+  left: auto;
+}
+
+dt {
+  color: var(--soft-ink);
+  font-size: 0.8rem;
+  font-weight: 400;
+}
+
+dd {
+  margin: 0;
+  font-size: 1.25rem;
+  font-variant-numeric: tabular-nums;
+}
+
+.total dd {
+  font-weight: 800;
+}

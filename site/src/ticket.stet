@@ -1,0 +1,55 @@
+// The card itself: the numbers to flag down, grouped by where to get off.
+import icons { Icon }
+import ./average { Estimate }
+import ./card { Card }
+import ./city { Stop }
+import ./geometry { walking_minutes }
+import ./reach { Question }
+import ./sign { Sign }
+import ./words { decimal, distance }
+
+pub view Ticket(question: Question, card: Card) {
+  <section class="ticket" aria-label="Your card">
+    <header>
+      <h2>{headline(card.flagged.size)}</h2>
+      <p>
+        "To {question.place.label} on {question.day.plural}, on the side {question.direction.phrase}"
+      </p>
+    </header>
+    for stop in card.exits() { <Exit question={question} card={card} stop={stop}/> }
+    if card.average().estimate() is some(estimate) { <Figures estimate={estimate}/> }
+  </section>
+}
+
+pub table headline(flagged: Int) -> Str {
+  0    => "No bus from here will do"
+  1    => "Wait for this one"
+  else => "Flag down whichever comes first"
+}
+
+view Exit(question: Question, card: Card, stop: Stop) {
+  meters = stop.meters_to(question.place)
+
+  <div class="exit">
+    <ul>
+      for ride in card.flagged if ride.stop == stop {
+        <li><Sign number={ride.number}/><small>"{ride.minutes} min ride"</small></li>
+      }
+    </ul>
+    <p>
+      <Icon name={icons.footprints}/>
+      <span>
+        "Get off at " <strong>{stop.label}</strong>
+        " and walk {distance(meters)}, about {walking_minutes(meters)} min."
+      </span>
+    </p>
+  </div>
+}
+
+view Figures(estimate: Estimate) {
+  <dl class="figures" aria-live="polite" aria-atomic="true">
+    <div><dt>"Average wait"</dt><dd>"{decimal(estimate.wait)} min"</dd></div>
+    <div><dt>"Average ride"</dt><dd>"{decimal(estimate.ride)} min"</dd></div>
+    <div class="total"><dt>"Expected total"</dt><dd>"{decimal(estimate.total)} min"</dd></div>
+  </dl>
+}
