@@ -18,6 +18,7 @@
   }
 }
 
+html,
 body {
   background: var(--page);
 }

@@ -54,7 +54,21 @@ h1 {
   gap: 1.2rem;
 }
 
+/* The map stays in view while the first column scrolls, so it must be no taller than the window. */
+.map-column {
+  position: sticky;
+  top: 1rem;
+  grid-area: 1 / 2 / span 3;
+  max-width: calc((100dvh - 5rem) * 1.2);
+}
+
 @media (width < 62rem) {
+  .map-column {
+    position: static;
+    grid-area: auto;
+    max-width: none;
+  }
+
   .planner {
     grid-template-columns: minmax(0, 1fr);
     max-width: 46rem;

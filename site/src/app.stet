@@ -1,6 +1,7 @@
 // The page. The rider's question is kept in the address, so a card can be bookmarked or shared.
 import icons { Icon }
 import ./city { Place, busy_stop }
+import ./city_map { CityMap }
 import ./line { Day, Direction }
 import ./network { lines }
 import ./plan { card_for, quicker_direction }
@@ -35,6 +36,9 @@ view Page(
         on.direction={@side = value}
       />
       <Ticket question={@question} card={@card}/>
+    </div>
+    <div class="map-column">
+      <CityMap question={@question} card={@card} on.place={go_to(value)}/>
     </div>
   </main>
 }

@@ -75,7 +75,7 @@ pub table Place    | label: Str        | english: Str       | x: Coordinate | y:
   botanical_garden | "Jardim Botânico" | "botanical garden" | 3100          | 4570
   market           | "Mercado"         | "market"           | 3730          | 3480
   viewpoint        | "Mirante"         | "viewpoint"        | 1420          | 620
-  museum           | "Museu"           | "museum"           | 2260          | 3520
+  museum           | "Museu"           | "museum"           | 2280          | 3430
   observatory      | "Observatório"    | "observatory"      | 2760          | 1150
   beach            | "Praia Grande"    | "beach"            | 5540          | 3250
   coach_station    | "Rodoviária"      | "coach station"    | 3820          | 1080

@@ -65,6 +65,13 @@ pub fn Line.path_toward(self, direction: Direction) -> List<Stop> {
   if direction == :sea { @path } else { @path.reversed() }
 }
 
+// The rest of the run, beginning with `stop`, which has to be on the path.
+pub fn Line.path_from(self, stop: Stop, direction: Direction) -> List<Stop> {
+  path = @path_toward(direction)
+  start = path.find(stop) else panic("{@number} doesn't pass {stop.label}")
+  path[start..]
+}
+
 pub fn Line.is_circular(self) -> Bool { @path.first() == @path.last() }
 
 // The last stop, which is what the sign on the front of the bus says.

@@ -1,7 +1,8 @@
 .sign {
   display: inline-block;
-  padding: 0.1em 0.35em;
+  padding: 0.15em 0.35em 0;
   border-radius: 0.2em;
+  border-bottom: 0.2em solid transparent;
   background: var(--sign-panel);
   color: var(--sign-light);
   font-family: var(--font-sign);

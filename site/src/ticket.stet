@@ -5,7 +5,7 @@ import ./card { Card }
 import ./city { Stop }
 import ./geometry { walking_minutes }
 import ./reach { Question }
-import ./sign { Sign }
+import ./sign { Sign, line_color }
 import ./words { decimal, distance }
 
 pub view Ticket(question: Question, card: Card) {
@@ -32,8 +32,11 @@ view Exit(question: Question, card: Card, stop: Stop) {
 
   <div class="exit">
     <ul>
-      for ride in card.flagged if ride.stop == stop {
-        <li><Sign number={ride.number}/><small>"{ride.minutes} min ride"</small></li>
+      for rank, ride in card.flagged if ride.stop == stop {
+        <li>
+          <Sign number={ride.number} stripe={line_color(rank)}/>
+          <small>"{ride.minutes} min ride"</small>
+        </li>
       }
     </ul>
     <p>

@@ -1,0 +1,164 @@
+.map {
+  --land: #efe7d2;
+  --block: #e9e0c7;
+  --street: #fffdf6;
+  --greenery: #a3c88c;
+  --sand: #fbeab0;
+  --water: #a6d8e0;
+  --water-ink: #2a6b78;
+  --map-ink: #3d3a2e;
+  --slow: #8b8370;
+  margin: 0;
+}
+
+@media screen and (prefers-color-scheme: dark) {
+  .map {
+    --land: #232823;
+    --block: #272d27;
+    --street: #414940;
+    --greenery: #2c4a31;
+    --sand: #4a4630;
+    --water: #14343e;
+    --water-ink: #7db8c6;
+    --map-ink: #e6e3d5;
+    --slow: #b0aa98;
+  }
+}
+
+.frame {
+  container-type: inline-size;
+  overflow: hidden;
+  border: 1px solid var(--border);
+  border-radius: 1rem;
+}
+
+.sheet {
+  position: relative;
+  width: 100cqw;
+}
+
+svg {
+  display: block;
+  width: 100%;
+}
+
+polyline,
+line {
+  fill: none;
+  stroke-linecap: round;
+  stroke-linejoin: round;
+}
+
+.flagged {
+  stroke-width: 30;
+  stroke-dasharray: 1;
+  animation: draw linear;
+}
+
+@keyframes draw {
+  from {
+    stroke-dashoffset: 1;
+  }
+}
+
+@media (prefers-reduced-motion) {
+  .flagged {
+    animation-name: none;
+  }
+}
+
+.passed {
+  stroke: var(--slow);
+  stroke-width: 16;
+  stroke-dasharray: 50 45;
+}
+
+.walking-range {
+  fill: #ffd23f55;
+  stroke: #c99700;
+  stroke-width: 12;
+}
+
+.walk {
+  stroke: var(--map-ink);
+  stroke-width: 22;
+  stroke-dasharray: 0 42;
+}
+
+.stop,
+.exit-stop,
+.here {
+  fill: var(--card);
+  stroke: var(--slow);
+  stroke-width: 12;
+}
+
+.exit-stop,
+.here {
+  stroke: var(--map-ink);
+  stroke-width: 26;
+}
+
+.here-dot {
+  fill: var(--primary-text);
+}
+
+text {
+  fill: var(--foreground);
+  stroke: var(--land);
+  stroke-width: 34;
+  stroke-linejoin: round;
+  paint-order: stroke;
+  font-size: 110px;
+  font-weight: 700;
+  text-anchor: middle;
+}
+
+.here-name {
+  font-size: 135px;
+}
+
+@container (width < 30rem) {
+  text,
+  .here-name {
+    font-size: 170px;
+  }
+}
+
+figcaption {
+  display: flex;
+  flex-wrap: wrap;
+  gap: 0.2rem 1.1rem;
+  margin-top: 0.6rem;
+  color: var(--muted-foreground);
+  font-size: 0.85rem;
+}
+
+figcaption i {
+  display: inline-block;
+  width: 1.5rem;
+  margin-right: 0.4rem;
+  vertical-align: middle;
+}
+
+.key-flagged {
+  height: 9px;
+  border-radius: 2px;
+  background: linear-gradient(#e5383b 33%, #1d7fe0 0 67%, #12a150 0);
+}
+
+.key-passed {
+  border-top: 2px dashed var(--slow);
+}
+
+figcaption .key-range {
+  width: 0.9rem;
+  height: 0.9rem;
+  border: 1px solid #c99700;
+  border-radius: 50%;
+  background: #ffd23f55;
+}
+
+.hint {
+  margin-left: auto;
+}

@@ -1,0 +1,83 @@
+// The map: how far she'll walk, and the route of each line that gets there.
+import extra/zoomable { Zoomable }
+import ./card { Card }
+import ./city { Place, Stop, busy_stop }
+import ./network { line_numbered }
+import ./place_pins { PlacePins, map_height, map_width }
+import ./reach { Question, Ride }
+import ./scenery { Scenery }
+import ./sign { line_color }
+import ./strands { centerline, strand, stretch_to }
+
+// The routes are drawn out in a race, at this many milliseconds to a minute of riding.
+const drawing_pace = 45
+
+pub view CityMap(question: Question, card: Card, on.place: Place) {
+  place = question.place
+
+  <figure class="map">
+    <div class="frame">
+      <Zoomable label="Map of Porto das Garças" most={4.0}>
+        <div class="sheet">
+          <svg
+            viewBox="0 0 {map_width} {map_height}"
+            role="img"
+            aria-label="The routes from {busy_stop.label} to {place.label}"
+          >
+            <Scenery/>
+            <circle class="walking-range" cx={place.x} cy={place.y} r={question.walk_limit}/>
+            <Routes question={question} card={card}/>
+            <Stops place={place} exits={card.exits()}/>
+          </svg>
+          <PlacePins chosen={place} on.place={on.place(value)}/>
+        </div>
+      </Zoomable>
+    </div>
+    <figcaption>
+      <span><i class="key-flagged"></i>"On your card"</span>
+      <span><i class="key-passed"></i>"Too slow"</span>
+      <span><i class="key-range"></i>"Your walk"</span>
+      <span class="hint">"Pick any place to go there."</span>
+    </figcaption>
+  </figure>
+}
+
+view Routes(question: Question, card: Card) {
+  paths = card.flagged.map(ride => stops_of(ride, question))
+
+  for ride in card.passed {
+    <polyline class="passed" data-line={ride.number} points={centerline(stops_of(ride, question))}/>
+  }
+  <g key={(question.place, question.direction)}>
+    for rank, ride in card.flagged {
+      <polyline
+        class="flagged"
+        data-line={ride.number}
+        points={strand(paths, rank)}
+        pathLength="1"
+        stroke={line_color(rank)}
+        style.animation-duration="{ride.minutes * drawing_pace}ms"
+      />
+    }
+  </g>
+}
+
+fn stops_of(ride: Ride, question: Question) -> List<Stop> {
+  stretch_to(line_numbered(ride.number), question.direction, ride.stop)
+}
+
+view Stops(place: Place, exits: [Stop]) {
+  for stop in Stop.all { <circle class="stop" cx={stop.x} cy={stop.y} r="26"/> }
+  for stop in exits {
+    <line class="walk" x1={stop.x} y1={stop.y} x2={place.x} y2={place.y}/>
+    <circle class="exit-stop" cx={stop.x} cy={stop.y} r="62"/>
+
+    // The name goes on the far side from the place, clear of its pin.
+    <text class="exit-name" x={stop.x} y={stop.y + (if stop.y < place.y { -105 } else { 175 })}>
+      {stop.label}
+    </text>
+  }
+  <circle class="here" cx={busy_stop.x} cy={busy_stop.y} r="105"/>
+  <circle class="here-dot" cx={busy_stop.x} cy={busy_stop.y} r="42"/>
+  <text class="here-name" x={busy_stop.x} y={busy_stop.y - 165}>"You"</text>
+}

@@ -1,0 +1,31 @@
+import test_tabs { css, open_tab }
+
+with test_tabs
+
+test "each line that gets there is drawn from the square to where she gets off" {
+  tab = open_tab("/?to=fort&day=weekday")
+  expect (tab.count(css("polyline.flagged")), tab.count(css("polyline.passed"))) == (3, 1)
+
+  // 857X has the avenue to itself, by Matriz, Ouvidor, Paineiras and Orla to Baluarte.
+  expect tab.attribute(css(".flagged[data-line='857X']"), "points")
+    == "3000,2700 3600,2700 3600,2700 4200,2700 4200,2700 4800,2700 4800,2700 5400,2950 5400,2950 5450,2300"
+  expect tab.attribute(css(".passed[data-line='637G']"), "points")
+    == "3000,2700 3450,3150 3450,3750 4050,3950 4050,3300 4600,3350 5200,3550 5400,2950 5450,2300"
+  expect tab.texts(css(".exit-name")) == ["Baluarte"]
+}
+
+test "a line has the same color on the map as on the card" {
+  tab = open_tab("/?day=sunday")
+
+  // 7103 is the second fastest, though the card lists it fourth, under the second stop.
+  expect tab.attribute(css(".flagged[data-line='7103']"), "stroke") == "#1d7fe0"
+  expect tab.texts(css(".exit .sign[style*='rgb(29, 127, 224)']")) == ["7103"]
+}
+
+test "the circle is her walking limit, round the place that she picked on the map" {
+  tab = open_tab("/?walk=650")
+  tab.click("Go to Museu")
+  expect tab.value("Where to?") == "museum"
+  circle = ["cx", "cy", "r"].map(name => tab.attribute(css(".walking-range"), name) else "")
+  expect circle == ["2280", "3430", "650"]
+}

@@ -1,0 +1,49 @@
+// The buttons that choose a destination on the map.
+import icons { Drawing, Icon }
+import ./city { Place }
+
+// The part of the city that the map shows, in meters.
+pub const map_width = 6300
+pub const map_height = 5250
+
+pub view PlacePins(chosen: Place, on.place: Place) {
+  for place in Place.all {
+    <button
+      class="plain pin"
+      data-place={place.name}
+      aria-label="Go to {place.label}"
+      aria-pressed={place == chosen}
+      style.left="{percent(place.x, map_width)}%"
+      style.top="{percent(place.y, map_height)}%"
+      on.click={on.place(place)}
+    >
+      <Icon name={symbol(place)}/>
+      <span>{place.label}</span>
+    </button>
+  }
+}
+
+fn percent(part: Int, whole: Int) -> F64 { F64(part * 1000 / whole) / 10.0 }
+
+table symbol(place: Place) -> Drawing {
+  :airport          => icons.plane
+  :library          => icons.book_open
+  :waterfall        => icons.droplets
+  :rowing_club      => icons.sailboat
+  :samba_school     => icons.drum
+  :stadium          => icons.trophy
+  :lighthouse       => icons.tower_control
+  :fort             => icons.castle
+  :hospital         => icons.cross
+  :botanical_garden => icons.flower_2
+  :market           => icons.shopping_basket
+  :viewpoint        => icons.mountain
+  :museum           => icons.landmark
+  :observatory      => icons.telescope
+  :beach            => icons.tree_palm
+  :coach_station    => icons.luggage
+  :mall             => icons.shopping_bag
+  :theater          => icons.drama
+  :university       => icons.graduation_cap
+  :zoo              => icons.paw_print
+}
