@@ -8,6 +8,7 @@ import ./plan { card_for, quicker_direction }
 import ./question_form { QuestionForm }
 import ./reach { Question, WalkLimit }
 import ./ticket { Ticket }
+import ./tips { Tips }
 import ./today
 
 // Until she chooses, the day is today and the side is whichever is quicker.
@@ -36,6 +37,12 @@ view Page(
         on.direction={@side = value}
       />
       <Ticket question={@question} card={@card}/>
+      <Tips
+        question={@question}
+        card={@card}
+        on.cross={@side = value}
+        on.walk_farther={(@walk, @side) = (value, none)}
+      />
     </div>
     <div class="map-column">
       <CityMap question={@question} card={@card} on.place={go_to(value)}/>

@@ -81,3 +81,36 @@ test "a garbled address still gives a card" {
   expect tab.texts(css("output")) == ["500 m"]
   expect not flagged(tab).is_empty()
 }
+
+test "the card warns of the day's look-alikes" {
+  tab = open_tab("/?day=weekday")
+  expect tab.texts(css(".lookalikes span")) == ["857P", "857X", "875C", "875M"]
+
+  // 857X and 875M don't run on Sundays, while 7103 and 9102 join the card and bring their own.
+  tab.click("Sunday")
+  expect tab.texts(css(".lookalikes span")) == ["7031", "7130", "857P", "875C", "9012", "9120"]
+}
+
+test "on the wrong side, she's told to cross" {
+  tab = open_tab("/?to=airport&day=weekday&side=hills")
+  expect tab.is_visible("No bus from here will do")
+  expect flagged(tab) == [] and figures(tab) == []
+  expect tab.texts(css(".tip p")) == ["From the side toward the sea, it takes 25.7 min."]
+  tab.click("Cross the avenue")
+  expect figures(tab).last() == "25.7 min"
+  expect tab.count(css(".tip")) == 0
+}
+
+test "with too short a walk, she's offered the shortest that will do, from the right side" {
+  tab = open_tab("/?day=weekday&walk=100&side=hills")
+  expect tab.texts(css(".tip p")) == ["No bus from the square stops within 100 m of it."]
+  tab.click("Walk up to 350 m")
+  expect flagged(tab) == ["875X", "875A", "875P"]
+}
+
+test "she's told when the whole way is within her walk" {
+  tab = open_tab("/?to=theater&day=weekday&walk=900")
+  expect tab.count(css(".tip")) == 0
+  tab.type("How far will you walk?", "950")
+  expect tab.texts(css(".tip p")) == ["It’s only 924 m away. You could walk there in 13 min."]
+}

@@ -49,6 +49,20 @@ header p {
   margin-top: 0.3rem;
 }
 
+.lookalikes {
+  color: var(--soft-ink);
+  line-height: 1.9;
+}
+
+.lookalikes span {
+  padding: 0.1rem 0.35rem;
+  border: 1px solid #a3261b80;
+  border-radius: 0.3rem;
+  color: #8f1d13;
+  font-family: var(--font-sign);
+  font-weight: 700;
+}
+
 .figures {
   position: relative;
   display: grid;

@@ -1,9 +1,11 @@
 // The card itself: the numbers to flag down, grouped by where to get off.
 import icons { Icon }
+import ./advice { lookalikes }
 import ./average { Estimate }
 import ./card { Card }
 import ./city { Stop }
 import ./geometry { walking_minutes }
+import ./network { lines }
 import ./reach { Question }
 import ./sign { Sign, line_color }
 import ./words { decimal, distance }
@@ -17,6 +19,7 @@ pub view Ticket(question: Question, card: Card) {
       </p>
     </header>
     for stop in card.exits() { <Exit question={question} card={card} stop={stop}/> }
+    <Lookalikes numbers={lookalikes(lines, question.day, card)}/>
     if card.average().estimate() is some(estimate) { <Figures estimate={estimate}/> }
   </section>
 }
@@ -47,6 +50,15 @@ view Exit(question: Question, card: Card, stop: Stop) {
       </span>
     </p>
   </div>
+}
+
+view Lookalikes(numbers: [Text]) {
+  if not numbers.is_empty() {
+    <p class="lookalikes">
+      "Don’t be fooled by "
+      for number in numbers { <span>{number}</span> " " }
+    </p>
+  }
 }
 
 view Figures(estimate: Estimate) {

@@ -1,0 +1,41 @@
+// What else is worth telling her, beyond the card.
+import ./card { Card }
+import ./line { Day, Line }
+import ./plan { card_for, quicker_direction }
+import ./reach { Question, WalkLimit, longest_walk, walk_step }
+
+// The lines that she'll see today and might mistake for one on her card, though they aren't on it.
+pub fn lookalikes(lines: [Line], day: Day, card: Card) -> List<Text> {
+  lines
+    .filter(line => {
+      line.gap_on(day) is not none
+        and not card.flags(line.number)
+        and card.flagged.any(ride => look_alike(ride.number, line.number))
+    })
+    .map(line => line.number)
+}
+
+// Two numbers look alike if one character is all that differs, or if only the order does.
+fn look_alike(a: Str, b: Str) -> Bool {
+  if a.size != b.size { return false }
+  var differences = 0
+  for i in 0..a.size {
+    if a[i] != b[i] { differences += 1 }
+  }
+
+  differences == 1 or a.bytes.sorted() == b.bytes.sorted()
+}
+
+// The shortest walk, beyond her limit, with which a bus from either side would get her there.
+pub fn walk_that_would_do(lines: [Line], question: Question) -> WalkLimit? {
+  for meters in (question.walk_limit + 1).round_up(walk_step)..=longest_walk by walk_step {
+    farther = Question { ..question, walk_limit: meters }
+    best = Question { ..farther, direction: quicker_direction(lines, farther) }
+    if not card_for(lines, best).flagged.is_empty() { return best.walk_limit }
+  }
+
+  none
+}
+
+expect look_alike("875A", "875C") and look_alike("875A", "857A")
+expect not look_alike("875A", "857C") and not look_alike("875", "875A")

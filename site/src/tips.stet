@@ -1,0 +1,39 @@
+// Suggestions that go under the card, when a different question would serve her better.
+import icons { Drawing, Icon }
+import ./advice { walk_that_would_do }
+import ./card { Card }
+import ./city { busy_stop }
+import ./geometry { walking_minutes }
+import ./line { Direction }
+import ./network { lines }
+import ./plan { card_for, quicker_direction }
+import ./reach { Question, WalkLimit }
+import ./words { decimal, distance }
+
+pub view Tips(question: Question, card: Card, on.cross: Direction, on.walk_farther: WalkLimit) {
+  live better = Question { ..question, direction: quicker_direction(lines, question) }
+  on_foot = busy_stop.meters_to(question.place)
+
+  if @better != question and card_for(lines, @better).average().estimate() is some(across) {
+    <Tip icon={icons.arrow_left_right}>
+      <p>"From the side {@better.direction.phrase}, it takes {decimal(across.total)} min."</p>
+      <button on.click={on.cross(@better.direction)}>"Cross the avenue"</button>
+    </Tip>
+  } else if card.flagged.is_empty() and walk_that_would_do(lines, question) is some(meters) {
+    <Tip icon={icons.footprints}>
+      <p>"No bus from the square stops within {distance(question.walk_limit)} of it."</p>
+      <button on.click={on.walk_farther(meters)}>"Walk up to {distance(meters)}"</button>
+    </Tip>
+  }
+  if on_foot <= question.walk_limit {
+    <Tip icon={icons.footprints}>
+      <p>
+        "It’s only {distance(on_foot)} away. You could walk there in {walking_minutes(on_foot)} min."
+      </p>
+    </Tip>
+  }
+}
+
+view Tip(icon: Drawing, children: view()) {
+  <div class="tip"><Icon name={icon}/>children()</div>
+}
