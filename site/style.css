@@ -29,3 +29,15 @@ h3,
 p {
   margin: 0;
 }
+
+/* One of the sections that follow the card. */
+.part {
+  display: grid;
+  grid-template-columns: minmax(0, 1fr);
+  gap: 0.8rem;
+}
+
+.part h2 {
+  font-size: 1.35rem;
+  line-height: 1.25;
+}

@@ -54,11 +54,16 @@ h1 {
   gap: 1.2rem;
 }
 
+.reasons {
+  display: grid;
+  gap: 2.5rem;
+}
+
 /* The map stays in view while the first column scrolls, so it must be no taller than the window. */
 .map-column {
   position: sticky;
   top: 1rem;
-  grid-area: 1 / 2 / span 3;
+  grid-area: 1 / 2 / span 2;
   max-width: calc((100dvh - 5rem) * 1.2);
 }
 

@@ -2,6 +2,7 @@
 import icons { Icon }
 import ./city { Place, busy_stop }
 import ./city_map { CityMap }
+import ./ladder { Ladder }
 import ./line { Day, Direction }
 import ./network { lines }
 import ./plan { card_for, quicker_direction }
@@ -46,6 +47,9 @@ view Page(
     </div>
     <div class="map-column">
       <CityMap question={@question} card={@card} on.place={go_to(value)}/>
+    </div>
+    <div class="reasons">
+      if not @card.flagged.is_empty() { <Ladder key={@question} card={@card}/> }
     </div>
   </main>
 }

@@ -1,0 +1,113 @@
+ol {
+  margin: -0.6rem 0 0;
+  padding: 0;
+  list-style: none;
+}
+
+.heads,
+li {
+  display: grid;
+  grid-template-columns: 5.6rem minmax(0, 1fr) 4.4rem;
+  align-items: center;
+  column-gap: 0.5rem;
+  margin: 0;
+}
+
+.heads {
+  align-items: end;
+  color: var(--muted-foreground);
+  font-size: 0.78rem;
+  line-height: 1.2;
+}
+
+.heads > :last-child,
+.running {
+  text-align: right;
+}
+
+.heads b {
+  display: block;
+  width: fit-content;
+  margin-left: var(--cutoff);
+  padding: 0.15rem 0.4rem;
+  border-radius: 0.3rem;
+  background: #ffd23f;
+  color: #261f08;
+  translate: -50% 0;
+}
+
+label {
+  display: flex;
+  align-items: center;
+  gap: 0.5rem;
+  font-size: 1.05rem;
+  cursor: pointer;
+}
+
+li .track {
+  position: relative;
+  isolation: isolate;
+  padding-block: 0.25rem 0.5rem;
+}
+
+/* The rides that end in this shaded part are the ones worth taking. */
+li .track::before {
+  content: "";
+  position: absolute;
+  z-index: -1;
+  inset: 0 auto 0 0;
+  width: var(--cutoff);
+  border-right: 2px solid #d9a400;
+  background: #ffd23f26;
+}
+
+small {
+  display: block;
+  padding-left: 0.3rem;
+  color: var(--muted-foreground);
+  font-size: 0.78rem;
+}
+
+.bar {
+  height: 0.55rem;
+  border-radius: 0 0.3rem 0.3rem 0;
+}
+
+.running {
+  color: var(--success);
+  font-weight: 600;
+  font-variant-numeric: tabular-nums;
+}
+
+.slow .running {
+  color: var(--destructive);
+}
+
+.habits {
+  display: grid;
+  grid-template-columns: repeat(3, 1fr);
+  gap: 0.5rem;
+}
+
+.habits button {
+  display: grid;
+  align-content: space-between;
+  gap: 0.1rem;
+  height: auto;
+  padding: 0.55rem 0.4rem;
+  font-size: 0.85rem;
+  white-space: normal;
+}
+
+.habits button[aria-pressed="true"] {
+  border-color: var(--primary-text);
+  background: var(--selected);
+}
+
+.habits strong {
+  font-size: 1.15rem;
+}
+
+.outcome {
+  color: var(--muted-foreground);
+}

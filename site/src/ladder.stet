@@ -1,0 +1,101 @@
+// Shows why the card stops where it does, and lets her try to beat it with a choice of her own.
+import ./average { Average }
+import ./card { Card }
+import ./habit { Habit }
+import ./reach { Ride }
+import ./sign { Sign, line_color }
+import ./words { decimal }
+
+// The card mustn't be empty. Her ticks are for this card alone, so give the view a key.
+pub view Ladder(card: Card) {
+  var ticked = numbers_of(card.flagged)
+  live rides = card.rides()
+  live chosen = Average.of(@rides.filter(ride => @ticked.has(ride.number)))
+  live cutoff = total_of(card.flagged)
+
+  // The chart is as wide as this many tenths of a minute.
+  live scale = max(@cutoff, 10 * @rides[@rides.size - 1].minutes) * 21 / 20
+
+  fn toggle(number: Str) {
+    if @ticked.has(number) { @ticked.swap_remove(number) } else { @ticked.add(number) }
+  }
+
+  <section class="part ladder" style.--cutoff="{percent(@cutoff, @scale)}%">
+    <h2>"When does a slow bus beat waiting?"</h2>
+    <p>
+      "If you let a bus go, you can expect another " <strong>"{decimal(@cutoff)} min"</strong>
+      " of waiting and riding, however long you’ve stood there. So take any bus whose ride is shorter than that."
+    </p>
+    <div class="heads" aria-hidden="true">
+      <span>"Line"</span>
+      <span class="track"><b>{decimal(@cutoff)}</b></span>
+      <span>"Total as each joins"</span>
+    </div>
+    <ol>
+      for rank, ride in @rides {
+        <li class.slow={rank >= card.flagged.size}>
+          <label>
+            <input
+              type="checkbox"
+              aria-label="Take {ride.number}"
+              checked={@ticked.has(ride.number)}
+              on.change={toggle(ride.number)}
+            />
+            <Sign number={ride.number}/>
+          </label>
+          <div class="track">
+            <small>"{ride.minutes} min ride, about every {ride.gap} min"</small>
+            <div
+              class="bar"
+              style.width="{percent(10 * ride.minutes, @scale)}%"
+              style.background-color={
+                if rank < card.flagged.size { line_color(rank) } else { "#9a937f" }
+              }
+            ></div>
+          </div>
+          <span class="running">{running_total(@rides, rank)}</span>
+        </li>
+      }
+    </ol>
+    <div class="habits" role="group" aria-label="Ways to choose">
+      for habit in Habit.all {
+        boarded = habit.rides(card)
+        <button
+          aria-pressed={@ticked == numbers_of(boarded)}
+          on.click={@ticked = numbers_of(habit.rides(card))}
+        >
+          <span>{habit.label}</span>
+          <strong>"{decimal(total_of(boarded))} min"</strong>
+        </button>
+      }
+    </div>
+    <p class="outcome" role="status">{compare(@chosen, card.average())}</p>
+  </section>
+}
+
+fn numbers_of(rides: [Ride]) -> Set<Text> { Set.of(rides.map(ride => ride.number)) }
+
+fn percent(part: Int, whole: Int) -> Int { (200 * part + whole) / (2 * whole) }
+
+fn total_of(rides: [Ride]) -> Int {
+  Average.of(rides).estimate()?.total else panic("there are no lines to wait for")
+}
+
+// The expected total of the lines down to `rank`, and which way the last of them moved it.
+fn running_total(rides: [Ride], rank: Int) -> Text {
+  (before, after) = (Average.of(rides[..rank]), Average.of(rides[..=rank]))
+  total = decimal(total_of(rides[..=rank]))
+  if rank == 0 { return total }
+  if after.is_below(before) { return "↓ {total}" }
+  if before.is_below(after) { "↑ {total}" } else { "= {total}" }
+}
+
+fn compare(chosen: Average, best: Average) -> Text {
+  (some(mine), some(theirs)) = (chosen.estimate(), best.estimate())
+    else return "With no line ticked, you’ll be waiting forever."
+
+  opening = "The ticked lines take {decimal(mine.total)} min"
+  if not best.is_below(chosen) { return "{opening}. No other choice is quicker. Try one!" }
+  loss = mine.total - theirs.total
+  "{opening}, which is {if loss == 0 { "a shade" } else { "{decimal(loss)} min" }} more than the card."
+}

@@ -1,0 +1,69 @@
+import test_tabs { BrowserTab, css, open_tab }
+
+with test_tabs
+
+// Four lines reach the fort on a weekday. In 3,600 minutes they send 100, 120, 144 and 90 buses,
+// with rides of 12, 20, 32 and 40 minutes.
+fn open_fort() -> BrowserTab { open_tab("/?to=fort&day=weekday") }
+
+fn outcome(tab: BrowserTab) -> Text { tab.texts(css(".outcome")).join("") }
+
+test "the total falls with each line on the card, and rises with the next" {
+  tab = open_fort()
+  expect tab.texts(css(".ladder .sign")) == ["857X", "637C", "857P", "637G"]
+  expect tab.texts(css(".ladder small"))[0] == "12 min ride, about every 36 min"
+
+  // These are 4800 / 100, 7200 / 220, 11808 / 364 and 15408 / 454.
+  expect tab.texts(css(".running")) == ["48.0", "↓ 32.7", "↓ 32.4", "↑ 33.9"]
+  expect tab.texts(css(".ladder .slow .sign")) == ["637G"]
+  expect tab.texts(css(".ladder > p strong")) == ["32.4 min"]
+}
+
+test "the bars and the cutoff are drawn to one scale" {
+  // The chart is 42 minutes wide.
+  tab = open_fort()
+  for row, width in [29, 48, 76, 95] {
+    expect tab.count(css("li:nth-child({row + 1}) .bar[style*='width: {width}%']")) == 1
+  }
+
+  expect tab.count(css(".ladder[style*='--cutoff: 77%']")) == 1
+}
+
+test "the card is compared with the two obvious habits" {
+  tab = open_fort()
+  expect tab.texts(css(".habits strong")) == ["48.0 min", "32.4 min", "33.9 min"]
+  expect outcome(tab) == "The ticked lines take 32.4 min. No other choice is quicker. Try one!"
+  tab.click(css(".habits span", text: "Only the fastest"))
+  expect tab.is_checked("Take 857X") and not tab.is_checked("Take 637C")
+  expect outcome(tab) == "The ticked lines take 48.0 min, which is 15.6 min more than the card."
+}
+
+test "she can tick her own choice, or none, and the card stays as it is" {
+  tab = open_fort()
+  tab.click("Take 857X")
+  expect outcome(tab) == "The ticked lines take 40.2 min, which is 7.8 min more than the card."
+  expect tab.count(css(".habits [aria-pressed=true]")) == 0
+  tab.click("Take 637C")
+  tab.click("Take 857P")
+  expect outcome(tab) == "With no line ticked, you’ll be waiting forever."
+  expect tab.count(css(".exit .sign")) == 3
+
+  for number in ["857P", "857X", "637C"] { tab.click("Take {number}") }
+  expect tab.texts(css(".habits [aria-pressed=true] span")) == ["The card"]
+}
+
+test "a loss that's too small to show is still called a loss" {
+  // The card takes 11.96 minutes, and 673A's ride is 12.
+  tab = open_tab("/?to=samba_school&day=weekday")
+  tab.click("Take 673A")
+  expect outcome(tab) == "The ticked lines take 12.0 min, which is a shade more than the card."
+}
+
+test "her ticks start over with a new question" {
+  tab = open_fort()
+  tab.click("Take 857X")
+  tab.click("Saturday")
+  expect tab.is_checked("Take 857X")
+  tab.type("How far will you walk?", "100")
+  expect tab.count(css(".ladder")) == 0
+}
