@@ -1,5 +1,6 @@
 // The page. The rider's question is kept in the address, so a card can be bookmarked or shared.
 import icons { Icon }
+import ./board { Board }
 import ./city { Place, busy_stop }
 import ./city_map { CityMap }
 import ./ladder { Ladder }
@@ -19,12 +20,15 @@ view Page(
   edit day: Day? = none,
   edit side: Direction? = none,
 ) at "/" {
+  // The number of the line that she's asking about.
+  var picked: Text? = none
+
   live trip = Question { place: @to, walk_limit: @walk, day: @day else today.day, direction: :sea }
   live question = Question { ..@trip, direction: @side else quicker_direction(lines, @trip) }
   live card = card_for(lines, @question)
 
   // A side that suited the last place is as likely as not to be wrong for this one.
-  fn go_to(place: Place) { (@to, @side) = (place, none) }
+  fn go_to(place: Place) { (@to, @side, @picked) = (place, none, none) }
 
   <title>"Which Buses Will Do"</title>
   <Masthead/>
@@ -46,10 +50,11 @@ view Page(
       />
     </div>
     <div class="map-column">
-      <CityMap question={@question} card={@card} on.place={go_to(value)}/>
+      <CityMap question={@question} card={@card} picked={@picked} on.place={go_to(value)}/>
     </div>
     <div class="reasons">
       if not @card.flagged.is_empty() { <Ladder key={@question} card={@card}/> }
+      <Board question={@question} card={@card} picked={edit @picked}/>
     </div>
   </main>
 }

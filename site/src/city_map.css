@@ -73,6 +73,37 @@ line {
   stroke-dasharray: 50 45;
 }
 
+.dimmed {
+  opacity: 0.25;
+}
+
+.picked-behind {
+  stroke: var(--foreground);
+  stroke-width: 36;
+  stroke-dasharray: 0 75;
+}
+
+.picked-edge {
+  stroke: var(--sign-panel);
+  stroke-width: 76;
+}
+
+.picked-ahead {
+  stroke: var(--sign-light);
+  stroke-width: 34;
+}
+
+.terminus rect {
+  fill: var(--sign-panel);
+}
+
+.terminus text {
+  fill: var(--sign-light);
+  stroke: none;
+  font-family: var(--font-sign);
+  font-size: 120px;
+}
+
 .walking-range {
   fill: #ffd23f55;
   stroke: #c99700;
@@ -149,6 +180,10 @@ figcaption i {
 
 .key-passed {
   border-top: 2px dashed var(--slow);
+}
+
+.key-behind {
+  border-top: 4px dotted var(--foreground);
 }
 
 figcaption .key-range {

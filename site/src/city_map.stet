@@ -2,6 +2,7 @@
 import extra/zoomable { Zoomable }
 import ./card { Card }
 import ./city { Place, Stop, busy_stop }
+import ./line { Direction, Line }
 import ./network { line_numbered }
 import ./place_pins { PlacePins, map_height, map_width }
 import ./reach { Question, Ride }
@@ -12,7 +13,7 @@ import ./strands { centerline, strand, stretch_to }
 // The routes are drawn out in a race, at this many milliseconds to a minute of riding.
 const drawing_pace = 45
 
-pub view CityMap(question: Question, card: Card, on.place: Place) {
+pub view CityMap(question: Question, card: Card, picked: Text?, on.place: Place) {
   place = question.place
 
   <figure class="map">
@@ -26,7 +27,10 @@ pub view CityMap(question: Question, card: Card, on.place: Place) {
           >
             <Scenery/>
             <circle class="walking-range" cx={place.x} cy={place.y} r={question.walk_limit}/>
-            <Routes question={question} card={card}/>
+            <g class.dimmed={picked is not none}><Routes question={question} card={card}/></g>
+            if picked is some(number) {
+              <WholeLine line={line_numbered(number)} direction={question.direction}/>
+            }
             <Stops place={place} exits={card.exits()}/>
           </svg>
           <PlacePins chosen={place} on.place={on.place(value)}/>
@@ -37,7 +41,11 @@ pub view CityMap(question: Question, card: Card, on.place: Place) {
       <span><i class="key-flagged"></i>"On your card"</span>
       <span><i class="key-passed"></i>"Too slow"</span>
       <span><i class="key-range"></i>"Your walk"</span>
-      <span class="hint">"Pick any place to go there."</span>
+      if picked is some(number) {
+        <span><i class="key-behind"></i>"Where {number} has already been"</span>
+      } else {
+        <span class="hint">"Pick any place to go there."</span>
+      }
     </figcaption>
   </figure>
 }
@@ -59,6 +67,21 @@ view Routes(question: Question, card: Card) {
         style.animation-duration="{ride.minutes * drawing_pace}ms"
       />
     }
+  </g>
+}
+
+// The part that the bus has already done is dotted.
+view WholeLine(line: Line, direction: Direction) {
+  ahead = line.path_from(busy_stop, direction)
+  behind = line.path_from(busy_stop, direction.opposite())
+  terminus = line.terminus(direction)
+
+  <polyline class="picked-behind" points={centerline(behind)}/>
+  <polyline class="picked-edge" points={centerline(ahead)}/>
+  <polyline class="picked-ahead" points={centerline(ahead)}/>
+  <g class="terminus" transform="translate({terminus.x} {terminus.y})">
+    <rect x="-400" y="-85" width="350" height="170" rx="30"/>
+    <text x="-225" y="42">{line.number}</text>
   </g>
 }
 

@@ -6,6 +6,14 @@ import ./reach { Miss, Question, Ride, is_true_ride, qualifies, reach }
 // What to do when a line's bus comes.
 pub type Verdict = flag_down(Ride) | too_slow(Ride) | misses(Miss)
 
+// This is none if the line doesn't get there.
+pub fn Verdict.ride(self) -> Ride? {
+  match self {
+    :flag_down(ride) | :too_slow(ride) => ride
+    :misses(_) => none
+  }
+}
+
 pub fn card_for(lines: [Line], question: Question) -> Card {
   // She's never told to flag down a bus that won't take her there.
   claim every ride in result.flagged {
