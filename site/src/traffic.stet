@@ -1,0 +1,67 @@
+// Buses arriving at the square at random, as the card's arithmetic assumes that they do.
+import random
+import ./line { Day, Line }
+import ./reach { Ride }
+
+// `after` is how long she has waited when it comes, in tenths of a minute.
+pub data Bus { number: Text, after: Int }
+
+// A wait that ended on a bus that gets there. Both parts are in tenths of a minute.
+pub data Trip { number: Text, wait: Int, ride: Int }
+
+// An endless stream of buses. A copy gives the same buses again, so different riders can be tried
+// on one stream. `rates` has each line's buses a minute.
+pub type Traffic { rng: random.Rng, numbers: List<Text>, rates: List<F64>, minutes: F64 = 0.0 }
+
+// Some line has to run on `day`.
+pub fn Traffic.new(lines: [Line], day: Day, seed: Int) -> Traffic {
+  var traffic = Traffic { rng: random.new(seed), numbers: [], rates: [] }
+  for line in lines {
+    gap = line.gap_on(day) else continue
+    traffic.numbers.push(line.number)
+    traffic.rates.push(1.0 / F64(gap))
+  }
+
+  traffic
+}
+
+pub fn Traffic.next(edit self) -> Bus {
+  var rate = 0.0
+  for each_rate in @rates { rate += each_rate }
+  @minutes -= (1.0 - @rng.float()).ln() / rate
+  index = @rng.weighted(@rates) else panic("no line runs today")
+  Bus {
+    number: @numbers[index],
+    after: (@minutes * 10.0).round().to_int() else panic("endless wait"),
+  }
+}
+
+// Lets buses go by until one of `rides` comes. At least one of those has to run today.
+pub fn Traffic.wait_for(edit self, rides: [Ride]) -> Trip {
+  require not rides.is_empty()
+
+  loop {
+    if @next().trip_on(rides) is some(trip) { return trip }
+  }
+}
+
+// This is none if the bus isn't one of `rides`.
+pub fn Bus.trip_on(self, rides: [Ride]) -> Trip? {
+  ride = try rides.first_where(it => it.number == @number)
+  Trip { number: @number, wait: @after, ride: 10 * ride.minutes }
+}
+
+pub fn Trip.total(self) -> Int { @wait + @ride }
+
+// The mean total, in tenths of a minute, of `waits` separate waits for `rides`.
+pub fn Traffic.mean_total(self, rides: [Ride], waits: Int) -> Int {
+  require waits > 0
+
+  var traffic = copy self, sum = 0
+  for _ in 0..waits {
+    traffic.minutes = 0.0
+    sum += traffic.wait_for(rides).total()
+  }
+
+  (sum + waits / 2) / waits
+}
