@@ -10,6 +10,7 @@ import ./plan { card_for, quicker_direction }
 import ./question_form { QuestionForm }
 import ./reach { Question, WalkLimit }
 import ./ticket { Ticket }
+import ./ticket_actions { TicketActions }
 import ./tips { Tips }
 import ./today
 
@@ -42,6 +43,7 @@ view Page(
         on.direction={@side = value}
       />
       <Ticket question={@question} card={@card}/>
+      if not @card.flagged.is_empty() { <TicketActions question={@question} card={@card}/> }
       <Tips
         question={@question}
         card={@card}

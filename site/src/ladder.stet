@@ -4,7 +4,7 @@ import ./card { Card }
 import ./habit { Habit }
 import ./reach { Ride }
 import ./sign { Sign, line_color }
-import ./words { decimal }
+import ./words { decimal, percent }
 
 // The card mustn't be empty. Her ticks are for this card alone, so give the view a key.
 pub view Ladder(card: Card) {
@@ -74,8 +74,6 @@ pub view Ladder(card: Card) {
 }
 
 fn numbers_of(rides: [Ride]) -> Set<Text> { Set.of(rides.map(ride => ride.number)) }
-
-fn percent(part: Int, whole: Int) -> Int { (200 * part + whole) / (2 * whole) }
 
 fn total_of(rides: [Ride]) -> Int {
   Average.of(rides).estimate()?.total else panic("there are no lines to wait for")

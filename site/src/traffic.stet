@@ -65,3 +65,25 @@ pub fn Traffic.mean_total(self, rides: [Ride], waits: Int) -> Int {
 
   (sum + waits / 2) / waits
 }
+
+// The bus that's in front of her, and how many she has let go by.
+pub type Curb { traffic: Traffic, pub readonly bus: Bus, pub readonly passed: Int = 0 }
+
+pub fn Traffic.at_curb(self) -> Curb {
+  var traffic = copy self
+  bus = traffic.next()
+  Curb { traffic, bus }
+}
+
+pub fn Curb.let_pass(edit self) {
+  @bus = @traffic.next()
+  @passed += 1
+}
+
+// Lets this bus go, and then every other until one of `rides` comes.
+pub fn Curb.skip_to(edit self, rides: [Ride]) {
+  require not rides.is_empty()
+
+  @let_pass()
+  while @bus.trip_on(rides) is none { @let_pass() }
+}

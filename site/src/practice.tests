@@ -1,0 +1,97 @@
+import test_tabs { BrowserTab, css, open_tab }
+
+with test_tabs
+
+const flagged: List<Text> = ["875X", "875A", "875P", "857C", "857A"]
+
+// The ride to the beach on each line that gets there, in minutes.
+table ride_minutes(number: Str) -> Int? {
+  "875X"           => 9
+  "875A" or "875P" => 16
+  "857C"           => 20
+  "857A"           => 21
+  "407M"           => 28
+  "637G"           => 30
+  "857P"           => 36
+  else             => none
+}
+
+fn start_waiting() -> BrowserTab {
+  tab = open_tab("/?day=weekday")
+  tab.click("Try it at the stop")
+  tab
+}
+
+fn coming(tab: BrowserTab) -> Text { tab.texts(css(".arrival strong"))[0] }
+
+// The score of someone who boards the bus that's here, which has to be one that gets there.
+fn score_on_boarding(tab: BrowserTab) -> Text {
+  waited = tab.texts(css(".arrival"))[0].words().list()[1].to_float() else panic("no time is shown")
+  ride = ride_minutes(coming(tab)) else panic("this bus doesn't get there")
+  "{coming(tab)}: {(waited + F64(ride)).to_fixed(1)} min"
+}
+
+fn scores(tab: BrowserTab) -> List<Text> {
+  (numbers, totals) = (tab.texts(css(".scores small")), tab.texts(css(".scores strong")))
+  List.filled_by(numbers.size, i => "{numbers[i]}: {totals[i]}")
+}
+
+test "the three other riders are scored on the very buses that she saw" {
+  tab = start_waiting()
+  for _ in 0..3 {
+    var first_that_goes: Text? = none, first_on_card: Text? = none
+    loop {
+      number = coming(tab)
+      expect tab.texts(css(".bus .number")) == [number]
+      if first_that_goes is none and ride_minutes(number) is not none {
+        first_that_goes = score_on_boarding(tab)
+      }
+
+      if first_on_card is none and flagged.has(number) { first_on_card = score_on_boarding(tab) }
+      if number == "875X" { break }
+      tab.click("Let it pass")
+    }
+
+    own = score_on_boarding(tab)
+    tab.click("Flag it down")
+    expect scores(tab) == [own, own, first_on_card else "", first_that_goes else ""]
+    tab.click("Wait again")
+  }
+}
+
+test "flagging down the wrong bus gets a reason, and no score" {
+  tab = start_waiting()
+  while ride_minutes(coming(tab)) is not none { tab.click("Let it pass") }
+  number = coming(tab)
+  tab.click("Flag it down")
+  expect tab.texts(css(".result strong")) == ["The {number} won’t get you there."]
+  expect scores(tab).size == 3
+  expect tab.is_focused("Wait again")
+}
+
+test "skipping always moves on, to a bus that gets there" {
+  tab = start_waiting()
+  for _ in 0..5 {
+    before = tab.texts(css(".arrival"))
+    tab.click("Skip to the next that gets there")
+    expect tab.texts(css(".arrival")) != before and ride_minutes(coming(tab)) is not none
+  }
+}
+
+test "a thousand waits come near the formula's 22.6, 49.0 and 25.8 minutes" {
+  tab = start_waiting()
+  tab.click("Flag it down")
+  means = tab.texts(css(".long-run"))[0].words().list().filter_map(word => word.to_float())
+  expect means.size == 3
+  for i, expected in [22.6, 49.0, 25.8] { expect (means[i] - expected).abs() < 0.06 * expected }
+}
+
+test "leaving partway and coming back starts a new wait" {
+  tab = start_waiting()
+  tab.click("Flag it down")
+  tab.press("escape")
+  expect tab.count(css("dialog")) == 0
+  tab.click("Try it at the stop")
+  expect tab.is_focused("Let it pass") and scores(tab) == []
+  expect tab.texts(css(".reminder .sign")) == flagged
+}

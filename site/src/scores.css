@@ -1,0 +1,55 @@
+.scores {
+  display: grid;
+  grid-template-columns: auto minmax(3rem, 1fr) auto;
+  gap: 0.35rem 0.7rem;
+  padding: 0;
+  list-style: none;
+}
+
+li {
+  display: grid;
+  grid-column: 1 / -1;
+  grid-template-columns: subgrid;
+  align-items: center;
+  margin: 0;
+}
+
+li strong {
+  font-variant-numeric: tabular-nums;
+  text-align: right;
+}
+
+small {
+  color: var(--muted-foreground);
+  font-family: var(--font-sign);
+}
+
+.bars {
+  display: flex;
+  height: 0.8rem;
+}
+
+.wait {
+  background: #ffd23f;
+  color: #261f08;
+}
+
+.ride {
+  background: #0f7a50;
+  color: white;
+}
+
+.key span {
+  padding: 0.05rem 0.35rem;
+  border-radius: 0.25rem;
+}
+
+.key,
+.long-run {
+  color: var(--muted-foreground);
+  font-size: 0.9rem;
+}
+
+.long-run strong {
+  white-space: nowrap;
+}

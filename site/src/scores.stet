@@ -1,0 +1,50 @@
+// How her wait went, beside three riders who stood next to her and saw the same buses.
+import ./card { Card }
+import ./habit { Habit }
+import ./traffic { Traffic, Trip }
+import ./words { decimal, percent }
+
+const many_waits = 1000
+
+// `own` is none if she boarded a bus that doesn't get there.
+pub view Scores(card: Card, start: Traffic, own: Trip?) {
+  live rivals = Habit.all.map(habit => first_trip(start, habit, card))
+  live longest = max(own?.total() else 0, @rivals.map(trip => trip.total()).max() else 0)
+  live means = Habit.all.map(habit => start.mean_total(habit.rides(card), many_waits))
+
+  <p class="key">
+    "With the same buses, "
+    <span class="wait">"waiting"</span>
+    " and "
+    <span class="ride">"riding"</span>
+    " took:"
+  </p>
+  <ul class="scores">
+    if own is some(trip) { <Score rider="You" trip={trip} longest={@longest}/> }
+    for i, habit in Habit.all key i {
+      <Score rider={habit.label} trip={@rivals[i]} longest={@longest}/>
+    }
+  </ul>
+  <p class="long-run">
+    "Luck decides any one wait. Over {many_waits.with_commas()} simulated waits, the card averaged "
+    <strong>"{decimal(@means[Int(Habit.follow_card)])} min"</strong>
+    ", against {decimal(@means[Int(Habit.fastest_only)])} for only the fastest"
+    " and {decimal(@means[Int(Habit.any_that_goes)])} for any that gets there."
+  </p>
+}
+
+fn first_trip(start: Traffic, habit: Habit, card: Card) -> Trip {
+  var traffic = copy start
+  traffic.wait_for(habit.rides(card))
+}
+
+view Score(rider: Str, trip: Trip, longest: Int) {
+  <li>
+    <span class="rider">"{rider} " <small>{trip.number}</small></span>
+    <span class="bars">
+      <i class="wait" style.width="{percent(trip.wait, longest)}%"></i>
+      <i class="ride" style.width="{percent(trip.ride, longest)}%"></i>
+    </span>
+    <strong>"{decimal(trip.total())} min"</strong>
+  </li>
+}
