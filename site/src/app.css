@@ -79,3 +79,17 @@ h1 {
     max-width: 46rem;
   }
 }
+
+/* A printout is just the card. */
+@media print {
+  .masthead,
+  .map-column,
+  .reasons {
+    display: none;
+  }
+
+  .planner {
+    display: block;
+    max-width: 35rem;
+  }
+}

@@ -1,5 +1,6 @@
 // The page. The rider's question is kept in the address, so a card can be bookmarked or shared.
 import icons { Icon }
+import widgets/toasts
 import ./board { Board }
 import ./city { Place, busy_stop }
 import ./city_map { CityMap }
@@ -59,6 +60,7 @@ view Page(
       <Board question={@question} card={@card} picked={edit @picked}/>
     </div>
   </main>
+  <toasts.ToastList/>
 }
 
 view Masthead() {

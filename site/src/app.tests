@@ -114,3 +114,22 @@ test "she's told when the whole way is within her walk" {
   tab.type("How far will you walk?", "950")
   expect tab.texts(css(".tip p")) == ["It’s only 924 m away. You could walk there in 13 min."]
 }
+
+test "the card is copied as a message" {
+  tab = open_tab("/?day=weekday")
+  tab.click("Copy")
+  expect tab.copied() == """
+    To Praia Grande on weekdays, on the side toward the sea
+    At Praça do Relógio, take the first of these:
+    875X, 875A: get off at Orla and walk 332 m.
+    875P, 857C, 857A: get off at Coqueiros and walk 454 m.
+    """
+  expect tab.is_visible("Your card is copied, ready to paste in a message.")
+}
+
+test "an empty card can't be copied or tried" {
+  tab = open_tab("/")
+  expect tab.is_visible("Copy") and tab.is_visible("Try it at the stop")
+  tab.type("How far will you walk?", "100")
+  expect not tab.is_visible("Copy") and not tab.is_visible("Try it at the stop")
+}

@@ -1,9 +1,11 @@
-// Says why a line got its verdict.
+// Puts verdicts and cards into sentences.
 import ./card { Card }
+import ./city { busy_stop }
 import ./plan { Verdict }
 import ./reach { Question, Ride }
-import ./words { decimal }
+import ./words { decimal, distance }
 
+// Why a line got its verdict.
 pub fn explain(verdict: Verdict, question: Question, card: Card) -> Text {
   match verdict {
     :flag_down(ride) => "{arrival(ride)}, which beats the {waiting_on(card)}."
@@ -13,6 +15,22 @@ pub fn explain(verdict: Verdict, question: Question, card: Card) -> Text {
     :misses(:already_been(stop)) => "It passed {stop.label} on its way here, and isn’t going back."
     :misses(:nowhere_near) => "None of its stops is close enough to {question.place.label}."
   }
+}
+
+pub fn describe_trip(question: Question) -> Text {
+  "To {question.place.label} on {question.day.plural}, on the side {question.direction.phrase}"
+}
+
+pub fn card_as_text(question: Question, card: Card) -> Text {
+  var rows: List<Text> = [describe_trip(question), "At {busy_stop.label}, take the first of these:"]
+  for stop in card.exits() {
+    numbers = card.flagged.filter(ride => ride.stop == stop).map(ride => ride.number).join(", ")
+    rows.push(
+      "{numbers}: get off at {stop.label} and walk {distance(stop.meters_to(question.place))}."
+    )
+  }
+
+  rows.join("\n")
 }
 
 fn arrival(ride: Ride) -> Text { "It reaches {ride.stop.label} in {ride.minutes} min" }

@@ -51,3 +51,9 @@ select {
   background: var(--primary);
   color: var(--primary-foreground);
 }
+
+@media print {
+  .question {
+    display: none;
+  }
+}

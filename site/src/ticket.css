@@ -107,3 +107,16 @@ dd {
 .total dd {
   font-weight: 800;
 }
+
+@media print {
+  .ticket {
+    border: 2px solid var(--ink);
+    background: none;
+    box-shadow: none;
+  }
+
+  .figures::before,
+  .figures::after {
+    content: none;
+  }
+}

@@ -4,6 +4,7 @@ import ./advice { lookalikes }
 import ./average { Estimate }
 import ./card { Card }
 import ./city { Stop }
+import ./explain { describe_trip }
 import ./geometry { walking_minutes }
 import ./network { lines }
 import ./reach { Question }
@@ -14,9 +15,7 @@ pub view Ticket(question: Question, card: Card) {
   <section class="ticket" aria-label="Your card">
     <header>
       <h2>{headline(card.flagged.size)}</h2>
-      <p>
-        "To {question.place.label} on {question.day.plural}, on the side {question.direction.phrase}"
-      </p>
+      <p>{describe_trip(question)}</p>
     </header>
     for stop in card.exits() { <Exit question={question} card={card} stop={stop}/> }
     <Lookalikes numbers={lookalikes(lines, question.day, card)}/>
@@ -65,6 +64,6 @@ view Figures(estimate: Estimate) {
   <dl class="figures" aria-live="polite" aria-atomic="true">
     <div><dt>"Average wait"</dt><dd>"{decimal(estimate.wait)} min"</dd></div>
     <div><dt>"Average ride"</dt><dd>"{decimal(estimate.ride)} min"</dd></div>
-    <div class="total"><dt>"Expected total"</dt><dd>"{decimal(estimate.total)} min"</dd></div>
+    <div class="total"><dt>"Wait + ride"</dt><dd>"{decimal(estimate.total)} min"</dd></div>
   </dl>
 }

@@ -12,3 +12,9 @@
 p {
   flex: 1 1 13rem;
 }
+
+@media print {
+  .tip {
+    display: none;
+  }
+}
