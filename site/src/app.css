@@ -43,7 +43,7 @@ h1 {
 
 .planner {
   display: grid;
-  grid-template-columns: minmax(0, 35rem) minmax(0, 1fr);
+  grid-template-columns: min(35rem, 48%) minmax(0, 1fr);
   align-items: start;
   gap: 2.5rem 2rem;
   padding-block: 1.4rem 3rem;
@@ -57,6 +57,10 @@ h1 {
 .reasons {
   display: grid;
   gap: 2.5rem;
+}
+
+.method p {
+  color: var(--muted-foreground);
 }
 
 /* The map stays in view while the first column scrolls, so it must be no taller than the window. */

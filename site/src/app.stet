@@ -58,6 +58,7 @@ view Page(
     <div class="reasons">
       if not @card.flagged.is_empty() { <Ladder key={@question} card={@card}/> }
       <Board question={@question} card={@card} picked={edit @picked}/>
+      <Method/>
     </div>
   </main>
   <toasts.ToastList/>
@@ -73,4 +74,19 @@ view Masthead() {
       </p>
     </div>
   </header>
+}
+
+view Method() {
+  <section class="part method">
+    <h2>"How it’s worked out"</h2>
+    <p>
+      "A line counts only if it runs that day, and stops near your destination after it leaves your side of the avenue. Everyone gets off at the end of the line, even on a circular one."
+    </p>
+    <p>
+      "Buses are taken to come at random, so the average wait for one line is its whole gap. Each line that you add shortens the wait, but may lengthen the ride. Lines join the card from the fastest down, for as long as the total falls."
+    </p>
+    <p>
+      "Walks are measured in a straight line, and aren’t part of the total. The city and its buses are made up."
+    </p>
+  </section>
 }

@@ -103,7 +103,7 @@ test "on the wrong side, she's told to cross" {
 
 test "with too short a walk, she's offered the shortest that will do, from the right side" {
   tab = open_tab("/?day=weekday&walk=100&side=hills")
-  expect tab.texts(css(".tip p")) == ["No bus from the square stops within 100 m of it."]
+  expect tab.texts(css(".tip p")) == ["On weekdays, no bus stops within 100 m of it."]
   tab.click("Walk up to 350 m")
   expect flagged(tab) == ["875X", "875A", "875P"]
 }
@@ -132,4 +132,19 @@ test "an empty card can't be copied or tried" {
   expect tab.is_visible("Copy") and tab.is_visible("Try it at the stop")
   tab.type("How far will you walk?", "100")
   expect not tab.is_visible("Copy") and not tab.is_visible("Try it at the stop")
+}
+
+test "the longest card fits a small phone, and so does the wait at the stop" {
+  tab = open_tab("/?to=theater&walk=1000&day=weekday")
+  tab.resize(340, 700)
+  tab.click(css(".tile", text: "875C"))
+  expect not tab.overflows_horizontally(css("html"))
+  tab.click("Try it at the stop")
+  tab.click("Flag it down")
+  expect not tab.overflows_horizontally(css("dialog"))
+}
+
+test "pressing things at random breaks nothing" {
+  set_time_limit(120s)
+  open_tab("/").run_random_steps(150)
 }

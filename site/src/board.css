@@ -37,6 +37,13 @@
   color: var(--sign-light);
 }
 
+@media (prefers-color-scheme: dark) {
+  [data-standing="flagged"] {
+    background: var(--sign-light);
+    color: var(--sign-panel);
+  }
+}
+
 [data-standing="slow"] {
   border-color: var(--warning-mark);
   background: #ffd23f40;

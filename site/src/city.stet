@@ -71,7 +71,7 @@ pub table Place    | label: Str        | english: Str       | x: Coordinate | y:
   stadium          | "Estádio"         | "stadium"          | 4380          | 1650
   lighthouse       | "Farol"           | "lighthouse"       | 5900          | 860
   fort             | "Forte"           | "fort"             | 5720          | 2130
-  hospital         | "Hospital"        | "hospital"         | 4450          | 3020
+  hospital         | "Santa Casa"      | "hospital"         | 4450          | 3020
   botanical_garden | "Jardim Botânico" | "botanical garden" | 3100          | 4570
   market           | "Mercado"         | "market"           | 3730          | 3480
   viewpoint        | "Mirante"         | "viewpoint"        | 1420          | 620

@@ -149,7 +149,7 @@ text {
   font-size: 135px;
 }
 
-@container (width < 30rem) {
+@container (width < 27rem) {
   text,
   .here-name {
     font-size: 170px;

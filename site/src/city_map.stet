@@ -1,5 +1,5 @@
 // The map: how far she'll walk, and the route of each line that gets there.
-import extra/zoomable { Zoomable }
+import extra/zoomable { Zoom, Zoomable }
 import ./card { Card }
 import ./city { Place, Stop, busy_stop }
 import ./line { Direction, Line }
@@ -14,11 +14,12 @@ import ./strands { centerline, strand, stretch_to }
 const drawing_pace = 45
 
 pub view CityMap(question: Question, card: Card, picked: Text?, on.place: Place) {
+  var zoom = Zoom.new()
   place = question.place
 
   <figure class="map">
     <div class="frame">
-      <Zoomable label="Map of Porto das Garças" most={4.0}>
+      <Zoomable label="Map of Porto das Garças" zoom={edit @zoom} most={4.0}>
         <div class="sheet">
           <svg
             viewBox="0 0 {map_width} {map_height}"
@@ -33,7 +34,7 @@ pub view CityMap(question: Question, card: Card, picked: Text?, on.place: Place)
             }
             <Stops place={place} exits={card.exits()}/>
           </svg>
-          <PlacePins chosen={place} on.place={on.place(value)}/>
+          <PlacePins chosen={place} is_magnified={@zoom.scale > 1.5} on.place={on.place(value)}/>
         </div>
       </Zoomable>
     </div>

@@ -108,6 +108,10 @@ small {
   font-size: 1.15rem;
 }
 
+strong {
+  white-space: nowrap;
+}
+
 .outcome {
   color: var(--muted-foreground);
 }

@@ -52,9 +52,14 @@
   translate: 0 -50%;
 }
 
-/* A phone's map has room for one name. */
-@container (width < 30rem) {
-  .pin[aria-pressed="false"] span {
+/* A phone's map has room for names only once it's zoomed in. */
+@container (width < 27rem) {
+  .pin span {
     display: none;
+  }
+
+  .magnified span {
+    display: block;
+    font-size: 6px;
   }
 }

@@ -6,10 +6,11 @@ import ./city { Place }
 pub const map_width = 6300
 pub const map_height = 5250
 
-pub view PlacePins(chosen: Place, on.place: Place) {
+pub view PlacePins(chosen: Place, is_magnified: Bool, on.place: Place) {
   for place in Place.all {
     <button
       class="plain pin"
+      class.magnified={is_magnified}
       data-place={place.name}
       aria-label="Go to {place.label}"
       aria-pressed={place == chosen}

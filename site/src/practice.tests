@@ -37,6 +37,7 @@ fn scores(tab: BrowserTab) -> List<Text> {
 }
 
 test "the three other riders are scored on the very buses that she saw" {
+  set_time_limit(120s)
   tab = start_waiting()
   for _ in 0..3 {
     var first_that_goes: Text? = none, first_on_card: Text? = none

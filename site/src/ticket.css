@@ -34,7 +34,11 @@ header p {
   margin: 0;
   display: grid;
   justify-items: center;
-  font-size: 1.85rem;
+  font-size: 1.8rem;
+}
+
+.crowded .exit li {
+  font-size: 1.2rem;
 }
 
 .exit small {
@@ -46,7 +50,7 @@ header p {
   display: flex;
   align-items: center;
   gap: 0.45rem;
-  margin-top: 0.3rem;
+  margin-bottom: 0.45rem;
 }
 
 .lookalikes {

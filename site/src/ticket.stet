@@ -11,14 +11,21 @@ import ./reach { Question }
 import ./sign { Sign, line_color }
 import ./words { decimal, distance }
 
+// A card with more lines than this has smaller signs, and leaves out the look-alikes.
+const roomy_size = 8
+
 pub view Ticket(question: Question, card: Card) {
-  <section class="ticket" aria-label="Your card">
+  is_crowded = card.flagged.size > roomy_size
+
+  <section class="ticket" class.crowded={is_crowded} aria-label="Your card">
     <header>
       <h2>{headline(card.flagged.size)}</h2>
       <p>{describe_trip(question)}</p>
     </header>
     for stop in card.exits() { <Exit question={question} card={card} stop={stop}/> }
-    <Lookalikes numbers={lookalikes(lines, question.day, card)}/>
+    if not is_crowded {
+      <Lookalikes numbers={lookalikes(lines, question.day, card)}/>
+    }
     if card.average().estimate() is some(estimate) { <Figures estimate={estimate}/> }
   </section>
 }
@@ -33,6 +40,13 @@ view Exit(question: Question, card: Card, stop: Stop) {
   meters = stop.meters_to(question.place)
 
   <div class="exit">
+    <p>
+      <Icon name={icons.footprints}/>
+      <span>
+        "Get off at " <strong>{stop.label}</strong>
+        " and walk {distance(meters)}, about {walking_minutes(meters)} min."
+      </span>
+    </p>
     <ul>
       for rank, ride in card.flagged if ride.stop == stop {
         <li>
@@ -41,13 +55,6 @@ view Exit(question: Question, card: Card, stop: Stop) {
         </li>
       }
     </ul>
-    <p>
-      <Icon name={icons.footprints}/>
-      <span>
-        "Get off at " <strong>{stop.label}</strong>
-        " and walk {distance(meters)}, about {walking_minutes(meters)} min."
-      </span>
-    </p>
   </div>
 }
 

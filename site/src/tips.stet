@@ -21,7 +21,7 @@ pub view Tips(question: Question, card: Card, on.cross: Direction, on.walk_farth
     </Tip>
   } else if card.flagged.is_empty() and walk_that_would_do(lines, question) is some(meters) {
     <Tip icon={icons.footprints}>
-      <p>"No bus from the square stops within {distance(question.walk_limit)} of it."</p>
+      <p>"On {question.day.plural}, no bus stops within {distance(question.walk_limit)} of it."</p>
       <button on.click={on.walk_farther(meters)}>"Walk up to {distance(meters)}"</button>
     </Tip>
   }
