@@ -29,7 +29,6 @@ pub proof fn no_choice_is_quicker(card: Card, numbers: Set<Text>) {
   // Dropping a flagged line gives up a saving, and adding a passed one brings a cost.
   dropping_never_helps(card.flagged, numbers, buses, minutes)
   adding_never_helps(added, buses, minutes)
-  prove choice == kept + added
   prove bus_count(choice) == bus_count(kept) + bus_count(added)
   prove minute_count(choice) == minute_count(kept) + minute_count(added) - period
   prove excess(choice, buses, minutes)

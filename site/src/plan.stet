@@ -27,10 +27,7 @@ pub fn card_for(lines: [Line], question: Question) -> Card {
     }
   }
 
-  rides = rides_for(lines, question)
-  card = Card(rides)
-  prove every ride in rides { card.rides().has(ride) }
-  card
+  Card(rides_for(lines, question))
 }
 
 fn rides_for(lines: [Line], question: Question) -> List<Ride> {

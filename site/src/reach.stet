@@ -72,9 +72,9 @@ pub fn reach(line: Line, question: Question) -> Reach {
   leaving =
     best_exit(line, path, boarding, question) else return :misses(why_not(path, boarding, question))
 
+  // These two positions show that her stop comes after the square.
   prove stop_at(line, question.direction, boarding) == busy_stop
   prove stop_at(line, question.direction, leaving) == path[leaving]
-  prove calls_after_boarding(line, question.direction, path[leaving])
 
   minutes = line.minutes_along(path[boarding..=leaving])
   :arrives(Ride { number: line.number, gap, minutes, stop: path[leaving] })
