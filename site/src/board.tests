@@ -59,3 +59,11 @@ test "picking a line again, or a new place, puts the line away" {
   tab.click("Go to Forte")
   expect tab.count(css(".details, .picked-ahead")) == 0
 }
+
+test "a circular line shows the day's gap, and marks her stop only after the square" {
+  tab = open_tab("/?to=fort&day=sunday&side=sea")
+  _ = ask_about(tab, "637C")
+  expect tab.texts(css(".details small")) == ["Local, circular, about every 60 min"]
+  expect tab.texts(css(".details li"))[0] == "Baluarte"
+  expect tab.count(css(".details mark")) == 1 and tab.count(css(".details li:last-child mark")) == 1
+}

@@ -29,3 +29,18 @@ test "the circle is her walking limit, round the place that she picked on the ma
   circle = ["cx", "cy", "r"].map(name => tab.attribute(css(".walking-range"), name) else "")
   expect circle == ["2280", "3430", "650"]
 }
+
+test "the walk is drawn from her stop to the place's pin" {
+  tab = open_tab("/?to=fort&day=weekday")
+  ends = ["x1", "y1", "x2", "y2"].map(name => tab.attribute(css("line.walk"), name) else "")
+  expect ends == ["5450", "2300", "5720", "2130"]
+
+  // The map is 6,300 m wide and 5,250 m high.
+  expect tab.count(css(".pin[data-place=fort][style*='left: 90.7%'][style*='top: 40.5%']")) == 1
+}
+
+test "a picked line's number is drawn at the end that it's heading for" {
+  tab = open_tab("/?side=hills")
+  tab.click(css(".tile", text: "875A"))
+  expect tab.attribute(css(".map .terminus"), "transform") == "translate(550 2600)"
+}

@@ -67,3 +67,13 @@ test "her ticks start over with a new question" {
   tab.type("How far will you walk?", "100")
   expect tab.count(css(".ladder")) == 0
 }
+
+test "only the fastest means all the lines that tie for it" {
+  // Three lines take 16 minutes, and between them send 344 buses in 3,600 minutes.
+  expect open_tab("/?to=zoo&day=weekday").texts(css(".habits strong"))[0] == "26.5 min"
+}
+
+test "a line that leaves the total as it is gets no arrow" {
+  fast = Ride { number: "1", gap: 10, minutes: 10, stop: :orla }
+  expect running_total([fast, Ride { ..fast, number: "2", minutes: 20 }], 1) == "= 20.0"
+}

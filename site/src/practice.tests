@@ -24,11 +24,14 @@ fn start_waiting() -> BrowserTab {
 
 fn coming(tab: BrowserTab) -> Text { tab.texts(css(".arrival strong"))[0] }
 
+fn minutes_waited(tab: BrowserTab) -> F64 {
+  tab.texts(css(".arrival"))[0].words().list()[1].to_float() else panic("no time is shown")
+}
+
 // The score of someone who boards the bus that's here, which has to be one that gets there.
 fn score_on_boarding(tab: BrowserTab) -> Text {
-  waited = tab.texts(css(".arrival"))[0].words().list()[1].to_float() else panic("no time is shown")
   ride = ride_minutes(coming(tab)) else panic("this bus doesn't get there")
-  "{coming(tab)}: {(waited + F64(ride)).to_fixed(1)} min"
+  "{coming(tab)}: {(minutes_waited(tab) + F64(ride)).to_fixed(1)} min"
 }
 
 fn scores(tab: BrowserTab) -> List<Text> {
@@ -95,4 +98,32 @@ test "leaving partway and coming back starts a new wait" {
   tab.click("Try it at the stop")
   expect tab.is_focused("Let it pass") and scores(tab) == []
   expect tab.texts(css(".reminder .sign")) == flagged
+}
+
+test "the drawing shows the bus's terminus, the time on the clock and the parts of her trip" {
+  tab = start_waiting()
+  while coming(tab) != "875X" { tab.click("Skip to the next that gets there") }
+  expect tab.texts(css(".bus .terminus")) == ["COQUEIROS"]
+
+  waited = minutes_waited(tab)
+  degrees = (waited * 6.0 + 0.01).floor().to_fixed(0)
+  expect tab.count(css(".hand[style*='rotate: {degrees}deg']")) == 1
+
+  tab.click("Flag it down")
+  wait_bar = tab.bounding_box(css(".scores li:first-child .wait"))
+  ride_bar = tab.bounding_box(css(".scores li:first-child .ride"))
+  waiting_share = wait_bar.width / (wait_bar.width + ride_bar.width)
+  expect (waiting_share - waited / (waited + 9.0)).abs() < 0.02
+}
+
+test "on a Sunday, only Sunday's lines come" {
+  set_time_limit(120s)
+  tab = open_tab("/?day=sunday")
+  resting = tab.texts(css(".tile[data-standing=resting]"))
+  expect resting.has("875X")
+  tab.click("Try it at the stop")
+  for _ in 0..20 {
+    expect not resting.has(coming(tab))
+    tab.click("Let it pass")
+  }
 }
