@@ -1,7 +1,8 @@
 // Puts the two rules together, to answer a rider's question about a whole network.
 import ./card { Card }
 import ./line { Direction, Line }
-import ./reach { Miss, Question, Ride, is_true_ride, qualifies, reach }
+import ./reach { Miss, Question, Ride, reach }
+import ./reach_rule { is_true_ride, qualifies }
 
 // What to do when a line's bus comes.
 pub type Verdict = flag_down(Ride) | too_slow(Ride) | misses(Miss)

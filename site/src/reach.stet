@@ -1,8 +1,9 @@
 // The first rule: a line qualifies only if it reaches her stop after the boarding point, in that
-// direction and on that day.
+// direction and on that day. reach_rule.stet defines the terms that the claims use.
 import ./city { Place, Stop, busy_stop }
 import ./geometry { walking_minutes }
 import ./line { Day, Direction, Gap, Line }
+import ./reach_rule { is_true_ride, qualifies, stop_at, strands_her }
 
 pub const shortest_walk = 100
 pub const longest_walk = 1000
@@ -27,44 +28,12 @@ pub fn Question.accepts(self, stop: Stop) -> Bool {
   meters <= @walk_limit and meters < busy_stop.meters_to(@place)
 }
 
-// The stop that a bus comes to `step` stops into its run. This doesn't use `Line.path_toward`, so
-// that a slip there can't hide in the claims too.
-spec fn stop_at(line: Line, direction: Direction, step: Int) -> Stop {
-  require 0 <= step < line.path.size
-
-  line.path[if direction == :sea { step } else { line.path.size - 1 - step }]
-}
-
-// Whether she can board at the square and get off at `stop` later in the same run.
-pub spec fn calls_after_boarding(line: Line, direction: Direction, stop: Stop) -> Bool {
-  not line.skipped.has(stop) and any later in 0..line.path.size {
-    stop_at(line, direction, later) == stop
-      and any earlier in 0..later { stop_at(line, direction, earlier) == busy_stop }
-  }
-}
-
-// Whether `ride` is one that she can really take on `line`, and one that she asked for.
-pub spec fn is_true_ride(ride: Ride, line: Line, question: Question) -> Bool {
-  ride.number == line.number
-    and line.gap_on(question.day) == some(ride.gap)
-    and calls_after_boarding(line, question.direction, ride.stop)
-    and ride.stop.meters_to(question.place) <= question.walk_limit
-}
-
-pub spec fn qualifies(line: Line, question: Question) -> Bool {
-  line.gap_on(question.day) is not none and any stop: Stop {
-    calls_after_boarding(line, question.direction, stop) and question.accepts(stop)
-  }
-}
-
 pub fn reach(line: Line, question: Question) -> Reach {
   claim (result is :arrives(_)) == qualifies(line, question)
   claim if result is :arrives(ride) { is_true_ride(ride, line, question) }
 
-  // No bus leaves her with more walking than if she'd never boarded.
-  claim if result is :arrives(ride) {
-    ride.stop.meters_to(question.place) < busy_stop.meters_to(question.place)
-  }
+  // No bus leaves her with more walking than she agreed to, or than if she'd never boarded.
+  claim if result is :arrives(ride) { not strands_her(ride.stop, question) }
 
   gap = line.gap_on(question.day) else return :misses(:not_today)
   path = line.path_toward(question.direction)
