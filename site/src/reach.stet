@@ -38,6 +38,7 @@ pub fn reach(line: Line, question: Question) -> Reach {
   gap = line.gap_on(question.day) else return :misses(:not_today)
   path = line.path_toward(question.direction)
   boarding = path.find(busy_stop) else return :misses(:nowhere_near)
+  if line.skipped.has(busy_stop) { return :misses(:drives_past(busy_stop)) }
   leaving =
     best_exit(line, path, boarding, question) else return :misses(why_not(path, boarding, question))
 

@@ -29,6 +29,16 @@ test "a stop that the bus drives past doesn't count" {
   expect reach(Line { ..avenue, skipped: [:orla] }, to_the_beach) == :misses(:drives_past(:orla))
 }
 
+test "a bus that drives past the square can't be boarded" {
+  expect reach(Line { ..avenue, skipped: [:relogio] }, to_the_beach)
+    == :misses(:drives_past(:relogio))
+}
+
+test "a line that never comes to the square doesn't qualify" {
+  expect reach(line_along([:paineiras, :orla]), to_the_beach) == :misses(:nowhere_near)
+  expect reach(line_along([]), to_the_beach) == :misses(:nowhere_near)
+}
+
 test "a walk of exactly her limit will do, and one meter more won't" {
   expect reach(avenue, Question { ..to_the_beach, walk_limit: 332 }) is :arrives(_)
   expect reach(avenue, Question { ..to_the_beach, walk_limit: 331 }) == :misses(:nowhere_near)

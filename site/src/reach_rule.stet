@@ -45,10 +45,12 @@ pub spec fn stop_at(line: Line, direction: Direction, step: Int) -> Stop {
 
 // Whether she can board at the square and get off at `stop` later in the same run.
 spec fn calls_after_boarding(line: Line, direction: Direction, stop: Stop) -> Bool {
-  not line.skipped.has(stop) and any later in 0..line.path.size {
-    stop_at(line, direction, later) == stop
-      and any earlier in 0..later { stop_at(line, direction, earlier) == busy_stop }
-  }
+  not line.skipped.has(busy_stop)
+    and not line.skipped.has(stop)
+    and any later in 0..line.path.size {
+      stop_at(line, direction, later) == stop
+        and any earlier in 0..later { stop_at(line, direction, earlier) == busy_stop }
+    }
 }
 
 pub spec fn qualifies(line: Line, question: Question) -> Bool {
