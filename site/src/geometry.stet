@@ -3,7 +3,7 @@
 // The city fits in a square this many meters wide.
 pub const city_size = 6400
 
-const walking_meters_a_minute = 75
+pub const walking_meters_a_minute = 75
 
 pub type Coordinate = Int where 0 <= it <= city_size
 

@@ -1,11 +1,12 @@
 // A bus line: where it goes, on which days, and how long it takes.
 import ./city { Stop }
 import ./geometry { meters_between }
+import ./reach_rule { riding_time }
 
 // Buses are counted over this many minutes. Every gap divides it, so that the sums are exact.
 pub const period = 3600
 
-const minutes_at_a_stop = 1
+pub const minutes_at_a_stop = 1
 
 pub table Day | label: Str | plural: Str {
   weekday     | "Weekday"  | "weekdays"
@@ -82,9 +83,12 @@ pub fn Line.terminus(self, direction: Direction) -> Stop {
 // How long the bus takes from the first stop of `stretch` to the last.
 pub fn Line.minutes_along(self, stretch: [Stop]) -> Int {
   claim result >= 0
+  claim result == riding_time(self, stretch)
 
   var minutes = 0
   for i in 1..stretch.size {
+    invariant minutes == riding_time(self, stretch[..min(i, stretch.size)])
+
     meters = meters_between(stretch[i - 1].point(), stretch[i].point())
     minutes += meters.ceil_div(@service.meters_a_minute)
     if not @skipped.has(stretch[i]) { minutes += minutes_at_a_stop }

@@ -3,7 +3,9 @@
 import ./city { Place, Stop, busy_stop }
 import ./geometry { walking_minutes }
 import ./line { Day, Direction, Gap, Line }
-import ./reach_rule { is_true_ride, qualifies, stop_at, strands_her }
+import ./reach_rule {
+  is_best_exit, is_exit, is_true_ride, qualifies, stop_at, strands_her, time_to_door,
+}
 
 pub const shortest_walk = 100
 pub const longest_walk = 1000
@@ -35,6 +37,9 @@ pub fn reach(line: Line, question: Question) -> Reach {
   // No bus leaves her with more walking than she agreed to, or than if she'd never boarded.
   claim if result is :arrives(ride) { not strands_her(ride.stop, question) }
 
+  // A ride that took no time would win its place on every card.
+  claim if result is :arrives(ride) { ride.minutes > 0 }
+
   gap = line.gap_on(question.day) else return :misses(:not_today)
   path = line.path_toward(question.direction)
   boarding = path.find(busy_stop) else return :misses(:nowhere_near)
@@ -58,12 +63,25 @@ fn can_get_off(line: Line, stop: Stop, question: Question) -> Bool {
 // her to the door soonest, so she isn't carried round a loop to save a few steps.
 fn best_exit(line: Line, path: [Stop], boarding: Size, question: Question) -> Int? {
   claim match result {
-    some(found) => boarding < found < path.size and can_get_off(line, path[found], question)
-    none => every later in boarding + 1..path.size { not can_get_off(line, path[later], question) }
+    some(found) => is_best_exit(line, path, boarding, found, question)
+    none => every later in boarding + 1..path.size { not is_exit(line, path[later], question) }
   }
 
   var best: Int? = none, soonest = 0
   for position in boarding + 1..path.size {
+    invariant if best is some(found) {
+      boarding < found < min(position, path.size)
+        and is_exit(line, path[found], question)
+        and soonest == time_to_door(line, path, boarding, found, question.place)
+    }
+
+    invariant every other in boarding + 1..min(position, path.size) {
+      if is_exit(line, path[other], question) {
+        best is some(found)
+          and (soonest, found) <= (time_to_door(line, path, boarding, other, question.place), other)
+      }
+    }
+
     stop = path[position]
     if not can_get_off(line, stop, question) { continue }
     riding = line.minutes_along(path[boarding..=position])

@@ -67,6 +67,13 @@ test "she gets off wherever gets her to the door soonest" {
   expect reach(coast, far) is :arrives(Ride { stop: :coqueiros, .. })
 }
 
+test "if two stops get her to the door together, she gets off at the first" {
+  // The walk takes 13 minutes from Palmeiras. Bosque is 6 minutes on, and the walk from it takes 7.
+  question = Question { ..to_the_beach, place: :hospital, walk_limit: 1000 }
+  expect reach(line_along([:relogio, :palmeiras, :bosque]), question)
+    is :arrives(Ride { stop: :palmeiras, .. })
+}
+
 test "a bus that only takes her farther away doesn't qualify" {
   question = Question { ..to_the_beach, place: :theater, walk_limit: 1000 }
   expect (busy_stop.meters_to(:theater), Stop.paineiras.meters_to(:theater)) == (924, 962)

@@ -4,8 +4,8 @@
 // can't hide in the claims too. The one function that it shares is `meters_between`, whose own
 // claims allow just one answer.
 import ./city { Place, Stop, busy_stop }
-import ./geometry { Point, meters_between }
-import ./line { Day, Direction, Gap, Line }
+import ./geometry { Point, meters_between, walking_meters_a_minute }
+import ./line { Day, Direction, Gap, Line, minutes_at_a_stop }
 import ./reach { Question, Ride }
 
 // This is none if the line doesn't run on `day`.
@@ -59,10 +59,88 @@ pub spec fn qualifies(line: Line, question: Question) -> Bool {
   }
 }
 
-// Whether `ride` is one that she can really take on `line`, and one that she asked for.
+// The stops in the order that a bus comes to them.
+pub spec fn run_of(line: Line, direction: Direction) -> [Stop] {
+  claim result.size == line.path.size
+  claim every step in 0..result.size { result[step] == stop_at(line, direction, step) }
+
+  if direction == :hills { line.path.reversed() } else { line.path }
+}
+
+// The drive from one stop to the next, and the time spent at the second unless it's skipped.
+spec fn leg_minutes(line: Line, from: Stop, to: Stop) -> Int {
+  meters = meters_between(Point { x: from.x, y: from.y }, Point { x: to.x, y: to.y })
+  standing = if line.skipped.has(to) { 0 } else { minutes_at_a_stop }
+  meters.ceil_div(line.service.meters_a_minute) + standing
+}
+
+// The time that a bus takes from the first stop of `stretch` to the last.
+pub spec fn riding_time(line: Line, stretch: [Stop]) -> Int {
+  claim result >= 0
+
+  if stretch.size < 2 { return 0 }
+  last = stretch.size - 1
+  riding_time(line, stretch[..last]) + leg_minutes(line, stretch[last - 1], stretch[last])
+}
+
+// The time from boarding at `run[boarding]` to reaching the door by way of `run[leaving]`.
+pub spec fn time_to_door(
+  line: Line,
+  run: [Stop],
+  boarding: Int,
+  leaving: Int,
+  place: Place,
+) -> Int {
+  require 0 <= boarding < leaving < run.size
+
+  riding_time(line, run[boarding..=leaving])
+    + walk_from(run[leaving], place).ceil_div(walking_meters_a_minute)
+}
+
+pub spec fn is_exit(line: Line, stop: Stop, question: Question) -> Bool {
+  is_her_stop(stop, question) and not line.skipped.has(stop)
+}
+
+// Of the stops at which she could get off, `run[leaving]` gets her to the door soonest. In a tie,
+// it's the first.
+pub spec fn is_best_exit(
+  line: Line,
+  run: [Stop],
+  boarding: Int,
+  leaving: Int,
+  question: Question,
+) -> Bool {
+  if not (0 <= boarding < leaving < run.size) { return false }
+  soonest = time_to_door(line, run, boarding, leaving, question.place)
+  is_exit(line, run[leaving], question) and every other in boarding + 1..run.size {
+    if is_exit(line, run[other], question) {
+      (soonest, leaving) <= (time_to_door(line, run, boarding, other, question.place), other)
+    }
+  }
+}
+
+// Whether `ride` is the run from the square to her best exit, and takes as long as that does.
+pub spec fn is_timed_to_best_exit(ride: Ride, line: Line, question: Question) -> Bool {
+  run = run_of(line, question.direction)
+  boarding = run.find(busy_stop) else return false
+  any leaving in 0..run.size {
+    is_best_exit(line, run, boarding, leaving, question)
+      and ride.stop == run[leaving]
+      and ride.minutes == riding_time(line, run[boarding..=leaving])
+  }
+}
+
+// Whether `ride` is the one that she'd really take on `line`.
 pub spec fn is_true_ride(ride: Ride, line: Line, question: Question) -> Bool {
   ride.number == line.number
     and gap_for(line, question.day) == some(ride.gap)
     and calls_after_boarding(line, question.direction, ride.stop)
     and is_her_stop(ride.stop, question)
+    and is_timed_to_best_exit(ride, line, question)
+}
+
+// The definition leaves nothing open, so a claim that a ride is true fixes all of it.
+pub proof fn a_line_has_one_true_ride(a: Ride, b: Ride, line: Line, question: Question) {
+  require is_true_ride(a, line, question) and is_true_ride(b, line, question)
+  claim a == b
 }
