@@ -36,6 +36,15 @@ pub proof fn no_choice_is_quicker(card: Card, numbers: Set<Text>) {
   prove excess(choice, buses, minutes) >= -period * buses
 }
 
+// The same, for a choice that's given as a list of the card's rides, in any order.
+pub proof fn no_selection_is_quicker(card: Card, choice: [Ride]) {
+  require every ride in choice { (card.flagged + card.passed).has(ride) }
+  require choice.all_distinct(ride => ride.number)
+  claim not is_quicker(choice, card.flagged)
+
+  selecting_never_helps(choice, card.flagged, bus_count(card.flagged), minute_count(card.flagged))
+}
+
 // How far `rides` are above the cutoff `minutes / buses`, added up over their buses, times `buses`.
 spec fn excess(rides: [Ride], buses: Int, minutes: Int) -> Int {
   (minute_count(rides) - period) * buses - bus_count(rides) * minutes
@@ -57,4 +66,36 @@ proof fn adding_never_helps(rides: [Ride], buses: Int, minutes: Int) {
   claim excess(rides, buses, minutes) >= 0
 
   if rides.size > 0 { adding_never_helps(rides[..rides.size - 1], buses, minutes) }
+}
+
+// `savers` has every ride in `choice` that's below the cutoff, and no ride that isn't.
+proof fn selecting_never_helps(choice: [Ride], savers: [Ride], buses: Int, minutes: Int) {
+  require every ride in savers { ride.minutes * buses < minutes }
+  require every ride in choice { savers.has(ride) or ride.minutes * buses >= minutes }
+  require choice.all_distinct(ride => ride.number)
+  claim excess(choice, buses, minutes) >= excess(savers, buses, minutes)
+  decreases choice.size
+
+  if choice.last() is some(last) {
+    spec rest = choice[..choice.size - 1]
+    excess_without(choice, choice.size - 1, buses, minutes)
+    prove choice.without(choice.size - 1) == rest
+    if savers.find(last) is some(index) {
+      excess_without(savers, index, buses, minutes)
+      selecting_never_helps(rest, savers.without(index), buses, minutes)
+    } else {
+      selecting_never_helps(rest, savers, buses, minutes)
+    }
+  } else {
+    dropping_never_helps(savers, Set<Text>(), buses, minutes)
+  }
+}
+
+proof fn excess_without(rides: [Ride], index: Int, buses: Int, minutes: Int) {
+  require 0 <= index < rides.size
+
+  spec ride = rides[index]
+  claim excess(rides, buses, minutes)
+    == excess(rides.without(index), buses, minutes)
+      + period / ride.gap * (ride.minutes * buses - minutes)
 }

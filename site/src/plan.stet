@@ -2,7 +2,7 @@
 import ./card { Card }
 import ./line { Direction, Line }
 import ./reach { Miss, Question, Ride, reach }
-import ./reach_rule { is_true_ride, qualifies }
+import ./reach_rule { is_true_ride, qualifies, strands_her }
 
 // What to do when a line's bus comes.
 pub type Verdict = flag_down(Ride) | too_slow(Ride) | misses(Miss)
@@ -15,32 +15,39 @@ pub fn Verdict.ride(self) -> Ride? {
   }
 }
 
+// Whether `rides` are those of the lines that qualify, with each line counted just once.
+pub spec fn are_true_rides(rides: [Ride], lines: [Line], question: Question) -> Bool {
+  qualifying = lines.filter(line => qualifies(line, question))
+  (every ride in rides {
+    any line in lines { is_true_ride(ride, line, question) }
+  })
+    and (every line in lines {
+      if qualifies(line, question) {
+        any ride in rides { is_true_ride(ride, line, question) }
+      }
+    })
+    and is_permutation(rides.map(ride => ride.number), qualifying.map(line => line.number))
+}
+
 pub fn card_for(lines: [Line], question: Question) -> Card {
   // She's never told to flag down a bus that won't take her there.
   claim every ride in result.flagged {
     any line in lines { is_true_ride(ride, line, question) }
   }
 
-  // No line that qualifies is overlooked.
-  claim every line in lines {
-    if qualifies(line, question) {
-      any ride in result.rides() { is_true_ride(ride, line, question) }
-    }
-  }
+  // The lines that she lets pass are held to the same rule, and no line is overlooked.
+  claim are_true_rides(result.flagged + result.passed, lines, question)
+  claim every ride in result.flagged + result.passed { not strands_her(ride.stop, question) }
+
+  // She's told that no bus will do only when that's so.
+  claim result.flagged.is_empty() == every line in lines { not qualifies(line, question) }
 
   Card(rides_for(lines, question))
 }
 
 fn rides_for(lines: [Line], question: Question) -> List<Ride> {
-  claim every ride in result {
-    any line in lines { is_true_ride(ride, line, question) }
-  }
-
-  claim every line in lines {
-    if qualifies(line, question) {
-      any ride in result { is_true_ride(ride, line, question) }
-    }
-  }
+  claim are_true_rides(result, lines, question)
+  claim every ride in result { not strands_her(ride.stop, question) }
 
   var rides = List<Ride>()
   for line in lines {

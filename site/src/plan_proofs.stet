@@ -1,0 +1,40 @@
+// What the two rules promise together, in terms of the lines themselves. Each card here is any that
+// keeps the claims of `card_for`.
+import ./average { is_quicker }
+import ./card { Card }
+import ./card_proofs { no_selection_is_quicker }
+import ./line { Line }
+import ./plan { are_true_rides }
+import ./reach { Question, Ride }
+import ./reach_rule { a_line_has_one_true_ride, is_true_ride, qualifies }
+
+// Let her pick any lines that get there, with their real gaps and ride times. She won't beat the
+// card.
+pub proof fn no_lines_are_quicker(lines: [Line], question: Question, card: Card, choice: [Ride]) {
+  require are_true_rides(card.flagged + card.passed, lines, question)
+  require every ride in choice {
+    any line in lines { is_true_ride(ride, line, question) }
+  }
+
+  require choice.all_distinct(ride => ride.number)
+  claim not is_quicker(choice, card.flagged)
+
+  prove every ride in choice { (card.flagged + card.passed).has(ride) } by {
+    has_every_true_ride(card.flagged + card.passed, lines, question, ride)
+  }
+
+  no_selection_is_quicker(card, choice)
+}
+
+proof fn has_every_true_ride(rides: [Ride], lines: [Line], question: Question, ride: Ride) {
+  require are_true_rides(rides, lines, question)
+  require any line in lines { is_true_ride(ride, line, question) }
+  claim rides.has(ride)
+
+  if lines.first_where(line => is_true_ride(ride, line, question)) is some(line) {
+    prove qualifies(line, question)
+    if rides.first_where(other => is_true_ride(other, line, question)) is some(other) {
+      a_line_has_one_true_ride(ride, other, line, question)
+    }
+  }
+}
