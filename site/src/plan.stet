@@ -1,4 +1,5 @@
 // Puts the two rules together, to answer a rider's question about a whole network.
+import ./average { is_quicker }
 import ./card { Card }
 import ./line { Direction, Line }
 import ./reach { Miss, Question, Ride, reach }
@@ -59,6 +60,13 @@ fn rides_for(lines: [Line], question: Question) -> List<Ride> {
 
 // `card` has to be the one for `question`.
 pub fn verdict(line: Line, question: Question, card: Card) -> Verdict {
+  spec is_on_card = any ride in card.flagged { ride.number == line.number }
+  claim match result {
+    :flag_down(ride) => is_true_ride(ride, line, question) and is_on_card
+    :too_slow(ride) => is_true_ride(ride, line, question) and not is_on_card
+    :misses(_) => not qualifies(line, question)
+  }
+
   match reach(line, question) {
     :arrives(ride) if card.flags(line.number) => :flag_down(ride)
     :arrives(ride) => :too_slow(ride)
@@ -68,6 +76,15 @@ pub fn verdict(line: Line, question: Question, card: Card) -> Verdict {
 
 // The side of the avenue with the lower expected total. In a tie, she stays where she is.
 pub fn quicker_direction(lines: [Line], question: Question) -> Direction {
+  spec here = card_for(lines, question).flagged
+  spec other_side = if question.direction == :hills { Direction.sea } else { :hills }
+  spec there = card_for(lines, Question { ..question, direction: other_side }).flagged
+  claim result == if is_quicker(there, here) { other_side } else { question.direction }
+
+  // She's never left on a side with no bus while the other has one.
+  claim if result == question.direction and here.is_empty() { there.is_empty() }
+  claim if result != question.direction { not there.is_empty() }
+
   across = Question { ..question, direction: question.direction.opposite() }
   is_worth_crossing =
     card_for(lines, across).average().is_below(card_for(lines, question).average())

@@ -1,5 +1,5 @@
 import ./city { Place }
-import ./line { Day }
+import ./line { Day, Gaps }
 import ./network { line_numbered, lines }
 
 const to_the_beach = Question { place: :beach, walk_limit: 500, day: :weekday, direction: :sea }
@@ -17,6 +17,16 @@ test "each line gets its own verdict" {
   expect verdict(line_numbered("875A"), to_the_beach, card) is :flag_down(_)
   expect verdict(line_numbered("857P"), to_the_beach, card) is :too_slow(_)
   expect verdict(line_numbered("875C"), to_the_beach, card) == :misses(:already_been(:coqueiros))
+}
+
+test "she crosses the avenue for a quicker trip, but not for one that's only as quick" {
+  seaward = Line { number: "1", gaps: Gaps { weekday: 10 }, path: [:relogio, :orla] }
+  hillward = Line { ..seaward, number: "2", path: [:orla, :relogio] }
+  question = Question { ..to_the_beach, direction: each(Direction.all) }
+  expect quicker_direction([seaward, hillward], question) == question.direction
+  expect quicker_direction([], question) == question.direction
+  expect quicker_direction([seaward, Line { ..hillward, service: :express }], question) == :hills
+  expect quicker_direction([seaward], question) == :sea
 }
 
 test "being willing to walk farther never makes the expected total worse" {

@@ -1,10 +1,10 @@
 // What the two rules promise together, in terms of the lines themselves. Each card here is any that
 // keeps the claims of `card_for`.
-import ./average { is_quicker }
+import ./average { bus_count, is_quicker, minute_count }
 import ./card { Card }
 import ./card_proofs { no_selection_is_quicker }
 import ./line { Line }
-import ./plan { are_true_rides }
+import ./plan { are_true_rides, verdict }
 import ./reach { Question, Ride }
 import ./reach_rule { a_line_has_one_true_ride, is_true_ride, qualifies }
 
@@ -24,6 +24,23 @@ pub proof fn no_lines_are_quicker(lines: [Line], question: Question, card: Card,
   }
 
   no_selection_is_quicker(card, choice)
+}
+
+// She's told to flag a bus down just when its ride beats the total that she can expect if she
+// waits. A card knows its lines by their numbers, so network.tests checks that no two share one.
+pub proof fn verdicts_follow_the_cutoff(lines: [Line], question: Question, card: Card, line: Line) {
+  require are_true_rides(card.flagged + card.passed, lines, question)
+  require lines.has(line) and lines.all_distinct(it => it.number)
+
+  spec buses = bus_count(card.flagged)
+  spec minutes = minute_count(card.flagged)
+  claim if verdict(line, question, card) returns :flag_down(ride) {
+    card.flagged.has(ride) and ride.minutes * buses < minutes
+  }
+
+  claim if verdict(line, question, card) returns :too_slow(ride) {
+    card.passed.has(ride) and ride.minutes * buses >= minutes
+  }
 }
 
 proof fn has_every_true_ride(rides: [Ride], lines: [Line], question: Question, ride: Ride) {
