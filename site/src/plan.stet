@@ -3,7 +3,7 @@ import ./average { is_quicker }
 import ./card { Card }
 import ./line { Direction, Line }
 import ./reach { Miss, Question, Ride, reach }
-import ./reach_rule { is_true_ride, qualifies, strands_her }
+import ./reach_rule { is_true_reason, is_true_ride, qualifies, strands_her }
 
 // What to do when a line's bus comes.
 pub type Verdict = flag_down(Ride) | too_slow(Ride) | misses(Miss)
@@ -64,7 +64,7 @@ pub fn verdict(line: Line, question: Question, card: Card) -> Verdict {
   claim match result {
     :flag_down(ride) => is_true_ride(ride, line, question) and is_on_card
     :too_slow(ride) => is_true_ride(ride, line, question) and not is_on_card
-    :misses(_) => not qualifies(line, question)
+    :misses(miss) => not qualifies(line, question) and is_true_reason(miss, line, question)
   }
 
   match reach(line, question) {

@@ -4,7 +4,8 @@ import ./city { Place, Stop, busy_stop }
 import ./geometry { walking_minutes }
 import ./line { Day, Direction, Gap, Line }
 import ./reach_rule {
-  is_best_exit, is_exit, is_true_ride, qualifies, stop_at, strands_her, time_to_door,
+  is_best_exit, is_exit, is_true_reason, is_true_ride, qualifies, stop_at, strands_her,
+  time_to_door,
 }
 
 pub const shortest_walk = 100
@@ -33,6 +34,7 @@ pub fn Question.accepts(self, stop: Stop) -> Bool {
 pub fn reach(line: Line, question: Question) -> Reach {
   claim (result is :arrives(_)) == qualifies(line, question)
   claim if result is :arrives(ride) { is_true_ride(ride, line, question) }
+  claim if result is :misses(miss) { is_true_reason(miss, line, question) }
 
   // No bus leaves her with more walking than she agreed to, or than if she'd never boarded.
   claim if result is :arrives(ride) { not strands_her(ride.stop, question) }

@@ -6,7 +6,7 @@
 import ./city { Place, Stop, busy_stop }
 import ./geometry { Point, meters_between, walking_meters_a_minute }
 import ./line { Day, Direction, Gap, Line, minutes_at_a_stop }
-import ./reach { Question, Ride }
+import ./reach { Miss, Question, Ride }
 
 // This is none if the line doesn't run on `day`.
 pub spec fn gap_for(line: Line, day: Day) -> Gap? {
@@ -143,4 +143,19 @@ pub spec fn is_true_ride(ride: Ride, line: Line, question: Question) -> Bool {
 pub proof fn a_line_has_one_true_ride(a: Ride, b: Ride, line: Line, question: Question) {
   require is_true_ride(a, line, question) and is_true_ride(b, line, question)
   claim a == b
+}
+
+// Whether `miss` is true of a line that doesn't qualify. She's given it as the reason.
+pub spec fn is_true_reason(miss: Miss, line: Line, question: Question) -> Bool {
+  if gap_for(line, question.day) is none { return miss == :not_today }
+  run = run_of(line, question.direction)
+  boarding = run.find(busy_stop) else return miss == :nowhere_near
+  if line.skipped.has(busy_stop) { return miss == :drives_past(busy_stop) }
+  (behind, ahead) = (run[..boarding], run[boarding..])
+  match miss {
+    :not_today => false
+    :drives_past(stop) => is_her_stop(stop, question) and ahead.has(stop) and line.skipped.has(stop)
+    :already_been(stop) => is_her_stop(stop, question) and behind.has(stop) and not ahead.has(stop)
+    :nowhere_near => every stop in run { not is_her_stop(stop, question) }
+  }
 }
