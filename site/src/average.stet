@@ -49,9 +49,21 @@ pub fn Average.is_below(self, other: Average) -> Bool {
 // This is none if there's no bus to wait for. The ride is what's left of the total, so that the
 // figures add up after they've been rounded.
 pub fn Average.estimate(self) -> Estimate? {
+  claim (result is none) == (@buses == 0)
+  claim if result is some(shown) and @buses > 0 and @minutes >= 0 {
+    is_nearest_tenth(shown.wait, period, @buses)
+      and is_nearest_tenth(shown.total, @minutes, @buses)
+      and shown.wait + shown.ride == shown.total
+  }
+
   if @buses == 0 { return none }
   (wait, total) = (nearest_tenths(period, @buses), nearest_tenths(@minutes, @buses))
   Estimate { wait, ride: total - wait, total }
+}
+
+// Whether `tenths` is within half a tenth of `minutes / buses`. An exact half goes up.
+spec fn is_nearest_tenth(tenths: Int, minutes: Int, buses: Int) -> Bool {
+  (2 * tenths - 1) * buses <= 20 * minutes < (2 * tenths + 1) * buses
 }
 
 fn nearest_tenths(minutes: Int, buses: Int) -> Int { (20 * minutes + buses) / (2 * buses) }

@@ -9,6 +9,14 @@ pub type Card { pub readonly flagged: List<Ride>, pub readonly passed: List<Ride
   // The card's own expected total is the cutoff. A line is on it just when its ride is shorter.
   claim every ride in @flagged { ride.minutes * bus_count(@flagged) < minute_count(@flagged) }
   claim every ride in @passed { ride.minutes * bus_count(@flagged) >= minute_count(@flagged) }
+  // The chart and the habits rely on the fastest coming first.
+  claim is_fastest_first(@flagged) and is_fastest_first(@passed)
+
+spec fn is_fastest_first(rides: [Ride]) -> Bool {
+  every later in 0..rides.size {
+    every earlier in 0..later { rides[earlier].minutes <= rides[later].minutes }
+  }
+}
 
 // Takes the lines from the fastest to the slowest, for as long as each beats waiting for those that
 // came before it.
@@ -34,14 +42,29 @@ pub fn Card.new(rides: [Ride]) -> Card {
 }
 
 // All the lines that get there, fastest first.
-pub fn Card.rides(self) -> List<Ride> { @flagged + @passed }
+pub fn Card.rides(self) -> List<Ride> {
+  claim is_permutation(result, @flagged + @passed) and is_fastest_first(result)
 
-pub fn Card.average(self) -> Average { Average.of(@flagged) }
+  @flagged + @passed
+}
+
+pub fn Card.average(self) -> Average {
+  claim result.buses == bus_count(@flagged) and result.minutes == minute_count(@flagged)
+
+  Average.of(@flagged)
+}
 
 pub fn Card.flags(self, number: Str) -> Bool { @flagged.any(ride => ride.number == number) }
 
 // The stops at which the flagged lines let her off, beginning with the fastest line's.
 pub fn Card.exits(self) -> List<Stop> {
+  // The card is drawn and copied a stop at a time, so each line has to come under just one of
+  // these.
+  claim every ride in @flagged { result.count_of(ride.stop) == 1 }
+  claim every stop in result {
+    any ride in @flagged { ride.stop == stop }
+  }
+
   var stops = List<Stop>()
   for ride in @flagged {
     if not stops.has(ride.stop) { stops.push(ride.stop) }

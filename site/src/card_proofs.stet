@@ -10,6 +10,24 @@ pub proof fn every_flagged_line_helps(card: Card, index: Int) {
   claim is_quicker(card.flagged, card.flagged.without(index))
 }
 
+// Taken from the fastest down, each lowers the total as it joins those before it.
+pub proof fn every_line_helps_as_it_joins(card: Card, index: Int) {
+  require 0 <= index < card.flagged.size
+  claim is_quicker(card.flagged[..=index], card.flagged[..index])
+
+  // The earlier lines alone are no quicker than the whole card, and this ride beats even that.
+  spec earlier = card.flagged[..index]
+  spec ride = card.flagged[index]
+  spec buses = bus_count(card.flagged)
+  spec minutes = minute_count(card.flagged)
+  selecting_never_helps([], card.flagged[index..], buses, minutes)
+  prove buses == bus_count(earlier) + bus_count(card.flagged[index..])
+  prove minutes == minute_count(earlier) + minute_count(card.flagged[index..]) - period
+  prove minute_count(earlier) * buses >= bus_count(earlier) * minutes
+  prove buses > 0 and bus_count(earlier) >= 0 and ride.minutes * buses < minutes
+  prove ride.minutes * bus_count(earlier) < minute_count(earlier)
+}
+
 // No line that she lets pass would lower it.
 pub proof fn no_passed_line_helps(card: Card, index: Int) {
   require 0 <= index < card.passed.size
