@@ -1,11 +1,18 @@
 // What else is worth telling her, beyond the card.
 import ./card { Card }
-import ./line { Day, Line }
+import ./line { Day, Direction, Line }
 import ./plan { card_for, quicker_direction }
 import ./reach { Question, WalkLimit, longest_walk, walk_step }
+import ./reach_rule { gap_for, qualifies }
 
 // The lines that she'll see today and might mistake for one on her card, though they aren't on it.
 pub fn lookalikes(lines: [Line], day: Day, card: Card) -> List<Text> {
+  // She's never warned off a bus that she should take, or one that won't come.
+  claim every number in result {
+    (every ride in card.flagged { ride.number != number })
+      and any line in lines { line.number == number and gap_for(line, day) is not none }
+  }
+
   lines
     .filter(line => {
       line.gap_on(day) is not none
@@ -26,8 +33,24 @@ fn look_alike(a: Str, b: Str) -> Bool {
   differences == 1 or a.bytes.sorted() == b.bytes.sorted()
 }
 
+spec fn has_a_bus(lines: [Line], question: Question, walk_limit: WalkLimit) -> Bool {
+  any line in lines {
+    qualifies(line, Question { ..question, walk_limit, direction: :hills })
+      or qualifies(line, Question { ..question, walk_limit, direction: :sea })
+  }
+}
+
 // The shortest walk, beyond her limit, with which a bus from either side would get her there.
 pub fn walk_that_would_do(lines: [Line], question: Question) -> WalkLimit? {
+  claim if result is some(found) {
+    found > question.walk_limit and found % walk_step == 0 and has_a_bus(lines, question, found)
+  }
+
+  // No shorter step of the slider would do.
+  claim every shorter in question.walk_limit + 1..(result else longest_walk + 1) {
+    if shorter % walk_step == 0 { not has_a_bus(lines, question, shorter) }
+  }
+
   for meters in (question.walk_limit + 1).round_up(walk_step)..=longest_walk by walk_step {
     farther = Question { ..question, walk_limit: meters }
     best = Question { ..farther, direction: quicker_direction(lines, farther) }
