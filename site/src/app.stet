@@ -8,12 +8,15 @@ import ./ladder { Ladder }
 import ./line { Day, Direction }
 import ./network { lines }
 import ./plan { card_for, quicker_direction }
+import ./printer { BrowserPrinter, Printer }
 import ./question_form { QuestionForm }
 import ./reach { Question, WalkLimit }
 import ./ticket { Ticket }
 import ./ticket_actions { TicketActions }
 import ./tips { Tips }
 import ./today
+
+with Printer = BrowserPrinter {}
 
 // Until she chooses, the day is today and the side is whichever is quicker.
 view Page(

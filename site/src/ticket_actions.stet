@@ -4,6 +4,7 @@ import widgets/toasts
 import ./card { Card }
 import ./explain { card_as_text }
 import ./practice { Practice }
+import ./printer { Printer }
 import ./reach { Question }
 
 pub view TicketActions(question: Question, card: Card) {
@@ -16,7 +17,7 @@ pub view TicketActions(question: Question, card: Card) {
     <button class="ghost" on.click={copy_card(card_as_text(question, card))}>
       <Icon name={icons.copy_icon}/>"Copy"
     </button>
-    <button class="ghost" on.click={Window.print()}><Icon name={icons.printer}/>"Print"</button>
+    <button class="ghost" on.click={Printer.print()}><Icon name={icons.printer}/>"Print"</button>
   </div>
 
   // If the day turns while she's practicing, her wait starts over with the new day's buses.

@@ -1,0 +1,80 @@
+import test_tabs { BrowserTab, css, open_tab }
+
+with test_tabs
+
+// In CSS pixels, this is what's inside half-inch margins on both A4 and Letter paper.
+const sheet_width = 697
+const sheet_height = 960
+
+type FakePrinter {}
+
+FakePrinter is Printer {
+  fn print(self) {}
+}
+
+fn printed(address: Str) -> BrowserTab {
+  tab = open_tab(address)
+  tab.resize(sheet_width, sheet_height)
+  tab.set_printing(true)
+  tab
+}
+
+// The first line of a screen is its address.
+fn rows(tab: BrowserTab) -> List<Text> { tab.screen().lines()[1..].map(row => Text(row)) }
+
+test "Print opens the print dialog, once" with Printer = FakePrinter {} {
+  tab = open_tab("/?day=weekday")
+  expect Printer.print.calls.size == 0
+  tab.click("Print")
+  expect Printer.print.calls.size == 1
+}
+
+test "the printout is the whole card and nothing else" {
+  tab = open_tab("/?day=weekday")
+  tab.click(css(".tile", text: "857P"))
+  tab.click("Copy")
+  tab.click("Print")
+  tab.set_printing(true)
+  expect rows(tab) == [
+    "Flag down whichever comes first To Praia Grande on weekdays, on the side toward the sea",
+    "Get off at Orla and walk 332 m, about 5 min.",
+    "875X9 min ride",
+    "875A16 min ride",
+    "Get off at Coqueiros and walk 454 m, about 7 min.",
+    "875P16 min ride",
+    "857C20 min ride",
+    "857A21 min ride",
+    "Don’t be fooled by 857P 857X 875C 875M",
+    "Average wait",
+    "5.4 min",
+    "Average ride",
+    "17.2 min",
+    "Wait + ride",
+    "22.6 min",
+  ]
+}
+
+test "an empty card is printed without the suggestion under it" {
+  tab = printed("/?to=airport&day=weekday&side=hills")
+  expect rows(tab)
+    == ["No bus from here will do To Aeroporto on weekdays, on the side toward the hills"]
+  tab.set_printing(false)
+  expect tab.is_visible("Cross the avenue")
+}
+
+test "the cards with the most lines and the most stops fit on one sheet, with nothing overlapping" {
+  (place, day, size) =
+    each(("theater", "weekday", 34), ("library", "saturday", 32), ("hospital", "weekday", 17))
+  tab = printed("/?to={place}&walk=1000&day={day}")
+  expect tab.bounding_box(css("html")).height <= F64(sheet_height)
+  expect not tab.overflows_horizontally(css("html"))
+
+  card = tab.bounding_box(css(".ticket"))
+  signs = tab.bounding_boxes(css(".exit .sign"))
+  expect signs.size == size
+  for i, sign in signs {
+    expect card.x < sign.x and sign.x + sign.width < card.x + card.width
+    expect card.y < sign.y and sign.y + sign.height < card.y + card.height
+    expect not signs[..i].any(other => other.overlaps(sign))
+  }
+}
