@@ -1,6 +1,8 @@
 import ./city { Place }
 import ./line { Day, Gaps }
+import ./model { plain_answer, plain_side }
 import ./network { line_numbered, lines }
+import ./strands { stretch_to }
 
 const to_the_beach = Question { place: :beach, walk_limit: 500, day: :weekday, direction: :sea }
 
@@ -10,6 +12,34 @@ test "five of the eight lines that reach the beach are worth taking" {
   card = card_for(lines, to_the_beach)
   expect listed(card.flagged) == "875X:9 875A:16 875P:16 857C:20 857A:21"
   expect listed(card.passed) == "407M:28 637G:30 857P:36"
+}
+
+// The claims are about calls that return, so this also shows that each of these questions gets an
+// answer.
+test "every question that the form can ask gets a plain model's card and side" {
+  (place, day, direction) = (each(Place.all), each(Day.all), each(Direction.all))
+  for walk_limit in 100..=1000 by 50 {
+    question = Question { place, walk_limit, day, direction }
+    (card, expected) = (card_for(lines, question), plain_answer(question))
+    expect card.flagged == expected.flagged and card.passed == expected.passed
+    expect quicker_direction(lines, question) == plain_side(question)
+  }
+}
+
+test "the route that the map draws for a ride is the one that was timed" {
+  question = Question {
+    ..to_the_beach,
+    place: each(Place.all),
+    direction: each(Direction.all),
+    walk_limit: each(400, 1000),
+  }
+
+  for ride in card_for(lines, question).rides() {
+    line = line_numbered(ride.number)
+    route = stretch_to(line, question.direction, ride.stop)
+    expect route.first() == :relogio and route.last() == ride.stop
+    expect line.minutes_along(route) == ride.minutes
+  }
 }
 
 test "each line gets its own verdict" {
