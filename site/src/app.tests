@@ -1,4 +1,7 @@
-import test_tabs { BrowserTab, css, open_tab, wait }
+import test_tabs { BrowserTab, css, open_blank_tab, open_tab, wait }
+import ./city { Stop }
+import ./model { plain_answer, plain_side, plain_walk }
+import ./reach { Ride }
 
 with test_tabs
 
@@ -20,6 +23,69 @@ test "the card has the lines to flag down, where to get off, and how long it tak
   // Gaps of 40, 24, 36, 20 and 24 minutes give 90 + 150 + 100 + 180 + 150 = 670 buses in 3,600
   // minutes, and those buses' rides add up to 11,560 minutes.
   expect figures(tab) == ["5.4 min", "17.2 min", "22.6 min"]
+}
+
+fn numbers(rides: [Ride]) -> List<Text> { rides.map(ride => ride.number) }
+
+// Reads back each part of the page that says which bus to take, and compares it with the model.
+fn expect_answer(tab: BrowserTab, question: Question) {
+  answer = plain_answer(question)
+  (to_take, to_pass) = (numbers(answer.flagged), numbers(answer.passed))
+  expect pressed(tab) == [question.day.label, question.direction.label]
+  expect tab.texts(css(".tile[data-standing=flagged]")) == to_take.sorted()
+  expect tab.texts(css(".tile[data-standing=slow]")) == to_pass.sorted()
+  expect tab.texts(css(".ladder li:not(.slow) .sign")) == to_take
+  expect tab.texts(css(".ladder .slow .sign")) == to_pass
+  expect tab.count(css("polyline.flagged")) == to_take.size
+  expect tab.count(css("polyline.passed")) == to_pass.size
+
+  var exits = List<Stop>()
+  for ride in answer.flagged {
+    if not exits.has(ride.stop) { exits.push(ride.stop) }
+  }
+
+  expect tab.texts(css(".exit strong")) == exits.map(stop => Text(stop.label))
+  var message = List<Text>()
+  for i, stop in exits {
+    // The card's header is its first child.
+    group = ".exit:nth-child({i + 2})"
+    rides = answer.flagged.filter(ride => ride.stop == stop)
+    walk = "walk {plain_walk(stop, question.place).with_commas()} m"
+    expect tab.texts(css("{group} .sign")) == numbers(rides)
+    expect tab.texts(css("{group} small")) == rides.map(ride => "{ride.minutes} min ride")
+    expect tab.has_text(css("{group} p"), walk)
+    message.push("{numbers(rides).join(", ")}: get off at {stop.label} and {walk}.")
+  }
+
+  if answer.total is some(total) {
+    shown = figures(tab)[2].cut(' ').0.to_float() else panic("no total is shown")
+    expect (shown - total).abs() <= 0.05 + 1e-9
+    tab.click("Copy")
+    expect (tab.copied() else "").lines()[2..].join("\n") == message.join("\n")
+  } else {
+    expect figures(tab) == [] and tab.is_visible("No bus from here will do")
+  }
+}
+
+// The proofs stop at the views, so this checks that the page hands them her question, and shows
+// their answer.
+test "for each place, the page follows her choices and agrees with a plain model" {
+  set_time_limit(120s)
+  tab = open_tab("/")
+  for i, place in Place.all {
+    (day, walk_limit) = (Day.all[i % 3], [350, 500, 700, 1000][i % 4])
+    tab.click("Go to {place.label}")
+    tab.click(day.label)
+    tab.type("How far will you walk?", "{walk_limit}")
+
+    asked = Question { place, walk_limit, day, direction: :sea }
+    quicker = plain_side(asked)
+    expect_answer(tab, Question { ..asked, direction: quicker })
+
+    slower: Direction = if quicker == :sea { :hills } else { :sea }
+    tab.click(slower.label)
+    expect_answer(tab, Question { ..asked, direction: slower })
+  }
 }
 
 test "a shorter walk drops the lines that stop too far away" {
@@ -45,6 +111,21 @@ test "the day is today, even after midnight, until she chooses one" {
   wait(24h)
   expect pressed(tab)[0] == "Saturday"
   tab.click("Weekday")
+  wait(24h)
+  expect pressed(tab)[0] == "Weekday"
+}
+
+test "today is the day where she is, and the card changes with it" {
+  tab = open_blank_tab()
+  tab.set_time_zone("America/Sao_Paulo")
+  tab.visit("/")
+
+  // It's then one on Sunday morning in London, and ten on Saturday night in São Paulo.
+  wait(5 * 24h + 16h)
+  expect pressed(tab)[0] == "Saturday"
+  wait(2h + 2m)
+  expect pressed(tab)[0] == "Sunday"
+  expect flagged(tab) == ["9102", "857C", "857A", "7103", "875A"]
   wait(24h)
   expect pressed(tab)[0] == "Weekday"
 }
