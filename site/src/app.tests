@@ -27,6 +27,16 @@ test "the card has the lines to flag down, where to get off, and how long it tak
 
 fn numbers(rides: [Ride]) -> List<Text> { rides.map(ride => ride.number) }
 
+fn expect_advice(tab: BrowserTab, ride: Ride, advice: Str) {
+  tile = css(".tile", text: ride.number)
+  tab.click(tile)
+  expect tab.has_text(
+    css(".reason"),
+    "{advice} It reaches {ride.stop.label} in {ride.minutes} min,",
+  )
+  tab.click(tile)
+}
+
 // Reads back each part of the page that says which bus to take, and compares it with the model.
 fn expect_answer(tab: BrowserTab, question: Question) {
   answer = plain_answer(question)
@@ -38,6 +48,10 @@ fn expect_answer(tab: BrowserTab, question: Question) {
   expect tab.texts(css(".ladder .slow .sign")) == to_pass
   expect tab.count(css("polyline.flagged")) == to_take.size
   expect tab.count(css("polyline.passed")) == to_pass.size
+
+  // The lines on each side of the cutoff are the likeliest to get the wrong advice.
+  if answer.flagged.last() is some(ride) { expect_advice(tab, ride, "Flag it down.") }
+  if answer.passed.first() is some(ride) { expect_advice(tab, ride, "Not this one.") }
 
   var exits = List<Stop>()
   for ride in answer.flagged {

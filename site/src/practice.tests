@@ -73,6 +73,16 @@ test "flagging down the wrong bus gets a reason, and no score" {
   expect tab.is_focused("Wait again")
 }
 
+test "boarding a slow bus gets the reason for her own side, day and walk" {
+  // The card's five lines send 440 buses in 3,600 minutes, and their rides add up to 7,130 minutes.
+  // With a walk of 500 m, 637A would be on the card, and she'd stay on it until Sítio.
+  tab = open_tab("/?to=zoo&walk=700&day=saturday")
+  tab.click("Try it at the stop")
+  while coming(tab) != "637A" { tab.click("Skip to the next that gets there") }
+  tab.click("Flag it down")
+  expect tab.has_text(css(".result"), "It reaches Remo in 26 min, which doesn’t beat the 24.4 min")
+}
+
 test "skipping always moves on, to a bus that gets there" {
   tab = start_waiting()
   for _ in 0..5 {
@@ -114,6 +124,13 @@ test "the drawing shows the bus's terminus, the time on the clock and the parts 
   ride_bar = tab.bounding_box(css(".scores li:first-child .ride"))
   waiting_share = wait_bar.width / (wait_bar.width + ride_bar.width)
   expect (waiting_share - waited / (waited + 9.0)).abs() < 0.02
+}
+
+test "across the avenue, a bus shows the other end of its line" {
+  tab = open_tab("/?to=zoo&day=weekday")
+  tab.click("Try it at the stop")
+  while coming(tab) != "407P" { tab.click("Skip to the next that gets there") }
+  expect tab.texts(css(".bus .terminus")) == ["SÍTIO"]
 }
 
 test "on a Sunday, only Sunday's lines come" {
