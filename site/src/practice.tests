@@ -59,6 +59,7 @@ test "the three other riders are scored on the very buses that she saw" {
     own = score_on_boarding(tab)
     tab.click("Flag it down")
     expect scores(tab) == [own, own, first_on_card else "", first_that_goes else ""]
+    expect tab.has_text(css(".result"), "It reaches Orla in 9 min, which beats the 22.6 min")
     tab.click("Wait again")
   }
 }
