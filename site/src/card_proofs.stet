@@ -49,8 +49,8 @@ pub proof fn no_choice_is_quicker(card: Card, numbers: Set<Text>) {
   adding_never_helps(added, buses, minutes)
   prove bus_count(choice) == bus_count(kept) + bus_count(added)
   prove minute_count(choice) == minute_count(kept) + minute_count(added) - period
-  prove excess(choice, buses, minutes)
-    == excess(kept, buses, minutes) + excess(added, buses, minutes)
+
+  // The card's own excess is `-period * buses`, and to be quicker a choice would have to have less.
   prove excess(choice, buses, minutes) >= -period * buses
 }
 

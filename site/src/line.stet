@@ -87,8 +87,6 @@ pub fn Line.minutes_along(self, stretch: [Stop]) -> Int {
 
   var minutes = 0
   for i in 1..stretch.size {
-    invariant minutes == riding_time(self, stretch[..min(i, stretch.size)])
-
     meters = meters_between(stretch[i - 1].point(), stretch[i].point())
     minutes += meters.ceil_div(@service.meters_a_minute)
     if not @skipped.has(stretch[i]) { minutes += minutes_at_a_stop }

@@ -19,10 +19,6 @@ pub proof fn no_lines_are_quicker(lines: [Line], question: Question, card: Card,
   require choice.all_distinct(ride => ride.number)
   claim not is_quicker(choice, card.flagged)
 
-  prove every ride in choice { (card.flagged + card.passed).has(ride) } by {
-    has_every_true_ride(card.flagged + card.passed, lines, question, ride)
-  }
-
   no_selection_is_quicker(card, choice)
 }
 
@@ -40,18 +36,5 @@ pub proof fn verdicts_follow_the_cutoff(lines: [Line], question: Question, card:
 
   claim if verdict(line, question, card) returns :too_slow(ride) {
     card.passed.has(ride) and ride.minutes * buses >= minutes
-  }
-}
-
-proof fn has_every_true_ride(rides: [Ride], lines: [Line], question: Question, ride: Ride) {
-  require are_true_rides(rides, lines, question)
-  require any line in lines { is_true_ride(ride, line, question) }
-  claim rides.has(ride)
-
-  if lines.first_where(line => is_true_ride(ride, line, question)) is some(line) {
-    prove qualifies(line, question)
-    if rides.first_where(other => is_true_ride(other, line, question)) is some(other) {
-      a_line_has_one_true_ride(ride, other, line, question)
-    }
   }
 }
