@@ -8,6 +8,9 @@ import ./reach { Ride }
 
 pub spec fn bus_count(rides: [Ride]) -> Int { rides.sum(ride => period / ride.gap) }
 
+// The code and the claims both divide the period by a gap, so neither would notice a remainder.
+pub proof fn buses_are_counted_exactly(ride: Ride) { claim bus_count([ride]) * ride.gap == period }
+
 // The expected total of waiting and riding is `minute_count(rides) / bus_count(rides)`.
 pub spec fn minute_count(rides: [Ride]) -> Int {
   period + rides.sum(ride => period / ride.gap * ride.minutes)

@@ -2,7 +2,7 @@
 //
 // It reads the lines and the city's tables for itself, so that a slip in one of the code's helpers
 // can't hide in the claims too. The one function that it shares is `meters_between`, whose own
-// claims allow just one answer.
+// claims allow just one answer. The speeds and the time at a stop are data, as the lines are.
 import ./city { Place, Stop, busy_stop }
 import ./geometry { Point, meters_between, walking_meters_a_minute }
 import ./line { Day, Direction, Gap, Line, minutes_at_a_stop }
