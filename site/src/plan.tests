@@ -78,3 +78,11 @@ test "every place can be reached on every day, with a walk of 500 m" {
     }
   }
 }
+
+test "a bus that reaches a stop on her card as quickly as one that's on it isn't too slow" {
+  // Both take 4 minutes to Matriz, which is 791 m from the market. 9120 goes on to closer stops.
+  question = Question { ..to_the_beach, place: :market, walk_limit: 800 }
+  card = card_for(lines, question)
+  expect verdict(line_numbered(each("407P", "9120")), question, card)
+    is :flag_down(Ride { stop: :matriz, minutes: 4, .. })
+}
