@@ -6,14 +6,14 @@ import ./card_proofs { no_selection_is_quicker }
 import ./line { Line }
 import ./plan { are_true_rides, verdict }
 import ./reach { Question, Ride }
-import ./reach_rule { a_line_has_one_true_ride, is_true_ride, qualifies }
+import ./reach_rule { a_line_has_one_true_ride, is_possible_ride, is_true_ride, qualifies }
 
-// Let her pick any lines that get there, with their real gaps and ride times. She won't beat the
-// card.
+// Let her pick any lines that get there, and get off each at any stop that will do. She won't beat
+// the card.
 pub proof fn no_lines_are_quicker(lines: [Line], question: Question, card: Card, choice: [Ride]) {
   require are_true_rides(card.flagged + card.passed, lines, question)
   require every ride in choice {
-    any line in lines { is_true_ride(ride, line, question) }
+    any line in lines { is_possible_ride(ride, line, question) }
   }
 
   require choice.all_distinct(ride => ride.number)

@@ -139,6 +139,28 @@ pub spec fn is_true_ride(ride: Ride, line: Line, question: Question) -> Bool {
     and is_timed_to_best_exit(ride, line, question)
 }
 
+// Whether she could take `ride` on `line`, by getting off at any stop that will do. This doesn't
+// depend on which of them the page would choose.
+pub spec fn is_possible_ride(ride: Ride, line: Line, question: Question) -> Bool {
+  run = run_of(line, question.direction)
+  boarding = run.find(busy_stop) else return false
+  ride.number == line.number
+    and gap_for(line, question.day) == some(ride.gap)
+    and not line.skipped.has(busy_stop)
+    and any leaving in boarding + 1..run.size {
+      is_exit(line, run[leaving], question)
+        and ride.stop == run[leaving]
+        and ride.minutes == riding_time(line, run[boarding..=leaving])
+    }
+}
+
+// A line is weighed at its best, so it never loses its place on the card by going on to other
+// stops.
+pub proof fn no_possible_ride_is_shorter(ride: Ride, other: Ride, line: Line, question: Question) {
+  require is_true_ride(ride, line, question) and is_possible_ride(other, line, question)
+  claim ride.minutes <= other.minutes
+}
+
 // The definition leaves nothing open, so a claim that a ride is true fixes all of it.
 pub proof fn a_line_has_one_true_ride(a: Ride, b: Ride, line: Line, question: Question) {
   require is_true_ride(a, line, question) and is_true_ride(b, line, question)
