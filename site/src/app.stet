@@ -89,7 +89,7 @@ view Method() {
       "Buses are taken to come at random, so the average wait for one line is its whole gap. Each line that you add shortens the wait, but may lengthen the ride. Lines join the card from the fastest down, for as long as the total falls."
     </p>
     <p>
-      "Walks are measured in a straight line, and aren’t part of the total. The city and its buses are made up."
+      "You get off at the first stop that’s within your walk. Walks are measured in a straight line, and aren’t part of the total. The city and its buses are made up."
     </p>
   </section>
 }

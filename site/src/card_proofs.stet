@@ -54,9 +54,18 @@ pub proof fn no_choice_is_quicker(card: Card, numbers: Set<Text>) {
   prove excess(choice, buses, minutes) >= -period * buses
 }
 
-// The same, for a choice that's given as a list of the card's rides, in any order.
+// Whether `rides` has one on the same line as `ride` that takes no longer.
+pub spec fn is_matched_in(ride: Ride, rides: [Ride]) -> Bool {
+  any own in rides { is_no_slower(own, ride) }
+}
+
+spec fn is_no_slower(own: Ride, ride: Ride) -> Bool {
+  own.number == ride.number and own.gap == ride.gap and own.minutes <= ride.minutes
+}
+
+// The same, for a list of rides on the card's lines, in any order, which may go on to later stops.
 pub proof fn no_selection_is_quicker(card: Card, choice: [Ride]) {
-  require every ride in choice { (card.flagged + card.passed).has(ride) }
+  require every ride in choice { is_matched_in(ride, card.flagged + card.passed) }
   require choice.all_distinct(ride => ride.number)
   claim not is_quicker(choice, card.flagged)
 
@@ -86,11 +95,14 @@ proof fn adding_never_helps(rides: [Ride], buses: Int, minutes: Int) {
   if rides.size > 0 { adding_never_helps(rides[..rides.size - 1], buses, minutes) }
 }
 
-// `savers` has every ride in `choice` that's below the cutoff, and no ride that isn't.
+// `savers` has a match for every ride in `choice` that's below the cutoff, and no ride that isn't.
 proof fn selecting_never_helps(choice: [Ride], savers: [Ride], buses: Int, minutes: Int) {
   require every ride in savers { ride.minutes * buses < minutes }
-  require every ride in choice { savers.has(ride) or ride.minutes * buses >= minutes }
-  require choice.all_distinct(ride => ride.number)
+  require every ride in choice {
+    is_matched_in(ride, savers) or ride.minutes * buses >= minutes
+  }
+
+  require choice.all_distinct(ride => ride.number) and buses >= 0
   claim excess(choice, buses, minutes) >= excess(savers, buses, minutes)
   decreases choice.size
 
@@ -98,7 +110,7 @@ proof fn selecting_never_helps(choice: [Ride], savers: [Ride], buses: Int, minut
     spec rest = choice[..choice.size - 1]
     excess_without(choice, choice.size - 1, buses, minutes)
     prove choice.without(choice.size - 1) == rest
-    if savers.find(last) is some(index) {
+    if savers.find_where(own => is_no_slower(own, last)) is some(index) {
       excess_without(savers, index, buses, minutes)
       selecting_never_helps(rest, savers.without(index), buses, minutes)
     } else {

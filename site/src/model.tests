@@ -45,7 +45,7 @@ fn total_of(rides: [Ride]) -> F64 {
   weighted / rate
 }
 
-// Follows the bus to the end of its run, with a clock that starts when she boards.
+// Follows the bus until a stop will do, with a clock that starts when she boards.
 fn plain_ride(line: Line, question: Question) -> Ride? {
   gap = try [line.gaps.weekday, line.gaps.saturday, line.gaps.sunday][Int(question.day)]
   speed = match line.service {
@@ -58,7 +58,7 @@ fn plain_ride(line: Line, question: Question) -> Ride? {
   if question.direction == :hills { run.reverse() }
   while run[0] != :relogio { run.remove(0) }
 
-  var clock = 0, at = Stop.relogio, exits = List<(Int, Ride)>()
+  var clock = 0, at = Stop.relogio
   for stop in run[1..] {
     clock += rounded_up(F64(meters(stop.x - at.x, stop.y - at.y)) / speed)
     at = stop
@@ -66,10 +66,9 @@ fn plain_ride(line: Line, question: Question) -> Ride? {
     clock += 1
     walk = plain_walk(stop, question.place)
     if walk <= question.walk_limit and walk < plain_walk(:relogio, question.place) {
-      ride = Ride { number: line.number, gap, minutes: clock, stop }
-      exits.push((clock + rounded_up(F64(walk) / 75.0), ride))
+      return Ride { number: line.number, gap, minutes: clock, stop }
     }
   }
 
-  (try exits.sorted_by(exit => exit.0).first()).1
+  none
 }

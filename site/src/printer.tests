@@ -64,7 +64,7 @@ test "an empty card is printed without the suggestion under it" {
 
 test "the cards with the most lines and the most stops fit on one sheet, with nothing overlapping" {
   (place, day, size) =
-    each(("theater", "weekday", 34), ("library", "saturday", 32), ("hospital", "weekday", 17))
+    each(("theater", "weekday", 34), ("library", "saturday", 32), ("theater", "saturday", 32))
   tab = printed("/?to={place}&walk=1000&day={day}")
   expect tab.bounding_box(css("html")).height <= F64(sheet_height)
   expect not tab.overflows_horizontally(css("html"))

@@ -1,11 +1,9 @@
 // The first rule: a line qualifies only if it reaches her stop after the boarding point, in that
 // direction and on that day. reach_rule.stet defines the terms that the claims use.
 import ./city { Place, Stop, busy_stop }
-import ./geometry { walking_minutes }
 import ./line { Day, Direction, Gap, Line }
 import ./reach_rule {
-  is_best_exit, is_exit, is_true_reason, is_true_ride, qualifies, stop_at, strands_her,
-  time_to_door,
+  is_exit, is_first_exit, is_true_reason, is_true_ride, qualifies, stop_at, strands_her,
 }
 
 pub const shortest_walk = 100
@@ -46,8 +44,8 @@ pub fn reach(line: Line, question: Question) -> Reach {
   path = line.path_toward(question.direction)
   boarding = path.find(busy_stop) else return :misses(:nowhere_near)
   if line.skipped.has(busy_stop) { return :misses(:drives_past(busy_stop)) }
-  leaving =
-    best_exit(line, path, boarding, question) else return :misses(why_not(path, boarding, question))
+  leaving = first_exit(line, path, boarding, question)
+    else return :misses(why_not(path, boarding, question))
 
   // These two positions show that her stop comes after the square.
   prove stop_at(line, question.direction, boarding) == busy_stop
@@ -57,41 +55,20 @@ pub fn reach(line: Line, question: Question) -> Reach {
   :arrives(Ride { number: line.number, gap, minutes, stop: path[leaving] })
 }
 
-fn can_get_off(line: Line, stop: Stop, question: Question) -> Bool {
-  question.accepts(stop) and not line.skipped.has(stop)
-}
-
-// The position in `path` at which to get off. Of the stops that will do, it's the one that gets
-// her to the door soonest, so she isn't carried round a loop to save a few steps.
-fn best_exit(line: Line, path: [Stop], boarding: Size, question: Question) -> Int? {
+// The position in `path` at which to get off. The total is of waiting and riding, so it's the first
+// stop that will do. Riding on to a closer one would make the line look slower than it is.
+fn first_exit(line: Line, path: [Stop], boarding: Size, question: Question) -> Int? {
   claim match result {
-    some(found) => is_best_exit(line, path, boarding, found, question)
+    some(found) => is_first_exit(line, path, boarding, found, question)
     none => every later in boarding + 1..path.size { not is_exit(line, path[later], question) }
   }
 
-  var best: Int? = none, soonest = 0
   for position in boarding + 1..path.size {
-    invariant if best is some(found) {
-      boarding < found < min(position, path.size)
-        and is_exit(line, path[found], question)
-        and soonest == time_to_door(line, path, boarding, found, question.place)
-    }
-
-    invariant every other in boarding + 1..min(position, path.size) {
-      if is_exit(line, path[other], question) {
-        best is some(found)
-          and (soonest, found) <= (time_to_door(line, path, boarding, other, question.place), other)
-      }
-    }
-
     stop = path[position]
-    if not can_get_off(line, stop, question) { continue }
-    riding = line.minutes_along(path[boarding..=position])
-    to_the_door = riding + walking_minutes(stop.meters_to(question.place))
-    if best is none or to_the_door < soonest { (best, soonest) = (position, to_the_door) }
+    if question.accepts(stop) and not line.skipped.has(stop) { return position }
   }
 
-  best
+  none
 }
 
 // Explains a line that runs today, but has no stop ahead at which she can get off.

@@ -56,20 +56,20 @@ test "a circular line's terminus counts, though it was also the first stop" {
   expect reach(circle, to_the_beach) is :arrives(Ride { minutes: 16, stop: :orla, .. })
 }
 
-test "she gets off wherever gets her to the door soonest" {
+test "she gets off at the first stop that will do, even if a later one is closer" {
+  // Paineiras is 922 m from the beach, and comes 4 minutes before Orla.
+  expect reach(avenue, Question { ..to_the_beach, walk_limit: 900 })
+    is :arrives(Ride { stop: :orla, minutes: 16, .. })
   far = Question { ..to_the_beach, walk_limit: 1000 }
+  expect reach(avenue, far) is :arrives(Ride { stop: :paineiras, minutes: 12, .. })
+  expect reach(Line { ..avenue, skipped: [:paineiras] }, far) is :arrives(Ride { stop: :orla, .. })
 
-  // Paineiras comes 4 minutes before Orla, but the walk from it is 8 minutes longer.
-  expect reach(avenue, far) is :arrives(Ride { stop: :orla, .. })
-
-  // Orla comes 4 minutes after Coqueiros, and the walk from it is only 2 minutes shorter.
+  // Saúde is 946 m from it, and comes before Coqueiros and Orla.
   coast = line_along([:relogio, :rosario, :bosque, :saude, :coqueiros, :orla])
-  expect reach(coast, far) is :arrives(Ride { stop: :coqueiros, .. })
-}
+  expect reach(coast, far) is :arrives(Ride { stop: :saude, .. })
 
-test "if two stops get her to the door together, she gets off at the first" {
-  // The walk takes 13 minutes from Palmeiras. Bosque is 6 minutes on, and the walk from it takes 7.
-  question = Question { ..to_the_beach, place: :hospital, walk_limit: 1000 }
+  // Palmeiras is 958 m from the hospital, and Bosque is 489 m.
+  question = Question { ..far, place: :hospital }
   expect reach(line_along([:relogio, :palmeiras, :bosque]), question)
     is :arrives(Ride { stop: :palmeiras, .. })
 }

@@ -4,7 +4,7 @@
 // can't hide in the claims too. The one function that it shares is `meters_between`, whose own
 // claims allow just one answer. The speeds and the time at a stop are data, as the lines are.
 import ./city { Place, Stop, busy_stop }
-import ./geometry { Point, meters_between, walking_meters_a_minute }
+import ./geometry { Point, meters_between }
 import ./line { Day, Direction, Gap, Line, minutes_at_a_stop }
 import ./reach { Miss, Question, Ride }
 
@@ -83,48 +83,29 @@ pub spec fn riding_time(line: Line, stretch: [Stop]) -> Int {
   riding_time(line, stretch[..last]) + leg_minutes(line, stretch[last - 1], stretch[last])
 }
 
-// The time from boarding at `run[boarding]` to reaching the door by way of `run[leaving]`.
-pub spec fn time_to_door(
-  line: Line,
-  run: [Stop],
-  boarding: Int,
-  leaving: Int,
-  place: Place,
-) -> Int {
-  require 0 <= boarding < leaving < run.size
-
-  riding_time(line, run[boarding..=leaving])
-    + walk_from(run[leaving], place).ceil_div(walking_meters_a_minute)
-}
-
 pub spec fn is_exit(line: Line, stop: Stop, question: Question) -> Bool {
   is_her_stop(stop, question) and not line.skipped.has(stop)
 }
 
-// Of the stops at which she could get off, `run[leaving]` gets her to the door soonest. In a tie,
-// it's the first.
-pub spec fn is_best_exit(
+// Whether `run[leaving]` is the first stop after `run[boarding]` at which she could get off.
+pub spec fn is_first_exit(
   line: Line,
   run: [Stop],
   boarding: Int,
   leaving: Int,
   question: Question,
 ) -> Bool {
-  if not (0 <= boarding < leaving < run.size) { return false }
-  soonest = time_to_door(line, run, boarding, leaving, question.place)
-  is_exit(line, run[leaving], question) and every other in boarding + 1..run.size {
-    if is_exit(line, run[other], question) {
-      (soonest, leaving) <= (time_to_door(line, run, boarding, other, question.place), other)
-    }
-  }
+  0 <= boarding < leaving < run.size
+    and is_exit(line, run[leaving], question)
+    and every earlier in boarding + 1..leaving { not is_exit(line, run[earlier], question) }
 }
 
-// Whether `ride` is the run from the square to her best exit, and takes as long as that does.
-pub spec fn is_timed_to_best_exit(ride: Ride, line: Line, question: Question) -> Bool {
+// Whether `ride` is the run from the square to her first exit, and takes as long as that does.
+pub spec fn is_timed_to_first_exit(ride: Ride, line: Line, question: Question) -> Bool {
   run = run_of(line, question.direction)
   boarding = run.find(busy_stop) else return false
   any leaving in 0..run.size {
-    is_best_exit(line, run, boarding, leaving, question)
+    is_first_exit(line, run, boarding, leaving, question)
       and ride.stop == run[leaving]
       and ride.minutes == riding_time(line, run[boarding..=leaving])
   }
@@ -136,7 +117,7 @@ pub spec fn is_true_ride(ride: Ride, line: Line, question: Question) -> Bool {
     and gap_for(line, question.day) == some(ride.gap)
     and calls_after_boarding(line, question.direction, ride.stop)
     and is_her_stop(ride.stop, question)
-    and is_timed_to_best_exit(ride, line, question)
+    and is_timed_to_first_exit(ride, line, question)
 }
 
 // Whether she could take `ride` on `line`, by getting off at any stop that will do. This doesn't
@@ -158,7 +139,25 @@ pub spec fn is_possible_ride(ride: Ride, line: Line, question: Question) -> Bool
 // stops.
 pub proof fn no_possible_ride_is_shorter(ride: Ride, other: Ride, line: Line, question: Question) {
   require is_true_ride(ride, line, question) and is_possible_ride(other, line, question)
-  claim ride.minutes <= other.minutes
+  claim is_possible_ride(ride, line, question) and ride.minutes <= other.minutes
+
+  spec run = run_of(line, question.direction)
+  spec boarding = run.find(busy_stop) else 0
+  prove every later in boarding + 1..run.size {
+    every first in boarding + 1..=later {
+      riding_time(line, run[boarding..=first]) <= riding_time(line, run[boarding..=later])
+    }
+  } by {
+    riding_on_takes_longer(line, run[boarding..=later])
+  }
+}
+
+proof fn riding_on_takes_longer(line: Line, stretch: [Stop]) {
+  claim every size in 0..=stretch.size {
+    riding_time(line, stretch[..size]) <= riding_time(line, stretch)
+  }
+
+  if stretch.size > 0 { riding_on_takes_longer(line, stretch[..stretch.size - 1]) }
 }
 
 // The definition leaves nothing open, so a claim that a ride is true fixes all of it.
