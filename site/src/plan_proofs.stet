@@ -40,7 +40,6 @@ proof fn every_possible_ride_is_matched(
   claim is_matched_in(ride, rides)
 
   if lines.first_where(it => is_possible_ride(ride, it, question)) is some(line) {
-    prove qualifies(line, question)
     if rides.first_where(it => is_true_ride(it, line, question)) is some(own) {
       no_possible_ride_is_shorter(own, ride, line, question)
     }

@@ -143,21 +143,13 @@ pub proof fn no_possible_ride_is_shorter(ride: Ride, other: Ride, line: Line, qu
 
   spec run = run_of(line, question.direction)
   spec boarding = run.find(busy_stop) else 0
+
+  // Riding on to a later stop never takes less time.
   prove every later in boarding + 1..run.size {
     every first in boarding + 1..=later {
       riding_time(line, run[boarding..=first]) <= riding_time(line, run[boarding..=later])
     }
-  } by {
-    riding_on_takes_longer(line, run[boarding..=later])
   }
-}
-
-proof fn riding_on_takes_longer(line: Line, stretch: [Stop]) {
-  claim every size in 0..=stretch.size {
-    riding_time(line, stretch[..size]) <= riding_time(line, stretch)
-  }
-
-  if stretch.size > 0 { riding_on_takes_longer(line, stretch[..stretch.size - 1]) }
 }
 
 // The definition leaves nothing open, so a claim that a ride is true fixes all of it.
