@@ -77,3 +77,11 @@ test "a line that leaves the total as it is gets no arrow" {
   fast = Ride { number: "1", gap: 10, minutes: 10, stop: :orla }
   expect running_total([fast, Ride { ..fast, number: "2", minutes: 20 }], 1) == "= 20.0"
 }
+
+test "a ride that only just beats waiting is shorter than the figure that she's given" {
+  // The card takes 5.022 minutes, and nine of its lines take 5.
+  tab = open_tab("/?to=theater&walk=850&day=weekday")
+  expect tab.texts(css(".ladder > p strong, .heads b")) == ["5.03 min", "5.03"]
+  tab.click(css(".tile", text: "290P"))
+  expect tab.has_text(css(".reason"), "in 5 min, which beats the 5.03 min")
+}
