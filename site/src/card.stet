@@ -54,6 +54,27 @@ pub fn Card.average(self) -> Average {
   Average.of(@flagged)
 }
 
+// The figure that she's told to compare a ride with, in hundredths of a minute. It's none if the
+// card is empty.
+pub fn Card.cutoff(self) -> Int? {
+  spec buses = bus_count(@flagged)
+  spec minutes = minute_count(@flagged)
+  claim (result is none) == @flagged.is_empty()
+
+  // If she goes by this figure, she takes just the lines that are on the card.
+  claim if result is some(shown) and minutes >= 0 {
+    (every ride in @flagged { 100 * ride.minutes < shown })
+      and every ride in @passed { 100 * ride.minutes >= shown }
+  }
+
+  // It's within half a tenth of the expected total.
+  claim if result is some(shown) and minutes >= 0 {
+    (shown - 5) * buses <= 100 * minutes < (shown + 5) * buses
+  }
+
+  10 * (try @average().estimate()).total
+}
+
 pub fn Card.flags(self, number: Str) -> Bool { @flagged.any(ride => ride.number == number) }
 
 // The stops at which the flagged lines let her off, beginning with the fastest line's.

@@ -3,7 +3,7 @@ import ./card { Card }
 import ./city { busy_stop }
 import ./plan { Verdict }
 import ./reach { Question, Ride }
-import ./words { decimal, distance }
+import ./words { distance, fine_decimal }
 
 // Why a line got its verdict.
 pub fn explain(verdict: Verdict, question: Question, card: Card) -> Text {
@@ -36,6 +36,6 @@ pub fn card_as_text(question: Question, card: Card) -> Text {
 fn arrival(ride: Ride) -> Text { "It reaches {ride.stop.label} in {ride.minutes} min" }
 
 fn waiting_on(card: Card) -> Text {
-  estimate = card.average().estimate() else panic("a line gets there, but the card is empty")
-  "{decimal(estimate.total)} min that you can expect if you wait"
+  cutoff = card.cutoff() else panic("a line gets there, but the card is empty")
+  "{fine_decimal(cutoff)} min that you can expect if you wait"
 }

@@ -4,17 +4,17 @@ import ./card { Card }
 import ./habit { Habit }
 import ./reach { Ride }
 import ./sign { Sign, line_color }
-import ./words { decimal, percent }
+import ./words { decimal, fine_decimal, percent }
 
 // The card mustn't be empty. Her ticks are for this card alone, so give the view a key.
 pub view Ladder(card: Card) {
   var ticked = numbers_of(card.flagged)
   live rides = card.rides()
   live chosen = Average.of(@rides.filter(ride => @ticked.has(ride.number)))
-  live cutoff = total_of(card.flagged)
+  live cutoff = card.cutoff() else panic("the card is empty")
 
-  // The chart is as wide as this many tenths of a minute.
-  live scale = max(@cutoff, 10 * @rides[@rides.size - 1].minutes) * 21 / 20
+  // The chart is as wide as this many hundredths of a minute.
+  live scale = max(@cutoff, 100 * @rides[@rides.size - 1].minutes) * 21 / 20
 
   fn toggle(number: Str) {
     if @ticked.has(number) { @ticked.swap_remove(number) } else { @ticked.add(number) }
@@ -23,12 +23,12 @@ pub view Ladder(card: Card) {
   <section class="part ladder" style.--cutoff="{percent(@cutoff, @scale)}%">
     <h2>"When does a slow bus beat waiting?"</h2>
     <p>
-      "If you let a bus go, you can expect another " <strong>"{decimal(@cutoff)} min"</strong>
+      "If you let a bus go, you can expect another " <strong>"{fine_decimal(@cutoff)} min"</strong>
       " of waiting and riding, however long you’ve stood there. So take any bus whose ride is shorter than that."
     </p>
     <div class="heads" aria-hidden="true">
       <span>"Line"</span>
-      <span class="track"><b>{decimal(@cutoff)}</b></span>
+      <span class="track"><b>{fine_decimal(@cutoff)}</b></span>
       <span>"Total as each joins"</span>
     </div>
     <ol>
@@ -47,7 +47,7 @@ pub view Ladder(card: Card) {
             <small>"{ride.minutes} min ride, about every {ride.gap} min"</small>
             <div
               class="bar"
-              style.width="{percent(10 * ride.minutes, @scale)}%"
+              style.width="{percent(100 * ride.minutes, @scale)}%"
               style.background-color={
                 if rank < card.flagged.size { line_color(rank) } else { "#9a937f" }
               }
