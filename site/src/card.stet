@@ -72,7 +72,12 @@ pub fn Card.cutoff(self) -> Int? {
     (shown - 5) * buses <= 100 * minutes < (shown + 5) * buses
   }
 
-  10 * (try @average().estimate()).total
+  average = @average()
+  tenths = (try average.estimate()).total
+  if @flagged.all(ride => 10 * ride.minutes < tenths) { return 10 * tenths }
+
+  // The total is so close above a ride that rounding to a tenth would make them look equal.
+  (100 * average.minutes).ceil_div(average.buses)
 }
 
 pub fn Card.flags(self, number: Str) -> Bool { @flagged.any(ride => ride.number == number) }
