@@ -159,6 +159,15 @@ test "a new destination puts her on the quicker side" {
   expect flagged(tab) == ["407P", "637P", "875P", "5011"]
 }
 
+test "picking the place that she's already going to keeps her side, and the line that she picked" {
+  tab = open_tab("/?day=weekday")
+  tab.click("To the hills")
+  tab.click(css(".tile", text: "875C"))
+  tab.click("Go to Praia Grande")
+  expect pressed(tab) == ["Weekday", "To the hills"]
+  expect flagged(tab) == ["637C", "875C"] and tab.count(css(".details")) == 1
+}
+
 test "the address keeps the whole question" {
   tab = open_tab("/")
   tab.type("Where to?", "Forte (fort)")
