@@ -168,6 +168,22 @@ test "picking the place that she's already going to keeps her side, and the line
   expect flagged(tab) == ["637C", "875C"] and tab.count(css(".details")) == 1
 }
 
+test "choosing again what's already chosen never changes her answer" {
+  side = each(Direction.all)
+  tab = open_tab("/?to=fort&walk=650&day=saturday&side={side.name}")
+  tab.click(css(".tile", text: "637C"))
+  tab.click("Take 637C")
+  before = tab.screen()
+
+  tab.type("Where to?", "Forte (fort)")
+  tab.type("How far will you walk?", "650")
+  expect tab.screen() == before
+  for chosen in ["Go to Forte", "Saturday", side.label] {
+    tab.click(chosen)
+    expect tab.screen() == before
+  }
+}
+
 test "the address keeps the whole question" {
   tab = open_tab("/")
   tab.type("Where to?", "Forte (fort)")
