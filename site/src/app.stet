@@ -33,7 +33,9 @@ view Page(
   live card = card_for(lines, @question)
 
   // A side that suited the last place is as likely as not to be wrong for this one.
-  fn go_to(place: Place) { (@to, @side, @picked) = (place, none, none) }
+  fn go_to(place: Place) {
+    if place != @to { (@to, @side, @picked) = (place, none, none) }
+  }
 
   <title>"Which Buses Will Do"</title>
   <Masthead/>
