@@ -54,6 +54,19 @@ test "the printout is the whole card and nothing else" {
   ]
 }
 
+test "printing from the browser while she's trying it at the stop prints the card" {
+  tab = open_tab("/?day=weekday")
+  tab.click("Try it at the stop")
+  tab.click("Let it pass")
+  arrival = tab.texts(css(".arrival"))
+  tab.set_printing(true)
+  expect tab.is_visible("Flag down whichever comes first") and not tab.is_visible("Let it pass")
+
+  // Her wait goes on afterward.
+  tab.set_printing(false)
+  expect tab.is_visible("Let it pass") and tab.texts(css(".arrival")) == arrival
+}
+
 test "an empty card is printed without the suggestion under it" {
   tab = printed("/?to=airport&day=weekday&side=hills")
   expect rows(tab)
