@@ -67,6 +67,24 @@ test "printing from the browser while she's trying it at the stop prints the car
   expect tab.is_visible("Let it pass") and tab.texts(css(".arrival")) == arrival
 }
 
+test "whatever she has opened, the printout is the same" {
+  presses: List<List<Text>> = [
+    ["Cross the avenue", "To the hills"],
+    ["Zoom in", "Take 637C", "875C, on your card"],
+    ["Copy", "Try it at the stop"],
+    ["Try it at the stop", "Flag it down"],
+    ["Try it at the stop", "Flag it down", "Wait again"],
+  ]
+
+  tab = printed("/?day=weekday&side=hills")
+  (card, box) = (rows(tab), tab.bounding_box(css(".ticket")))
+  tab.set_printing(false)
+  for target in each(presses) { tab.click(target) }
+  tab.set_printing(true)
+  expect rows(tab) == card
+  expect tab.bounding_box(css(".ticket")).height == box.height
+}
+
 test "an empty card is printed without the suggestion under it" {
   tab = printed("/?to=airport&day=weekday&side=hills")
   expect rows(tab)
