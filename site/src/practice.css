@@ -63,3 +63,10 @@ h2 {
   font-size: 0.9rem;
   text-align: center;
 }
+
+/* The look would print an open dialog over the page, but a printout is just the card. */
+@media print {
+  .practice[open] {
+    display: none;
+  }
+}
