@@ -13,6 +13,6 @@ task follow_the_calendar {
 }
 
 fn current_day() -> Day {
-  date = locale.local_date(Clock.now()) else return :weekday
+  date = locale.local_date(Clock.now()) else panic("the browser doesn't know its own date")
   day_of_week(date.weekday())
 }
