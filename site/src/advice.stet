@@ -13,6 +13,15 @@ pub fn lookalikes(lines: [Line], day: Day, card: Card) -> List<Text> {
       and any line in lines { line.number == number and gap_for(line, day) is not none }
   }
 
+  // No other number that she'll see today and might mistake is left out.
+  claim every line in lines {
+    if gap_for(line, day) is not none
+        and (every ride in card.flagged { ride.number != line.number })
+        and any ride in card.flagged { look_alike(ride.number, line.number) } {
+      result.has(line.number)
+    }
+  }
+
   lines
     .filter(line => {
       line.gap_on(day) is not none
