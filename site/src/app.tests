@@ -211,6 +211,13 @@ test "the card warns of the day's look-alikes" {
   expect tab.texts(css(".lookalikes span")) == ["7031", "7130", "857P", "875C", "9012", "9120"]
 }
 
+test "a card of eight lines warns of look-alikes, and a longer one doesn't" {
+  tab = open_tab("/?to=mall&day=weekday")
+  expect flagged(tab).size == 8 and tab.count(css(".lookalikes")) == 1
+  tab.visit("/?to=museum&day=sunday")
+  expect flagged(tab).size == 9 and tab.count(css(".lookalikes")) == 0
+}
+
 test "on the wrong side, she's told to cross" {
   tab = open_tab("/?to=airport&day=weekday&side=hills")
   expect tab.is_visible("No bus from here will do")
@@ -226,6 +233,14 @@ test "with too short a walk, she's offered the shortest that will do, from the r
   expect tab.texts(css(".tip p")) == ["On weekdays, no bus stops within 100 m of it."]
   tab.click("Walk up to 350 m")
   expect flagged(tab) == ["875X", "875A", "875P"]
+}
+
+test "each suggestion can send her to the hills' side too" {
+  (walk, suggestion) = each((400, "Cross the avenue"), (100, "Walk up to 400 m"))
+  tab = open_tab("/?to=zoo&day=weekday&side=sea&walk={walk}")
+  tab.click(suggestion)
+  expect pressed(tab) == ["Weekday", "To the hills"]
+  expect flagged(tab) == ["407P", "637P", "875P", "5011"]
 }
 
 test "she's told when the whole way is within her walk" {
