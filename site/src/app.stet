@@ -4,6 +4,7 @@ import widgets/toasts
 import ./board { Board }
 import ./city { Place, busy_stop }
 import ./city_map { CityMap }
+import ./copier { BrowserCopier, Copier }
 import ./ladder { Ladder }
 import ./line { Day, Direction }
 import ./network { lines }
@@ -17,6 +18,7 @@ import ./tips { Tips }
 import ./today
 
 with Printer = BrowserPrinter {}
+with Copier = BrowserCopier {}
 
 // Until she chooses, the day is today and the side is whichever is quicker.
 view Page(

@@ -260,6 +260,21 @@ test "the card is copied as a message" {
     875P, 857C, 857A: get off at Coqueiros and walk 454 m.
     """
   expect tab.is_visible("Your card is copied, ready to paste in a message.")
+  expect not tab.is_visible("This browser wouldn’t copy the card. You can print it instead.")
+}
+
+type RefusingCopier {}
+
+RefusingCopier is Copier {
+  fn write(self, _text: Str) -> Copier.write { :refused }
+}
+
+test "if the browser refuses, she isn't told that it's copied" with Copier = RefusingCopier {} {
+  tab = open_tab("/?to=beach&day=weekday&walk=500")
+  tab.click("Copy")
+  expect Copier.write.calls.size == 1 and tab.copied() is none
+  expect tab.is_visible("This browser wouldn’t copy the card. You can print it instead.")
+  expect not tab.is_visible("Your card is copied, ready to paste in a message.")
 }
 
 test "an empty card can't be copied or tried" {

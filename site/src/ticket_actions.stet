@@ -2,6 +2,7 @@
 import icons { Icon }
 import widgets/toasts
 import ./card { Card }
+import ./copier { Copier }
 import ./explain { card_as_text }
 import ./practice { Practice }
 import ./printer { Printer }
@@ -29,7 +30,7 @@ pub view TicketActions(question: Question, card: Card) {
 action copy_card(text: Text) {
   skip if running
 
-  if await Clipboard.write(text) {
+  if await Copier.write(text) is :copied {
     toasts.show("Your card is copied, ready to paste in a message.", kind: :success)
   } else {
     toasts.show("This browser wouldn’t copy the card. You can print it instead.", kind: :error)
