@@ -30,10 +30,7 @@ fn numbers(rides: [Ride]) -> List<Text> { rides.map(ride => ride.number) }
 fn expect_advice(tab: BrowserTab, ride: Ride, advice: Str) {
   tile = css(".tile", text: ride.number)
   tab.click(tile)
-  expect tab.has_text(
-    css(".reason"),
-    "{advice} It reaches {ride.stop.label} in {ride.minutes} min,",
-  )
+  expect tab.has_text(css(".reason"), "{advice} It reaches {ride.stop.label} in {ride.riding} min,")
   tab.click(tile)
 }
 
@@ -66,7 +63,7 @@ fn expect_answer(tab: BrowserTab, question: Question) {
     rides = answer.flagged.filter(ride => ride.stop == stop)
     walk = "walk {plain_walk(stop, question.place).with_commas()} m"
     expect tab.texts(css("{group} .sign")) == numbers(rides)
-    expect tab.texts(css("{group} small")) == rides.map(ride => "{ride.minutes} min ride")
+    expect tab.texts(css("{group} small")) == rides.map(ride => "{ride.riding} min ride")
     expect tab.has_text(css("{group} p"), walk)
     message.push("{numbers(rides).join(", ")}: get off at {stop.label} and {walk}.")
   }

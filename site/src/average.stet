@@ -13,7 +13,7 @@ pub proof fn buses_are_counted_exactly(ride: Ride) { claim bus_count([ride]) * r
 
 // The expected total of waiting and riding is `minute_count(rides) / bus_count(rides)`.
 pub spec fn minute_count(rides: [Ride]) -> Int {
-  period + rides.sum(ride => period / ride.gap * ride.minutes)
+  period + rides.sum(ride => period / ride.gap * ride.riding)
 }
 
 // Whether `a` has a lower expected total than `b`. With no lines she waits forever, so any lines
@@ -39,7 +39,7 @@ pub fn Average.of(rides: [Ride]) -> Average {
 pub fn Average.add(edit self, ride: Ride) {
   buses = period / ride.gap
   @buses += buses
-  @minutes += buses * ride.minutes
+  @minutes += buses * ride.riding
 }
 
 // Whether a bus that's here now, with a ride of `minutes`, beats waiting on.

@@ -7,14 +7,14 @@ import ./reach { Ride }
 // The lines that get there, split into those to flag down and those to let pass.
 pub type Card { pub readonly flagged: List<Ride>, pub readonly passed: List<Ride> }
   // The card's own expected total is the cutoff. A line is on it just when its ride is shorter.
-  claim every ride in @flagged { ride.minutes * bus_count(@flagged) < minute_count(@flagged) }
-  claim every ride in @passed { ride.minutes * bus_count(@flagged) >= minute_count(@flagged) }
+  claim every ride in @flagged { ride.riding * bus_count(@flagged) < minute_count(@flagged) }
+  claim every ride in @passed { ride.riding * bus_count(@flagged) >= minute_count(@flagged) }
   // The chart and the habits rely on the fastest coming first.
   claim is_fastest_first(@flagged) and is_fastest_first(@passed)
 
 spec fn is_fastest_first(rides: [Ride]) -> Bool {
   every later in 0..rides.size {
-    every earlier in 0..later { rides[earlier].minutes <= rides[later].minutes }
+    every earlier in 0..later { rides[earlier].riding <= rides[later].riding }
   }
 }
 
@@ -26,13 +26,13 @@ pub fn Card.new(rides: [Ride]) -> Card {
   // She's never left with an empty card while some bus would get her there.
   claim result.flagged.is_empty() == rides.is_empty()
 
-  fastest_first = rides.sorted_by(ride => ride.minutes)
+  fastest_first = rides.sorted_by(ride => ride.riding)
   var average = Average.of([]), taken = 0
-  while taken < fastest_first.size and average.is_beaten_by(fastest_first[taken].minutes) {
+  while taken < fastest_first.size and average.is_beaten_by(fastest_first[taken].riding) {
     invariant 0 <= taken <= fastest_first.size and average.buses >= 0
     invariant average.buses == bus_count(fastest_first[..taken])
     invariant average.minutes == minute_count(fastest_first[..taken])
-    invariant taken == 0 or fastest_first[taken - 1].minutes * average.buses < average.minutes
+    invariant taken == 0 or fastest_first[taken - 1].riding * average.buses < average.minutes
 
     average.add(fastest_first[taken])
     taken += 1
@@ -63,8 +63,8 @@ pub fn Card.cutoff(self) -> Int? {
 
   // If she goes by this figure, she takes just the lines that are on the card.
   claim if result is some(shown) and minutes >= 0 {
-    (every ride in @flagged { 100 * ride.minutes < shown })
-      and every ride in @passed { 100 * ride.minutes >= shown }
+    (every ride in @flagged { 100 * ride.riding < shown })
+      and every ride in @passed { 100 * ride.riding >= shown }
   }
 
   // It's within half a tenth of the expected total.
@@ -74,7 +74,7 @@ pub fn Card.cutoff(self) -> Int? {
 
   average = @average()
   tenths = (try average.estimate()).total
-  if @flagged.all(ride => 10 * ride.minutes < tenths) { return 10 * tenths }
+  if @flagged.all(ride => 10 * ride.riding < tenths) { return 10 * tenths }
 
   // The total is so close above a ride that rounding to a tenth would make them look equal.
   (100 * average.minutes).ceil_div(average.buses)

@@ -5,7 +5,9 @@ type RideMinutes = Int where 1 <= it <= 90
 
 const gaps: List<Gap> = [5, 10, 12, 15, 20, 25, 30, 40, 45, 60, 90, 120]
 
-fn ride(number: Str, gap: Gap, minutes: Int) -> Ride { Ride { number, gap, minutes, stop: :orla } }
+fn ride(number: Str, gap: Gap, riding: Int, walking: Int = 0) -> Ride {
+  Ride { number, gap, riding, stop: :orla, walking }
+}
 
 fn flagged(rides: [Ride]) -> List<Text> { Card(rides).flagged.map(it => it.number) }
 
@@ -47,7 +49,7 @@ fn expected_total(rides: [Ride]) -> F64 {
   var rate = 0.0, weighted = 1.0
   for it in rides {
     rate += 1.0 / F64(it.gap)
-    weighted += F64(it.minutes) / F64(it.gap)
+    weighted += F64(it.riding) / F64(it.gap)
   }
 
   weighted / rate

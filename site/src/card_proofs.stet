@@ -24,8 +24,8 @@ pub proof fn every_line_helps_as_it_joins(card: Card, index: Int) {
   prove buses == bus_count(earlier) + bus_count(card.flagged[index..])
   prove minutes == minute_count(earlier) + minute_count(card.flagged[index..]) - period
   prove minute_count(earlier) * buses >= bus_count(earlier) * minutes
-  prove buses > 0 and bus_count(earlier) >= 0 and ride.minutes * buses < minutes
-  prove ride.minutes * bus_count(earlier) < minute_count(earlier)
+  prove buses > 0 and bus_count(earlier) >= 0 and ride.riding * buses < minutes
+  prove ride.riding * bus_count(earlier) < minute_count(earlier)
 }
 
 // No line that she lets pass would lower it.
@@ -60,7 +60,7 @@ pub spec fn is_matched_in(ride: Ride, rides: [Ride]) -> Bool {
 }
 
 spec fn is_no_slower(own: Ride, ride: Ride) -> Bool {
-  own.number == ride.number and own.gap == ride.gap and own.minutes <= ride.minutes
+  own.number == ride.number and own.gap == ride.gap and own.riding <= ride.riding
 }
 
 // The same, for a list of rides on the card's lines, in any order, which may go on to later stops.
@@ -78,7 +78,7 @@ spec fn excess(rides: [Ride], buses: Int, minutes: Int) -> Int {
 }
 
 proof fn dropping_never_helps(rides: [Ride], numbers: Set<Text>, buses: Int, minutes: Int) {
-  require every ride in rides { ride.minutes * buses < minutes }
+  require every ride in rides { ride.riding * buses < minutes }
 
   spec kept = rides.filter(ride => numbers.has(ride.number))
   claim excess(kept, buses, minutes) >= excess(rides, buses, minutes)
@@ -89,7 +89,7 @@ proof fn dropping_never_helps(rides: [Ride], numbers: Set<Text>, buses: Int, min
 }
 
 proof fn adding_never_helps(rides: [Ride], buses: Int, minutes: Int) {
-  require every ride in rides { ride.minutes * buses >= minutes }
+  require every ride in rides { ride.riding * buses >= minutes }
   claim excess(rides, buses, minutes) >= 0
 
   if rides.size > 0 { adding_never_helps(rides[..rides.size - 1], buses, minutes) }
@@ -97,9 +97,9 @@ proof fn adding_never_helps(rides: [Ride], buses: Int, minutes: Int) {
 
 // `savers` has a match for every ride in `choice` that's below the cutoff, and no ride that isn't.
 proof fn selecting_never_helps(choice: [Ride], savers: [Ride], buses: Int, minutes: Int) {
-  require every ride in savers { ride.minutes * buses < minutes }
+  require every ride in savers { ride.riding * buses < minutes }
   require every ride in choice {
-    is_matched_in(ride, savers) or ride.minutes * buses >= minutes
+    is_matched_in(ride, savers) or ride.riding * buses >= minutes
   }
 
   require choice.all_distinct(ride => ride.number) and buses >= 0
@@ -127,5 +127,5 @@ proof fn excess_without(rides: [Ride], index: Int, buses: Int, minutes: Int) {
   spec ride = rides[index]
   claim excess(rides, buses, minutes)
     == excess(rides.without(index), buses, minutes)
-      + period / ride.gap * (ride.minutes * buses - minutes)
+      + period / ride.gap * (ride.riding * buses - minutes)
 }

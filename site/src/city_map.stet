@@ -65,7 +65,7 @@ view Routes(question: Question, card: Card) {
         points={strand(paths, rank)}
         pathLength="1"
         stroke={line_color(rank)}
-        style.animation-duration="{ride.minutes * drawing_pace}ms"
+        style.animation-duration="{ride.riding * drawing_pace}ms"
       />
     }
   </g>

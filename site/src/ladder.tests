@@ -74,8 +74,8 @@ test "only the fastest means all the lines that tie for it" {
 }
 
 test "a line that leaves the total as it is gets no arrow" {
-  fast = Ride { number: "1", gap: 10, minutes: 10, stop: :orla }
-  expect running_total([fast, Ride { ..fast, number: "2", minutes: 20 }], 1) == "= 20.0"
+  fast = Ride { number: "1", gap: 10, riding: 10, stop: :orla, walking: 0 }
+  expect running_total([fast, Ride { ..fast, number: "2", riding: 20 }], 1) == "= 20.0"
 }
 
 test "a ride that only just beats waiting is shorter than the figure that she's given" {

@@ -12,7 +12,7 @@ pub data Answer { flagged: List<Ride>, passed: List<Ride>, total: F64? }
 const tie = 1e-9
 
 pub fn plain_answer(question: Question) -> Answer {
-  rides = lines.filter_map(line => plain_ride(line, question)).sorted_by(ride => ride.minutes)
+  rides = lines.filter_map(line => plain_ride(line, question)).sorted_by(ride => ride.riding)
   if rides.is_empty() { return Answer { flagged: [], passed: [], total: none } }
 
   // This works from the other end to the code. It drops the slowest line until that would cost her.
@@ -39,7 +39,7 @@ fn total_of(rides: [Ride]) -> F64 {
   var rate = 0.0, weighted = 1.0
   for ride in rides {
     rate += 1.0 / F64(ride.gap)
-    weighted += F64(ride.minutes) / F64(ride.gap)
+    weighted += F64(ride.riding) / F64(ride.gap)
   }
 
   weighted / rate
@@ -66,7 +66,8 @@ fn plain_ride(line: Line, question: Question) -> Ride? {
     clock += 1
     walk = plain_walk(stop, question.place)
     if walk <= question.walk_limit and walk < plain_walk(:relogio, question.place) {
-      return Ride { number: line.number, gap, minutes: clock, stop }
+      walking = rounded_up(F64(walk) / 75.0)
+      return Ride { number: line.number, gap, riding: clock, stop, walking }
     }
   }
 

@@ -6,7 +6,7 @@ import ./strands { stretch_to }
 
 const to_the_beach = Question { place: :beach, walk_limit: 500, day: :weekday, direction: :sea }
 
-fn listed(rides: [Ride]) -> Text { rides.map(ride => "{ride.number}:{ride.minutes}").join(" ") }
+fn listed(rides: [Ride]) -> Text { rides.map(ride => "{ride.number}:{ride.riding}").join(" ") }
 
 test "five of the eight lines that reach the beach are worth taking" {
   card = card_for(lines, to_the_beach)
@@ -38,7 +38,7 @@ test "the route that the map draws for a ride is the one that was timed" {
     line = line_numbered(ride.number)
     route = stretch_to(line, question.direction, ride.stop)
     expect route.first() == :relogio and route.last() == ride.stop
-    expect line.minutes_along(route) == ride.minutes
+    expect line.minutes_along(route) == ride.riding
   }
 }
 
@@ -84,5 +84,5 @@ test "a bus that reaches a stop on her card as quickly as one that's on it isn't
   question = Question { ..to_the_beach, place: :market, walk_limit: 800 }
   card = card_for(lines, question)
   expect verdict(line_numbered(each("407P", "9120")), question, card)
-    is :flag_down(Ride { stop: :matriz, minutes: 4, .. })
+    is :flag_down(Ride { stop: :matriz, riding: 4, .. })
 }

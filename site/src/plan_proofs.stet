@@ -55,10 +55,10 @@ pub proof fn verdicts_follow_the_cutoff(lines: [Line], question: Question, card:
   spec buses = bus_count(card.flagged)
   spec minutes = minute_count(card.flagged)
   claim if verdict(line, question, card) returns :flag_down(ride) {
-    card.flagged.has(ride) and ride.minutes * buses < minutes
+    card.flagged.has(ride) and ride.riding * buses < minutes
   }
 
   claim if verdict(line, question, card) returns :too_slow(ride) {
-    card.passed.has(ride) and ride.minutes * buses >= minutes
+    card.passed.has(ride) and ride.riding * buses >= minutes
   }
 }

@@ -1,6 +1,7 @@
 // The first rule: a line qualifies only if it reaches her stop after the boarding point, in that
 // direction and on that day. reach_rule.stet defines the terms that the claims use.
 import ./city { Place, Stop, busy_stop }
+import ./geometry { walking_minutes }
 import ./line { Day, Direction, Gap, Line }
 import ./reach_rule {
   is_exit, is_first_exit, is_true_reason, is_true_ride, qualifies, stop_at, strands_her,
@@ -15,8 +16,9 @@ pub type WalkLimit = Int where shortest_walk <= it <= longest_walk
 // All that the rider tells us. `walk_limit` is in meters.
 pub data Question { place: Place, walk_limit: WalkLimit, day: Day, direction: Direction }
 
-// A way of getting there. She boards the line `number`, and gets off at `stop` after `minutes`.
-pub data Ride { key number: Text, gap: Gap, minutes: Int, stop: Stop }
+// A way of getting there. She boards the line `number`, gets off at `stop`, and walks to the door.
+// `riding` and `walking` are in whole minutes.
+pub data Ride { key number: Text, gap: Gap, riding: Int, stop: Stop, walking: Int }
 
 // Why a line doesn't qualify.
 pub type Miss = not_today | drives_past(Stop) | already_been(Stop) | nowhere_near
@@ -38,7 +40,7 @@ pub fn reach(line: Line, question: Question) -> Reach {
   claim if result is :arrives(ride) { not strands_her(ride.stop, question) }
 
   // A ride that took no time would win its place on every card.
-  claim if result is :arrives(ride) { ride.minutes > 0 }
+  claim if result is :arrives(ride) { ride.riding > 0 }
 
   gap = line.gap_on(question.day) else return :misses(:not_today)
   path = line.path_toward(question.direction)
@@ -51,8 +53,9 @@ pub fn reach(line: Line, question: Question) -> Reach {
   prove stop_at(line, question.direction, boarding) == busy_stop
   prove stop_at(line, question.direction, leaving) == path[leaving]
 
-  minutes = line.minutes_along(path[boarding..=leaving])
-  :arrives(Ride { number: line.number, gap, minutes, stop: path[leaving] })
+  riding = line.minutes_along(path[boarding..=leaving])
+  walking = walking_minutes(path[leaving].meters_to(question.place))
+  :arrives(Ride { number: line.number, gap, riding, stop: path[leaving], walking })
 }
 
 // The position in `path` at which to get off. The total is of waiting and riding, so it's the first

@@ -9,9 +9,9 @@ fn line_along(path: List<Stop>) -> Line {
 
 const avenue = line_along([:estacao, :relogio, :matriz, :ouvidor, :paineiras, :orla])
 
-test "the ride is timed from the square, and has that day's gap" {
+test "the ride is timed from the square and the walk from her stop, and it has that day's gap" {
   expect reach(avenue, to_the_beach)
-    == :arrives(Ride { number: "1", gap: 10, minutes: 16, stop: :orla })
+    == :arrives(Ride { number: "1", gap: 10, riding: 16, stop: :orla, walking: 5 })
   expect reach(avenue, Question { ..to_the_beach, day: :saturday })
     is :arrives(Ride { gap: 30, .. })
 }
@@ -53,15 +53,15 @@ test "a circular line doesn't carry her through its terminus" {
 
 test "a circular line's terminus counts, though it was also the first stop" {
   circle = line_along([:orla, :saude, :rosario, :relogio, :matriz, :ouvidor, :paineiras, :orla])
-  expect reach(circle, to_the_beach) is :arrives(Ride { minutes: 16, stop: :orla, .. })
+  expect reach(circle, to_the_beach) is :arrives(Ride { riding: 16, stop: :orla, .. })
 }
 
 test "she gets off at the first stop that will do, even if a later one is closer" {
   // Paineiras is 922 m from the beach, and comes 4 minutes before Orla.
   expect reach(avenue, Question { ..to_the_beach, walk_limit: 900 })
-    is :arrives(Ride { stop: :orla, minutes: 16, .. })
+    is :arrives(Ride { stop: :orla, riding: 16, .. })
   far = Question { ..to_the_beach, walk_limit: 1000 }
-  expect reach(avenue, far) is :arrives(Ride { stop: :paineiras, minutes: 12, .. })
+  expect reach(avenue, far) is :arrives(Ride { stop: :paineiras, riding: 12, .. })
   expect reach(Line { ..avenue, skipped: [:paineiras] }, far) is :arrives(Ride { stop: :orla, .. })
 
   // Saúde is 946 m from it, and comes before Coqueiros and Orla.

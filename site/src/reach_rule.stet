@@ -4,7 +4,7 @@
 // can't hide in the claims too. The one function that it shares is `meters_between`, whose own
 // claims allow just one answer. The speeds and the time at a stop are data, as the lines are.
 import ./city { Place, Stop, busy_stop }
-import ./geometry { Point, meters_between }
+import ./geometry { Point, meters_between, walking_meters_a_minute }
 import ./line { Day, Direction, Gap, Line, minutes_at_a_stop }
 import ./reach { Miss, Question, Ride }
 
@@ -16,6 +16,10 @@ pub spec fn gap_for(line: Line, day: Day) -> Gap? {
 
 spec fn walk_from(stop: Stop, place: Place) -> Int {
   meters_between(Point { x: stop.x, y: stop.y }, Point { x: place.x, y: place.y })
+}
+
+spec fn walking_time(stop: Stop, place: Place) -> Int {
+  walk_from(stop, place).ceil_div(walking_meters_a_minute)
 }
 
 // Her stop is any that's within her walk of the place, and closer to it than the square is.
@@ -107,7 +111,7 @@ pub spec fn is_timed_to_first_exit(ride: Ride, line: Line, question: Question) -
   any leaving in 0..run.size {
     is_first_exit(line, run, boarding, leaving, question)
       and ride.stop == run[leaving]
-      and ride.minutes == riding_time(line, run[boarding..=leaving])
+      and ride.riding == riding_time(line, run[boarding..=leaving])
   }
 }
 
@@ -117,6 +121,7 @@ pub spec fn is_true_ride(ride: Ride, line: Line, question: Question) -> Bool {
     and gap_for(line, question.day) == some(ride.gap)
     and calls_after_boarding(line, question.direction, ride.stop)
     and is_her_stop(ride.stop, question)
+    and ride.walking == walking_time(ride.stop, question.place)
     and is_timed_to_first_exit(ride, line, question)
 }
 
@@ -128,10 +133,11 @@ pub spec fn is_possible_ride(ride: Ride, line: Line, question: Question) -> Bool
   ride.number == line.number
     and gap_for(line, question.day) == some(ride.gap)
     and not line.skipped.has(busy_stop)
+    and ride.walking == walking_time(ride.stop, question.place)
     and any leaving in boarding + 1..run.size {
       is_exit(line, run[leaving], question)
         and ride.stop == run[leaving]
-        and ride.minutes == riding_time(line, run[boarding..=leaving])
+        and ride.riding == riding_time(line, run[boarding..=leaving])
     }
 }
 
@@ -139,7 +145,7 @@ pub spec fn is_possible_ride(ride: Ride, line: Line, question: Question) -> Bool
 // stops.
 pub proof fn no_possible_ride_is_shorter(ride: Ride, other: Ride, line: Line, question: Question) {
   require is_true_ride(ride, line, question) and is_possible_ride(other, line, question)
-  claim is_possible_ride(ride, line, question) and ride.minutes <= other.minutes
+  claim is_possible_ride(ride, line, question) and ride.riding <= other.riding
 
   spec run = run_of(line, question.direction)
   spec boarding = run.find(busy_stop) else 0

@@ -51,7 +51,7 @@ view Exit(question: Question, card: Card, stop: Stop) {
       for rank, ride in card.flagged if ride.stop == stop {
         <li>
           <Sign number={ride.number} stripe={line_color(rank)}/>
-          <small>"{ride.minutes} min ride"</small>
+          <small>"{ride.riding} min ride"</small>
         </li>
       }
     </ul>

@@ -48,7 +48,7 @@ pub fn Traffic.wait_for(edit self, rides: [Ride]) -> Trip {
 // This is none if the bus isn't one of `rides`.
 pub fn Bus.trip_on(self, rides: [Ride]) -> Trip? {
   ride = try rides.first_where(it => it.number == @number)
-  Trip { number: @number, wait: @after, ride: 10 * ride.minutes }
+  Trip { number: @number, wait: @after, ride: 10 * ride.riding }
 }
 
 pub fn Trip.total(self) -> Int { @wait + @ride }
