@@ -21,8 +21,10 @@ test "the card has the lines to flag down, where to get off, and how long it tak
   ]
 
   // Gaps of 40, 24, 36, 20 and 24 minutes give 90 + 150 + 100 + 180 + 150 = 670 buses in 3,600
-  // minutes, and those buses' rides add up to 11,560 minutes.
-  expect figures(tab) == ["5.4 min", "17.2 min", "22.6 min"]
+  // minutes, and those buses' rides add up to 11,560 minutes and their walks to 4,210.
+  expect tab.texts(css(".figures dt"))
+    == ["Average wait", "Average ride", "Average walk", "To the door"]
+  expect figures(tab) == ["5.4 min", "17.2 min", "6.3 min", "28.9 min"]
 }
 
 fn numbers(rides: [Ride]) -> List<Text> { rides.map(ride => ride.number) }
@@ -30,7 +32,8 @@ fn numbers(rides: [Ride]) -> List<Text> { rides.map(ride => ride.number) }
 fn expect_advice(tab: BrowserTab, ride: Ride, advice: Str) {
   tile = css(".tile", text: ride.number)
   tab.click(tile)
-  expect tab.has_text(css(".reason"), "{advice} It reaches {ride.stop.label} in {ride.riding} min,")
+  sum = "{ride.riding} min, and {ride.walking} on foot make {ride.riding + ride.walking},"
+  expect tab.has_text(css(".reason"), "{advice} It reaches {ride.stop.label} in {sum}")
   tab.click(tile)
 }
 
@@ -64,12 +67,12 @@ fn expect_answer(tab: BrowserTab, question: Question) {
     walk = "walk {plain_walk(stop, question.place).with_commas()} m"
     expect tab.texts(css("{group} .sign")) == numbers(rides)
     expect tab.texts(css("{group} small")) == rides.map(ride => "{ride.riding} min ride")
-    expect tab.has_text(css("{group} p"), walk)
+    expect tab.has_text(css("{group} p"), "{walk}, about {rides[0].walking} min.")
     message.push("{numbers(rides).join(", ")}: get off at {stop.label} and {walk}.")
   }
 
   if answer.total is some(total) {
-    shown = figures(tab)[2].cut(' ').0.to_float() else panic("no total is shown")
+    shown = figures(tab)[3].cut(' ').0.to_float() else panic("no total is shown")
     expect (shown - total).abs() <= 0.05 + 1e-9
     tab.click("Copy")
     expect (tab.copied() else "").lines()[2..].join("\n") == message.join("\n")
@@ -145,7 +148,7 @@ test "across the avenue, only the circular lines get there" {
   tab = open_tab("/?day=weekday")
   tab.click("To the hills")
   expect flagged(tab) == ["637C", "875C"]
-  expect figures(tab) == ["12.0 min", "32.6 min", "44.6 min"]
+  expect figures(tab) == ["12.0 min", "32.6 min", "7.0 min", "51.6 min"]
   expect tab.is_visible("To Praia Grande on weekdays, on the side toward the hills")
 }
 
@@ -219,9 +222,9 @@ test "on the wrong side, she's told to cross" {
   tab = open_tab("/?to=airport&day=weekday&side=hills")
   expect tab.is_visible("No bus from here will do")
   expect flagged(tab) == [] and figures(tab) == []
-  expect tab.texts(css(".tip p")) == ["From the side toward the sea, it takes 25.7 min."]
+  expect tab.texts(css(".tip p")) == ["From the side toward the sea, it takes 30.7 min."]
   tab.click("Cross the avenue")
-  expect figures(tab).last() == "25.7 min"
+  expect figures(tab).last() == "30.7 min"
   expect tab.count(css(".tip")) == 0
 }
 

@@ -2,18 +2,25 @@
 //
 // There's no timetable, so each line's buses come at random, at the rate that its gap gives. In one
 // period, the chosen lines then send `buses`, and she waits `period / buses` for the first of them.
-// Each of those buses is as likely as any other to be the first, so her ride is their mean ride.
+// Each of those buses is as likely as any other to be the first, so her ride and walk are their
+// means.
 import ./line { period }
 import ./reach { Ride }
+import ./reach_rule { time_of }
 
 pub spec fn bus_count(rides: [Ride]) -> Int { rides.sum(ride => period / ride.gap) }
 
 // The code and the claims both divide the period by a gap, so neither would notice a remainder.
 pub proof fn buses_are_counted_exactly(ride: Ride) { claim bus_count([ride]) * ride.gap == period }
 
-// The expected total of waiting and riding is `minute_count(rides) / bus_count(rides)`.
+// The expected total, to the door, is `minute_count(rides) / bus_count(rides)`.
 pub spec fn minute_count(rides: [Ride]) -> Int {
-  period + rides.sum(ride => period / ride.gap * ride.riding)
+  period + rides.sum(ride => period / ride.gap * time_of(ride))
+}
+
+// The part of `minute_count(rides)` that's spent on foot.
+pub spec fn walking_count(rides: [Ride]) -> Int {
+  rides.sum(ride => period / ride.gap * ride.walking)
 }
 
 // Whether `a` has a lower expected total than `b`. With no lines she waits forever, so any lines
@@ -23,13 +30,19 @@ pub spec fn is_quicker(a: [Ride], b: [Ride]) -> Bool {
 }
 
 // An expected total, as the exact fraction `minutes / buses`. Nothing is decided by a rounded one.
-pub type Average { pub readonly minutes: Int = period, pub readonly buses: Int = 0 }
+// `walking` is the part of `minutes` that's spent on foot.
+pub type Average {
+  pub readonly minutes: Int = period,
+  pub readonly walking: Int = 0,
+  pub readonly buses: Int = 0,
+}
 
 // An average as it's shown, in tenths of a minute.
-pub data Estimate { wait: Int, ride: Int, total: Int }
+pub data Estimate { wait: Int, ride: Int, walk: Int, total: Int }
 
 pub fn Average.of(rides: [Ride]) -> Average {
   claim result.buses == bus_count(rides) and result.minutes == minute_count(rides)
+  claim result.walking == walking_count(rides)
 
   var average = Average {}
   for ride in rides { average.add(ride) }
@@ -39,29 +52,35 @@ pub fn Average.of(rides: [Ride]) -> Average {
 pub fn Average.add(edit self, ride: Ride) {
   buses = period / ride.gap
   @buses += buses
-  @minutes += buses * ride.riding
+  @minutes += buses * ride.time()
+  @walking += buses * ride.walking
 }
 
-// Whether a bus that's here now, with a ride of `minutes`, beats waiting on.
+// Whether a bus that's here now, and is `minutes` from the door, beats waiting on.
 pub fn Average.is_beaten_by(self, minutes: Int) -> Bool { minutes * @buses < @minutes }
 
 pub fn Average.is_below(self, other: Average) -> Bool {
   @minutes * other.buses < other.minutes * @buses
 }
 
-// This is none if there's no bus to wait for. The ride is what's left of the total, so that the
-// figures add up after they've been rounded.
+// This is none if there's no bus to wait for. The running totals are what's rounded, and the ride
+// and the walk are their differences, so that the figures add up.
 pub fn Average.estimate(self) -> Estimate? {
   claim (result is none) == (@buses == 0)
   claim if result is some(shown) and @buses > 0 and @minutes >= 0 {
     is_nearest_tenth(shown.wait, period, @buses)
       and is_nearest_tenth(shown.total, @minutes, @buses)
-      and shown.wait + shown.ride == shown.total
+      and shown.wait + shown.ride + shown.walk == shown.total
+  }
+
+  claim if result is some(shown) and @buses > 0 and @minutes >= @walking {
+    is_nearest_tenth(shown.wait + shown.ride, @minutes - @walking, @buses)
   }
 
   if @buses == 0 { return none }
   (wait, total) = (nearest_tenths(period, @buses), nearest_tenths(@minutes, @buses))
-  Estimate { wait, ride: total - wait, total }
+  to_her_stop = nearest_tenths(@minutes - @walking, @buses)
+  Estimate { wait, ride: to_her_stop - wait, walk: total - to_her_stop, total }
 }
 
 // Whether `tenths` is within half a tenth of `minutes / buses`. An exact half goes up.

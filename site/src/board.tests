@@ -20,9 +20,9 @@ test "every line is on the board, sorted into its kind" {
 test "each kind of verdict has its reason" {
   tab = open_tab("/?day=weekday")
   expect ask_about(tab, "875A")
-    == "Flag it down. It reaches Orla in 16 min, which beats the 22.6 min that you can expect if you wait."
+    == "Flag it down. It reaches Orla in 16 min, and 5 on foot make 21, which beats the 28.9 min that you can expect if you wait."
   expect ask_about(tab, "857P")
-    == "Not this one. It reaches Orla in 36 min, which doesn’t beat the 22.6 min that you can expect if you wait."
+    == "Not this one. It reaches Orla in 36 min, and 5 on foot make 41, which doesn’t beat the 28.9 min that you can expect if you wait."
   expect ask_about(tab, "857X") == "Not this one. It drives past Orla without stopping."
   expect ask_about(tab, "875C")
     == "Not this one. It passed Coqueiros on its way here, and isn’t going back."

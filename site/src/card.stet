@@ -1,20 +1,23 @@
 // The second rule: a slower line joins the card only when including it lowers the expected total of
-// waiting and riding. card_proofs.stet shows that this follows from the claims here.
-import ./average { Average, bus_count, minute_count }
+// waiting, riding and walking. card_proofs.stet shows that this follows from the claims here.
+import ./average { Average, bus_count, minute_count, walking_count }
 import ./city { Stop }
 import ./reach { Ride }
+import ./reach_rule { time_of }
 
 // The lines that get there, split into those to flag down and those to let pass.
 pub type Card { pub readonly flagged: List<Ride>, pub readonly passed: List<Ride> }
-  // The card's own expected total is the cutoff. A line is on it just when its ride is shorter.
-  claim every ride in @flagged { ride.riding * bus_count(@flagged) < minute_count(@flagged) }
-  claim every ride in @passed { ride.riding * bus_count(@flagged) >= minute_count(@flagged) }
+  // The card's own expected total is the cutoff. A line is on it just when its time is shorter.
+  claim every ride in @flagged { time_of(ride) * bus_count(@flagged) < minute_count(@flagged) }
+  claim every ride in @passed {
+    time_of(ride) * bus_count(@flagged) >= minute_count(@flagged)
+  }
   // The chart and the habits rely on the fastest coming first.
   claim is_fastest_first(@flagged) and is_fastest_first(@passed)
 
 spec fn is_fastest_first(rides: [Ride]) -> Bool {
   every later in 0..rides.size {
-    every earlier in 0..later { rides[earlier].riding <= rides[later].riding }
+    every earlier in 0..later { time_of(rides[earlier]) <= time_of(rides[later]) }
   }
 }
 
@@ -26,13 +29,13 @@ pub fn Card.new(rides: [Ride]) -> Card {
   // She's never left with an empty card while some bus would get her there.
   claim result.flagged.is_empty() == rides.is_empty()
 
-  fastest_first = rides.sorted_by(ride => ride.riding)
+  fastest_first = rides.sorted_by(ride => ride.time())
   var average = Average.of([]), taken = 0
-  while taken < fastest_first.size and average.is_beaten_by(fastest_first[taken].riding) {
+  while taken < fastest_first.size and average.is_beaten_by(fastest_first[taken].time()) {
     invariant 0 <= taken <= fastest_first.size and average.buses >= 0
     invariant average.buses == bus_count(fastest_first[..taken])
     invariant average.minutes == minute_count(fastest_first[..taken])
-    invariant taken == 0 or fastest_first[taken - 1].riding * average.buses < average.minutes
+    invariant taken == 0 or time_of(fastest_first[taken - 1]) * average.buses < average.minutes
 
     average.add(fastest_first[taken])
     taken += 1
@@ -50,12 +53,13 @@ pub fn Card.rides(self) -> List<Ride> {
 
 pub fn Card.average(self) -> Average {
   claim result.buses == bus_count(@flagged) and result.minutes == minute_count(@flagged)
+  claim result.walking == walking_count(@flagged)
 
   Average.of(@flagged)
 }
 
-// The figure that she's told to compare a ride with, in hundredths of a minute. It's none if the
-// card is empty.
+// The figure that she's told to compare a line's time with, in hundredths of a minute. It's none if
+// the card is empty.
 pub fn Card.cutoff(self) -> Int? {
   spec buses = bus_count(@flagged)
   spec minutes = minute_count(@flagged)
@@ -63,8 +67,8 @@ pub fn Card.cutoff(self) -> Int? {
 
   // If she goes by this figure, she takes just the lines that are on the card.
   claim if result is some(shown) and minutes >= 0 {
-    (every ride in @flagged { 100 * ride.riding < shown })
-      and every ride in @passed { 100 * ride.riding >= shown }
+    (every ride in @flagged { 100 * time_of(ride) < shown })
+      and every ride in @passed { 100 * time_of(ride) >= shown }
   }
 
   // It's within half a tenth of the expected total.
@@ -74,9 +78,9 @@ pub fn Card.cutoff(self) -> Int? {
 
   average = @average()
   tenths = (try average.estimate()).total
-  if @flagged.all(ride => 10 * ride.riding < tenths) { return 10 * tenths }
+  if @flagged.all(ride => 10 * ride.time() < tenths) { return 10 * tenths }
 
-  // The total is so close above a ride that rounding to a tenth would make them look equal.
+  // The total is so close above a time that rounding to a tenth would make them look equal.
   (100 * average.minutes).ceil_div(average.buses)
 }
 

@@ -3,6 +3,7 @@ import ./average { bus_count, is_quicker, minute_count }
 import ./card { Card }
 import ./line { period }
 import ./reach { Ride }
+import ./reach_rule { time_of }
 
 // Each line on the card lowers the expected total: she'd be worse off without it.
 pub proof fn every_flagged_line_helps(card: Card, index: Int) {
@@ -24,8 +25,8 @@ pub proof fn every_line_helps_as_it_joins(card: Card, index: Int) {
   prove buses == bus_count(earlier) + bus_count(card.flagged[index..])
   prove minutes == minute_count(earlier) + minute_count(card.flagged[index..]) - period
   prove minute_count(earlier) * buses >= bus_count(earlier) * minutes
-  prove buses > 0 and bus_count(earlier) >= 0 and ride.riding * buses < minutes
-  prove ride.riding * bus_count(earlier) < minute_count(earlier)
+  prove buses > 0 and bus_count(earlier) >= 0 and time_of(ride) * buses < minutes
+  prove time_of(ride) * bus_count(earlier) < minute_count(earlier)
 }
 
 // No line that she lets pass would lower it.
@@ -60,10 +61,10 @@ pub spec fn is_matched_in(ride: Ride, rides: [Ride]) -> Bool {
 }
 
 spec fn is_no_slower(own: Ride, ride: Ride) -> Bool {
-  own.number == ride.number and own.gap == ride.gap and own.riding <= ride.riding
+  own.number == ride.number and own.gap == ride.gap and time_of(own) <= time_of(ride)
 }
 
-// The same, for a list of rides on the card's lines, in any order, which may go on to later stops.
+// The same, for a list of rides on the card's lines, in any order, which may end at other stops.
 pub proof fn no_selection_is_quicker(card: Card, choice: [Ride]) {
   require every ride in choice { is_matched_in(ride, card.flagged + card.passed) }
   require choice.all_distinct(ride => ride.number)
@@ -78,7 +79,7 @@ spec fn excess(rides: [Ride], buses: Int, minutes: Int) -> Int {
 }
 
 proof fn dropping_never_helps(rides: [Ride], numbers: Set<Text>, buses: Int, minutes: Int) {
-  require every ride in rides { ride.riding * buses < minutes }
+  require every ride in rides { time_of(ride) * buses < minutes }
 
   spec kept = rides.filter(ride => numbers.has(ride.number))
   claim excess(kept, buses, minutes) >= excess(rides, buses, minutes)
@@ -89,7 +90,7 @@ proof fn dropping_never_helps(rides: [Ride], numbers: Set<Text>, buses: Int, min
 }
 
 proof fn adding_never_helps(rides: [Ride], buses: Int, minutes: Int) {
-  require every ride in rides { ride.riding * buses >= minutes }
+  require every ride in rides { time_of(ride) * buses >= minutes }
   claim excess(rides, buses, minutes) >= 0
 
   if rides.size > 0 { adding_never_helps(rides[..rides.size - 1], buses, minutes) }
@@ -97,9 +98,9 @@ proof fn adding_never_helps(rides: [Ride], buses: Int, minutes: Int) {
 
 // `savers` has a match for every ride in `choice` that's below the cutoff, and no ride that isn't.
 proof fn selecting_never_helps(choice: [Ride], savers: [Ride], buses: Int, minutes: Int) {
-  require every ride in savers { ride.riding * buses < minutes }
+  require every ride in savers { time_of(ride) * buses < minutes }
   require every ride in choice {
-    is_matched_in(ride, savers) or ride.riding * buses >= minutes
+    is_matched_in(ride, savers) or time_of(ride) * buses >= minutes
   }
 
   require choice.all_distinct(ride => ride.number) and buses >= 0
@@ -127,5 +128,5 @@ proof fn excess_without(rides: [Ride], index: Int, buses: Int, minutes: Int) {
   spec ride = rides[index]
   claim excess(rides, buses, minutes)
     == excess(rides.without(index), buses, minutes)
-      + period / ride.gap * (ride.riding * buses - minutes)
+      + period / ride.gap * (time_of(ride) * buses - minutes)
 }

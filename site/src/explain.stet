@@ -33,7 +33,9 @@ pub fn card_as_text(question: Question, card: Card) -> Text {
   rows.join("\n")
 }
 
-fn arrival(ride: Ride) -> Text { "It reaches {ride.stop.label} in {ride.riding} min" }
+fn arrival(ride: Ride) -> Text {
+  "It reaches {ride.stop.label} in {ride.riding} min, and {ride.walking} on foot make {ride.time()}"
+}
 
 fn waiting_on(card: Card) -> Text {
   cutoff = card.cutoff() else panic("a line gets there, but the card is empty")

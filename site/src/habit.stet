@@ -11,7 +11,7 @@ pub table Habit | label: Str {
 // The lines that a rider with this habit would board.
 pub fn Habit.rides(self, card: Card) -> List<Ride> {
   match self {
-    :fastest_only => card.flagged.filter(ride => ride.riding == card.flagged[0].riding)
+    :fastest_only => card.flagged.filter(ride => ride.time() == card.flagged[0].time())
     :follow_card => card.flagged
     :any_that_goes => card.rides()
   }

@@ -14,7 +14,7 @@ pub view Ladder(card: Card) {
   live cutoff = card.cutoff() else panic("the card is empty")
 
   // The chart is as wide as this many hundredths of a minute.
-  live scale = max(@cutoff, 100 * @rides[@rides.size - 1].riding) * 21 / 20
+  live scale = max(@cutoff, 100 * @rides[@rides.size - 1].time()) * 21 / 20
 
   fn toggle(number: Str) {
     if @ticked.has(number) { @ticked.swap_remove(number) } else { @ticked.add(number) }
@@ -47,7 +47,7 @@ pub view Ladder(card: Card) {
             <small>"{ride.riding} min ride, about every {ride.gap} min"</small>
             <div
               class="bar"
-              style.width="{percent(100 * ride.riding, @scale)}%"
+              style.width="{percent(100 * ride.time(), @scale)}%"
               style.background-color={
                 if rank < card.flagged.size { line_color(rank) } else { "#9a937f" }
               }

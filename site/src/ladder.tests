@@ -3,7 +3,7 @@ import test_tabs { BrowserTab, css, open_tab }
 with test_tabs
 
 // Four lines reach the fort on a weekday. In 3,600 minutes they send 100, 120, 144 and 90 buses,
-// with rides of 12, 20, 32 and 40 minutes.
+// with rides of 12, 20, 32 and 40 minutes. Each leaves her 5 minutes' walk.
 fn open_fort() -> BrowserTab { open_tab("/?to=fort&day=weekday") }
 
 fn outcome(tab: BrowserTab) -> Text { tab.texts(css(".outcome")).join("") }
@@ -13,35 +13,35 @@ test "the total falls with each line on the card, and rises with the next" {
   expect tab.texts(css(".ladder .sign")) == ["857X", "637C", "857P", "637G"]
   expect tab.texts(css(".ladder small"))[0] == "12 min ride, about every 36 min"
 
-  // These are 4800 / 100, 7200 / 220, 11808 / 364 and 15408 / 454.
-  expect tab.texts(css(".running")) == ["48.0", "↓ 32.7", "↓ 32.4", "↑ 33.9"]
+  // These are 5300 / 100, 8300 / 220, 13628 / 364 and 17678 / 454.
+  expect tab.texts(css(".running")) == ["53.0", "↓ 37.7", "↓ 37.4", "↑ 38.9"]
   expect tab.texts(css(".ladder .slow .sign")) == ["637G"]
-  expect tab.texts(css(".ladder > p strong")) == ["32.4 min"]
+  expect tab.texts(css(".ladder > p strong")) == ["37.4 min"]
 }
 
 test "the bars and the cutoff are drawn to one scale" {
-  // The chart is 42 minutes wide.
+  // The chart is 47.25 minutes wide.
   tab = open_fort()
-  for row, width in [29, 48, 76, 95] {
+  for row, width in [36, 53, 78, 95] {
     expect tab.count(css("li:nth-child({row + 1}) .bar[style*='width: {width}%']")) == 1
   }
 
-  expect tab.count(css(".ladder[style*='--cutoff: 77%']")) == 1
+  expect tab.count(css(".ladder[style*='--cutoff: 79%']")) == 1
 }
 
 test "the card is compared with the two obvious habits" {
   tab = open_fort()
-  expect tab.texts(css(".habits strong")) == ["48.0 min", "32.4 min", "33.9 min"]
-  expect outcome(tab) == "The ticked lines take 32.4 min. No other choice is quicker. Try one!"
+  expect tab.texts(css(".habits strong")) == ["53.0 min", "37.4 min", "38.9 min"]
+  expect outcome(tab) == "The ticked lines take 37.4 min. No other choice is quicker. Try one!"
   tab.click(css(".habits span", text: "Only the fastest"))
   expect tab.is_checked("Take 857X") and not tab.is_checked("Take 637C")
-  expect outcome(tab) == "The ticked lines take 48.0 min, which is 15.6 min more than the card."
+  expect outcome(tab) == "The ticked lines take 53.0 min, which is 15.6 min more than the card."
 }
 
 test "she can tick her own choice, or none, and the card stays as it is" {
   tab = open_fort()
   tab.click("Take 857X")
-  expect outcome(tab) == "The ticked lines take 40.2 min, which is 7.8 min more than the card."
+  expect outcome(tab) == "The ticked lines take 45.2 min, which is 7.8 min more than the card."
   expect tab.count(css(".habits [aria-pressed=true]")) == 0
   tab.click("Take 637C")
   tab.click("Take 857P")
@@ -53,10 +53,10 @@ test "she can tick her own choice, or none, and the card stays as it is" {
 }
 
 test "a loss that's too small to show is still called a loss" {
-  // The card takes 11.96 minutes, and 673A's ride is 12.
+  // The card takes 17.98 minutes, and 673A's time is 18.
   tab = open_tab("/?to=samba_school&day=weekday")
   tab.click("Take 673A")
-  expect outcome(tab) == "The ticked lines take 12.0 min, which is a shade more than the card."
+  expect outcome(tab) == "The ticked lines take 18.0 min, which is a shade more than the card."
 }
 
 test "her ticks start over with a new question" {
@@ -69,8 +69,8 @@ test "her ticks start over with a new question" {
 }
 
 test "only the fastest means all the lines that tie for it" {
-  // Three lines take 16 minutes, and between them send 344 buses in 3,600 minutes.
-  expect open_tab("/?to=zoo&day=weekday").texts(css(".habits strong"))[0] == "26.5 min"
+  // Three lines take 16 + 6 minutes, and between them send 344 buses in 3,600 minutes.
+  expect open_tab("/?to=zoo&day=weekday").texts(css(".habits strong"))[0] == "32.5 min"
 }
 
 test "a line that leaves the total as it is gets no arrow" {
@@ -78,10 +78,13 @@ test "a line that leaves the total as it is gets no arrow" {
   expect running_total([fast, Ride { ..fast, number: "2", riding: 20 }], 1) == "= 20.0"
 }
 
-test "a ride that only just beats waiting is shorter than the figure that she's given" {
-  // The card takes 5.022 minutes, and nine of its lines take 5.
-  tab = open_tab("/?to=theater&walk=850&day=weekday")
-  expect tab.texts(css(".ladder > p strong, .heads b")) == ["5.03 min", "5.03"]
-  tab.click(css(".tile", text: "290P"))
-  expect tab.has_text(css(".reason"), "in 5 min, which beats the 5.03 min")
+test "a time that only just beats waiting is shorter than the figure that she's given" {
+  // The card takes 32.030 minutes, and 875P takes 20 + 12.
+  tab = open_tab("/?to=fort&walk=900&day=saturday")
+  expect tab.texts(css(".ladder > p strong, .heads b")) == ["32.04 min", "32.04"]
+  tab.click(css(".tile", text: "875P"))
+  expect tab.has_text(
+    css(".reason"),
+    "in 20 min, and 12 on foot make 32, which beats the 32.04 min",
+  )
 }

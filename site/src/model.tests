@@ -5,14 +5,16 @@ import ./line { Direction, Line }
 import ./network { lines }
 import ./reach { Question, Ride }
 
-// `total` is the expected total in minutes, and is none if no line gets there.
+// `total` is the expected minutes to the door, and is none if no line gets there.
 pub data Answer { flagged: List<Ride>, passed: List<Ride>, total: F64? }
 
 // Totals that are this close count as a tie. Two that really differ are much farther apart.
 const tie = 1e-9
 
 pub fn plain_answer(question: Question) -> Answer {
-  rides = lines.filter_map(line => plain_ride(line, question)).sorted_by(ride => ride.riding)
+  rides = lines
+    .filter_map(line => plain_ride(line, question))
+    .sorted_by(ride => (ride.riding + ride.walking, ride.number[..]))
   if rides.is_empty() { return Answer { flagged: [], passed: [], total: none } }
 
   // This works from the other end to the code. It drops the slowest line until that would cost her.
@@ -39,13 +41,14 @@ fn total_of(rides: [Ride]) -> F64 {
   var rate = 0.0, weighted = 1.0
   for ride in rides {
     rate += 1.0 / F64(ride.gap)
-    weighted += F64(ride.riding) / F64(ride.gap)
+    weighted += F64(ride.riding + ride.walking) / F64(ride.gap)
   }
 
   weighted / rate
 }
 
-// Follows the bus until a stop will do, with a clock that starts when she boards.
+// Follows the bus to the end of the line, with a clock that starts when she boards, and then picks
+// one of the stops that would do.
 fn plain_ride(line: Line, question: Question) -> Ride? {
   gap = try [line.gaps.weekday, line.gaps.saturday, line.gaps.sunday][Int(question.day)]
   speed = match line.service {
@@ -58,7 +61,7 @@ fn plain_ride(line: Line, question: Question) -> Ride? {
   if question.direction == :hills { run.reverse() }
   while run[0] != :relogio { run.remove(0) }
 
-  var clock = 0, at = Stop.relogio
+  var clock = 0, at = Stop.relogio, choices = List<Ride>()
   for stop in run[1..] {
     clock += rounded_up(F64(meters(stop.x - at.x, stop.y - at.y)) / speed)
     at = stop
@@ -67,9 +70,9 @@ fn plain_ride(line: Line, question: Question) -> Ride? {
     walk = plain_walk(stop, question.place)
     if walk <= question.walk_limit and walk < plain_walk(:relogio, question.place) {
       walking = rounded_up(F64(walk) / 75.0)
-      return Ride { number: line.number, gap, riding: clock, stop, walking }
+      choices.push(Ride { number: line.number, gap, riding: clock, stop, walking })
     }
   }
 
-  none
+  choices.min_by(it => (it.riding + it.walking, plain_walk(it.stop, question.place), it.riding))
 }

@@ -80,9 +80,10 @@ test "every place can be reached on every day, with a walk of 500 m" {
 }
 
 test "a bus that reaches a stop on her card as quickly as one that's on it isn't too slow" {
-  // Both take 4 minutes to Matriz, which is 791 m from the market. 9120 goes on to closer stops.
-  question = Question { ..to_the_beach, place: :market, walk_limit: 800 }
+  // Both take 12 minutes to Paineiras, which is 923 m from the beach. 857C goes on to a closer
+  // stop.
+  question = Question { ..to_the_beach, walk_limit: 1000 }
   card = card_for(lines, question)
-  expect verdict(line_numbered(each("407P", "9120")), question, card)
-    is :flag_down(Ride { stop: :matriz, riding: 4, .. })
+  expect verdict(line_numbered(each("637A", "857C")), question, card)
+    is :flag_down(Ride { stop: :paineiras, riding: 12, .. })
 }

@@ -8,6 +8,7 @@ import ./plan { are_true_rides, verdict }
 import ./reach { Question, Ride }
 import ./reach_rule {
   a_line_has_one_true_ride, is_possible_ride, is_true_ride, no_possible_ride_is_shorter, qualifies,
+  time_of,
 }
 
 // Let her pick any lines that get there, and get off each at any stop that will do. She won't beat
@@ -46,7 +47,7 @@ proof fn every_possible_ride_is_matched(
   }
 }
 
-// She's told to flag a bus down just when its ride beats the total that she can expect if she
+// She's told to flag a bus down just when its time beats the total that she can expect if she
 // waits. A card knows its lines by their numbers, so network.tests checks that no two share one.
 pub proof fn verdicts_follow_the_cutoff(lines: [Line], question: Question, card: Card, line: Line) {
   require are_true_rides(card.flagged + card.passed, lines, question)
@@ -55,10 +56,10 @@ pub proof fn verdicts_follow_the_cutoff(lines: [Line], question: Question, card:
   spec buses = bus_count(card.flagged)
   spec minutes = minute_count(card.flagged)
   claim if verdict(line, question, card) returns :flag_down(ride) {
-    card.flagged.has(ride) and ride.riding * buses < minutes
+    card.flagged.has(ride) and time_of(ride) * buses < minutes
   }
 
   claim if verdict(line, question, card) returns :too_slow(ride) {
-    card.passed.has(ride) and ride.riding * buses >= minutes
+    card.passed.has(ride) and time_of(ride) * buses >= minutes
   }
 }

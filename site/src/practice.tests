@@ -4,16 +4,17 @@ with test_tabs
 
 const flagged: List<Text> = ["875X", "875A", "875P", "857C", "857A"]
 
-// The ride to the beach on each line that gets there, in minutes.
-table ride_minutes(number: Str) -> Int? {
-  "875X"           => 9
-  "875A" or "875P" => 16
-  "857C"           => 20
-  "857A"           => 21
-  "407M"           => 28
-  "637G"           => 30
-  "857P"           => 36
-  else             => none
+// The ride and the walk to the beach on each line that gets there, in minutes.
+table time_to_door(number: Str) -> Int? {
+  "875X" => 9 + 5
+  "875A" => 16 + 5
+  "875P" => 16 + 7
+  "857C" => 20 + 7
+  "857A" => 21 + 7
+  "407M" => 28 + 7
+  "637G" => 30 + 7
+  "857P" => 36 + 5
+  else   => none
 }
 
 fn start_waiting() -> BrowserTab {
@@ -30,8 +31,8 @@ fn minutes_waited(tab: BrowserTab) -> F64 {
 
 // The score of someone who boards the bus that's here, which has to be one that gets there.
 fn score_on_boarding(tab: BrowserTab) -> Text {
-  ride = ride_minutes(coming(tab)) else panic("this bus doesn't get there")
-  "{coming(tab)}: {(minutes_waited(tab) + F64(ride)).to_fixed(1)} min"
+  time = time_to_door(coming(tab)) else panic("this bus doesn't get there")
+  "{coming(tab)}: {(minutes_waited(tab) + F64(time)).to_fixed(1)} min"
 }
 
 fn scores(tab: BrowserTab) -> List<Text> {
@@ -47,7 +48,7 @@ test "the three other riders are scored on the very buses that she saw" {
     loop {
       number = coming(tab)
       expect tab.texts(css(".bus .number")) == [number]
-      if first_that_goes is none and ride_minutes(number) is not none {
+      if first_that_goes is none and time_to_door(number) is not none {
         first_that_goes = score_on_boarding(tab)
       }
 
@@ -59,14 +60,17 @@ test "the three other riders are scored on the very buses that she saw" {
     own = score_on_boarding(tab)
     tab.click("Flag it down")
     expect scores(tab) == [own, own, first_on_card else "", first_that_goes else ""]
-    expect tab.has_text(css(".result"), "It reaches Orla in 9 min, which beats the 22.6 min")
+    expect tab.has_text(
+      css(".result"),
+      "It reaches Orla in 9 min, and 5 on foot make 14, which beats the 28.9 min",
+    )
     tab.click("Wait again")
   }
 }
 
 test "flagging down the wrong bus gets a reason, and no score" {
   tab = start_waiting()
-  while ride_minutes(coming(tab)) is not none { tab.click("Let it pass") }
+  while time_to_door(coming(tab)) is not none { tab.click("Let it pass") }
   number = coming(tab)
   tab.click("Flag it down")
   expect tab.texts(css(".result strong")) == ["The {number} won’t get you there."]
@@ -75,13 +79,16 @@ test "flagging down the wrong bus gets a reason, and no score" {
 }
 
 test "boarding a slow bus gets the reason for her own side, day and walk" {
-  // The card's five lines send 440 buses in 3,600 minutes, and their rides add up to 7,130 minutes.
-  // With a walk of 500 m, 637A would be on the card, and she'd stay on it until Sítio.
+  // The card's five lines send 440 buses in 3,600 minutes, and their times add up to 10,130
+  // minutes. With a walk of 500 m, 637A would be on the card, and she'd stay on it until Sítio.
   tab = open_tab("/?to=zoo&walk=700&day=saturday")
   tab.click("Try it at the stop")
   while coming(tab) != "637A" { tab.click("Skip to the next that gets there") }
   tab.click("Flag it down")
-  expect tab.has_text(css(".result"), "It reaches Remo in 26 min, which doesn’t beat the 24.4 min")
+  expect tab.has_text(
+    css(".result"),
+    "It reaches Remo in 26 min, and 8 on foot make 34, which doesn’t beat the 31.2 min",
+  )
 }
 
 test "skipping always moves on, to a bus that gets there" {
@@ -89,16 +96,16 @@ test "skipping always moves on, to a bus that gets there" {
   for _ in 0..5 {
     before = tab.texts(css(".arrival"))
     tab.click("Skip to the next that gets there")
-    expect tab.texts(css(".arrival")) != before and ride_minutes(coming(tab)) is not none
+    expect tab.texts(css(".arrival")) != before and time_to_door(coming(tab)) is not none
   }
 }
 
-test "a thousand waits come near the formula's 22.6, 49.0 and 25.8 minutes" {
+test "a thousand waits come near the formula's 28.9, 54.0 and 32.0 minutes" {
   tab = start_waiting()
   tab.click("Flag it down")
   means = tab.texts(css(".long-run"))[0].words().list().filter_map(word => word.to_float())
   expect means.size == 3
-  for i, expected in [22.6, 49.0, 25.8] { expect (means[i] - expected).abs() < 0.06 * expected }
+  for i, expected in [28.9, 54.0, 32.0] { expect (means[i] - expected).abs() < 0.06 * expected }
 }
 
 test "leaving partway and coming back starts a new wait" {

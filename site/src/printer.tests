@@ -49,8 +49,10 @@ test "the printout is the whole card and nothing else" {
     "5.4 min",
     "Average ride",
     "17.2 min",
-    "Wait + ride",
-    "22.6 min",
+    "Average walk",
+    "6.3 min",
+    "To the door",
+    "28.9 min",
   ]
 }
 
@@ -95,7 +97,7 @@ test "an empty card is printed without the suggestion under it" {
 
 test "the cards with the most lines and the most stops fit on one sheet, with nothing overlapping" {
   (place, day, size) =
-    each(("theater", "weekday", 34), ("library", "saturday", 32), ("theater", "saturday", 32))
+    each(("library", "weekday", 24), ("theater", "weekday", 20), ("hospital", "saturday", 14))
   tab = printed("/?to={place}&walk=1000&day={day}")
   expect tab.bounding_box(css("html")).height <= F64(sheet_height)
   expect not tab.overflows_horizontally(css("html"))

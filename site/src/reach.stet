@@ -4,7 +4,7 @@ import ./city { Place, Stop, busy_stop }
 import ./geometry { walking_minutes }
 import ./line { Day, Direction, Gap, Line }
 import ./reach_rule {
-  is_exit, is_first_exit, is_true_reason, is_true_ride, qualifies, stop_at, strands_her,
+  is_best_exit, is_exit, is_true_reason, is_true_ride, qualifies, stop_at, strands_her, time_of,
 }
 
 pub const shortest_walk = 100
@@ -19,6 +19,13 @@ pub data Question { place: Place, walk_limit: WalkLimit, day: Day, direction: Di
 // A way of getting there. She boards the line `number`, gets off at `stop`, and walks to the door.
 // `riding` and `walking` are in whole minutes.
 pub data Ride { key number: Text, gap: Gap, riding: Int, stop: Stop, walking: Int }
+
+// The minutes from boarding to the door, by which lines are weighed.
+pub fn Ride.time(self) -> Int {
+  claim result == time_of(self)
+
+  @riding + @walking
+}
 
 // Why a line doesn't qualify.
 pub type Miss = not_today | drives_past(Stop) | already_been(Stop) | nowhere_near
@@ -46,8 +53,8 @@ pub fn reach(line: Line, question: Question) -> Reach {
   path = line.path_toward(question.direction)
   boarding = path.find(busy_stop) else return :misses(:nowhere_near)
   if line.skipped.has(busy_stop) { return :misses(:drives_past(busy_stop)) }
-  leaving = first_exit(line, path, boarding, question)
-    else return :misses(why_not(path, boarding, question))
+  leaving =
+    best_exit(line, path, boarding, question) else return :misses(why_not(path, boarding, question))
 
   // These two positions show that her stop comes after the square.
   prove stop_at(line, question.direction, boarding) == busy_stop
@@ -58,20 +65,24 @@ pub fn reach(line: Line, question: Question) -> Reach {
   :arrives(Ride { number: line.number, gap, riding, stop: path[leaving], walking })
 }
 
-// The position in `path` at which to get off. The total is of waiting and riding, so it's the first
-// stop that will do. Riding on to a closer one would make the line look slower than it is.
-fn first_exit(line: Line, path: [Stop], boarding: Size, question: Question) -> Int? {
+// The position in `path` at which to get off, which is the one with the least time to the door. In
+// a tie it's the one with fewer meters to walk, and then the earlier.
+fn best_exit(line: Line, path: [Stop], boarding: Size, question: Question) -> Int? {
   claim match result {
-    some(found) => is_first_exit(line, path, boarding, found, question)
+    some(found) => is_best_exit(line, path, boarding, found, question)
     none => every later in boarding + 1..path.size { not is_exit(line, path[later], question) }
   }
 
+  var best: Int? = none, least = (0, 0)
   for position in boarding + 1..path.size {
     stop = path[position]
-    if question.accepts(stop) and not line.skipped.has(stop) { return position }
+    if not question.accepts(stop) or line.skipped.has(stop) { continue }
+    meters = stop.meters_to(question.place)
+    time = line.minutes_along(path[boarding..=position]) + walking_minutes(meters)
+    if best is none or (time, meters) < least { (best, least) = (position, (time, meters)) }
   }
 
-  none
+  best
 }
 
 // Explains a line that runs today, but has no stop ahead at which she can get off.

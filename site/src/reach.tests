@@ -56,22 +56,25 @@ test "a circular line's terminus counts, though it was also the first stop" {
   expect reach(circle, to_the_beach) is :arrives(Ride { riding: 16, stop: :orla, .. })
 }
 
-test "she gets off at the first stop that will do, even if a later one is closer" {
-  // Paineiras is 922 m from the beach, and comes 4 minutes before Orla.
-  expect reach(avenue, Question { ..to_the_beach, walk_limit: 900 })
-    is :arrives(Ride { stop: :orla, riding: 16, .. })
+test "she gets off at the stop with the least time to the door" {
+  // Paineiras takes 12 + 13 minutes, and Orla 16 + 5.
   far = Question { ..to_the_beach, walk_limit: 1000 }
-  expect reach(avenue, far) is :arrives(Ride { stop: :paineiras, riding: 12, .. })
-  expect reach(Line { ..avenue, skipped: [:paineiras] }, far) is :arrives(Ride { stop: :orla, .. })
+  expect reach(avenue, far) is :arrives(Ride { stop: :orla, riding: 16, walking: 5, .. })
+  expect reach(Line { ..avenue, skipped: [:orla] }, far)
+    is :arrives(Ride { stop: :paineiras, riding: 12, walking: 13, .. })
 
-  // Saúde is 946 m from it, and comes before Coqueiros and Orla.
+  // Saúde takes 12 + 13 and Coqueiros 16 + 7. Orla is the closest, but takes 20 + 5.
   coast = line_along([:relogio, :rosario, :bosque, :saude, :coqueiros, :orla])
-  expect reach(coast, far) is :arrives(Ride { stop: :saude, .. })
+  expect reach(coast, far) is :arrives(Ride { stop: :coqueiros, .. })
+}
 
-  // Palmeiras is 958 m from the hospital, and Bosque is 489 m.
-  question = Question { ..far, place: :hospital }
-  expect reach(line_along([:relogio, :palmeiras, :bosque]), question)
-    is :arrives(Ride { stop: :palmeiras, .. })
+test "of two stops with the same time, she takes the one with fewer meters to walk" {
+  // Cais takes 16 + 9 minutes, and Baluarte 20 + 5.
+  line = line_along([:relogio, :forum, :palmeiras, :alfandega, :cais, :baluarte])
+  question = Question { ..to_the_beach, place: :fort, walk_limit: 700 }
+  expect reach(line, question) is :arrives(Ride { stop: :baluarte, riding: 20, walking: 5, .. })
+  expect reach(Line { ..line, path: line.path[..5] }, question)
+    is :arrives(Ride { stop: :cais, riding: 16, walking: 9, .. })
 }
 
 test "a bus that only takes her farther away doesn't qualify" {

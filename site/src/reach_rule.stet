@@ -2,7 +2,8 @@
 //
 // It reads the lines and the city's tables for itself, so that a slip in one of the code's helpers
 // can't hide in the claims too. The one function that it shares is `meters_between`, whose own
-// claims allow just one answer. The speeds and the time at a stop are data, as the lines are.
+// claims allow just one answer. The speeds, hers too, and the time at a stop are data, as the lines
+// are.
 import ./city { Place, Stop, busy_stop }
 import ./geometry { Point, meters_between, walking_meters_a_minute }
 import ./line { Day, Direction, Gap, Line, minutes_at_a_stop }
@@ -91,25 +92,42 @@ pub spec fn is_exit(line: Line, stop: Stop, question: Question) -> Bool {
   is_her_stop(stop, question) and not line.skipped.has(stop)
 }
 
-// Whether `run[leaving]` is the first stop after `run[boarding]` at which she could get off.
-pub spec fn is_first_exit(
+// A line's time is its ride plus the walk from its stop.
+pub spec fn time_of(ride: Ride) -> Int { ride.riding + ride.walking }
+
+// The time to the door if she boards at `run[boarding]` and gets off at `run[leaving]`.
+spec fn time_by(line: Line, run: [Stop], boarding: Int, leaving: Int, place: Place) -> Int {
+  require 0 <= boarding < leaving < run.size
+
+  riding_time(line, run[boarding..=leaving]) + walking_time(run[leaving], place)
+}
+
+// Whether `run[leaving]` has the least time of the stops after `run[boarding]` at which she could
+// get off. Of those that tie, it has the fewest meters to walk, and then it's the earliest.
+pub spec fn is_best_exit(
   line: Line,
   run: [Stop],
   boarding: Int,
   leaving: Int,
   question: Question,
 ) -> Bool {
-  0 <= boarding < leaving < run.size
-    and is_exit(line, run[leaving], question)
-    and every earlier in boarding + 1..leaving { not is_exit(line, run[earlier], question) }
+  if not (0 <= boarding < leaving < run.size) { return false }
+  place = question.place
+  (time, meters) = (time_by(line, run, boarding, leaving, place), walk_from(run[leaving], place))
+  is_exit(line, run[leaving], question) and every other in boarding + 1..run.size {
+    if is_exit(line, run[other], question) {
+      (time, meters, leaving)
+        <= (time_by(line, run, boarding, other, place), walk_from(run[other], place), other)
+    }
+  }
 }
 
-// Whether `ride` is the run from the square to her first exit, and takes as long as that does.
-pub spec fn is_timed_to_first_exit(ride: Ride, line: Line, question: Question) -> Bool {
+// Whether `ride` is the run from the square to her best exit, and takes as long as that does.
+pub spec fn is_timed_to_best_exit(ride: Ride, line: Line, question: Question) -> Bool {
   run = run_of(line, question.direction)
   boarding = run.find(busy_stop) else return false
   any leaving in 0..run.size {
-    is_first_exit(line, run, boarding, leaving, question)
+    is_best_exit(line, run, boarding, leaving, question)
       and ride.stop == run[leaving]
       and ride.riding == riding_time(line, run[boarding..=leaving])
   }
@@ -122,7 +140,7 @@ pub spec fn is_true_ride(ride: Ride, line: Line, question: Question) -> Bool {
     and calls_after_boarding(line, question.direction, ride.stop)
     and is_her_stop(ride.stop, question)
     and ride.walking == walking_time(ride.stop, question.place)
-    and is_timed_to_first_exit(ride, line, question)
+    and is_timed_to_best_exit(ride, line, question)
 }
 
 // Whether she could take `ride` on `line`, by getting off at any stop that will do. This doesn't
@@ -141,21 +159,10 @@ pub spec fn is_possible_ride(ride: Ride, line: Line, question: Question) -> Bool
     }
 }
 
-// A line is weighed at its best, so it never loses its place on the card by going on to other
-// stops.
+// A line is weighed at its best, so it never loses its place on the card by having other stops.
 pub proof fn no_possible_ride_is_shorter(ride: Ride, other: Ride, line: Line, question: Question) {
   require is_true_ride(ride, line, question) and is_possible_ride(other, line, question)
-  claim is_possible_ride(ride, line, question) and ride.riding <= other.riding
-
-  spec run = run_of(line, question.direction)
-  spec boarding = run.find(busy_stop) else 0
-
-  // Riding on to a later stop never takes less time.
-  prove every later in boarding + 1..run.size {
-    every first in boarding + 1..=later {
-      riding_time(line, run[boarding..=first]) <= riding_time(line, run[boarding..=later])
-    }
-  }
+  claim is_possible_ride(ride, line, question) and time_of(ride) <= time_of(other)
 }
 
 // The definition leaves nothing open, so a claim that a ride is true fixes all of it.

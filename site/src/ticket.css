@@ -70,7 +70,7 @@ header p {
 .figures {
   position: relative;
   display: grid;
-  grid-template-columns: repeat(3, auto);
+  grid-template-columns: repeat(4, auto);
   justify-content: space-between;
   gap: 0.5rem;
   margin: 0 -1.4rem;

@@ -71,6 +71,7 @@ view Figures(estimate: Estimate) {
   <dl class="figures" aria-live="polite" aria-atomic="true">
     <div><dt>"Average wait"</dt><dd>"{decimal(estimate.wait)} min"</dd></div>
     <div><dt>"Average ride"</dt><dd>"{decimal(estimate.ride)} min"</dd></div>
-    <div class="total"><dt>"Wait + ride"</dt><dd>"{decimal(estimate.total)} min"</dd></div>
+    <div><dt>"Average walk"</dt><dd>"{decimal(estimate.walk)} min"</dd></div>
+    <div class="total"><dt>"To the door"</dt><dd>"{decimal(estimate.total)} min"</dd></div>
   </dl>
 }

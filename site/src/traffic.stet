@@ -6,8 +6,8 @@ import ./reach { Ride }
 // `after` is how long she has waited when it comes, in tenths of a minute.
 pub data Bus { number: Text, after: Int }
 
-// A wait that ended on a bus that gets there. Both parts are in tenths of a minute.
-pub data Trip { number: Text, wait: Int, ride: Int }
+// A wait that ended on a bus that gets there. The parts are in tenths of a minute.
+pub data Trip { number: Text, wait: Int, ride: Int, walk: Int }
 
 // An endless stream of buses. A copy gives the same buses again, so different riders can be tried
 // on one stream. `rates` has each line's buses a minute.
@@ -48,10 +48,10 @@ pub fn Traffic.wait_for(edit self, rides: [Ride]) -> Trip {
 // This is none if the bus isn't one of `rides`.
 pub fn Bus.trip_on(self, rides: [Ride]) -> Trip? {
   ride = try rides.first_where(it => it.number == @number)
-  Trip { number: @number, wait: @after, ride: 10 * ride.riding }
+  Trip { number: @number, wait: @after, ride: 10 * ride.riding, walk: 10 * ride.walking }
 }
 
-pub fn Trip.total(self) -> Int { @wait + @ride }
+pub fn Trip.total(self) -> Int { @wait + @ride + @walk }
 
 // The mean total, in tenths of a minute, of `waits` separate waits for `rides`.
 pub fn Traffic.mean_total(self, rides: [Ride], waits: Int) -> Int {
