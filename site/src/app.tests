@@ -102,6 +102,73 @@ test "for each place, the page follows her choices and agrees with a plain model
   }
 }
 
+// Each stop on the card with its lines, as in "Orla: 875X 875A".
+fn by_stop(tab: BrowserTab) -> List<Text> {
+  stops = tab.texts(css(".exit strong"))
+  List.filled_by(stops.size, i => {
+    "{stops[i]}: {tab.texts(css(".exit:nth-child({i + 2}) .sign")).join(" ")}"
+  })
+}
+
+test "offering to walk farther doesn't send her across the avenue for a longer trip" {
+  tab = open_tab("/?to=observatory&day=weekday&walk={each(850, 900)}")
+  expect pressed(tab) == ["Weekday", "To the hills"]
+  expect by_stop(tab) == ["Saudade: 875X 209P 5101 5110 857A 470M 5111 7130"]
+  expect figures(tab) == ["3.8 min", "8.3 min", "8.0 min", "20.1 min"]
+}
+
+test "the tip to cross goes by the time to the door" {
+  tab = open_tab("/?to=observatory&day=weekday&walk=900")
+  tab.click("To the sea")
+  expect figures(tab).last() == "23.8 min"
+  expect tab.texts(css(".tip p")) == ["From the side toward the hills, it takes 20.1 min."]
+}
+
+test "a short ride with a long walk is too slow, and its reason says so" {
+  tab = open_tab("/?to=hospital&day=weekday&walk=1000")
+  expect pressed(tab) == ["Weekday", "To the sea"]
+  expect by_stop(tab) == [
+    "Ouvidor: 407P 5110 637A 673C 857C 875A 5111 875C",
+    "Paineiras: 857X",
+    "Bosque: 5118 673A 875M 875P",
+  ]
+
+  expect figures(tab) == ["2.0 min", "8.3 min", "6.3 min", "16.6 min"]
+  tab.click("9120, too slow")
+  expect tab.texts(css(".reason")) == [
+    "Not this one. It reaches Matriz in 4 min, and 13 on foot make 17, which doesn’t beat the 16.6 min that you can expect if you wait.",
+  ]
+}
+
+test "she stays on past a stop that will do, for one that gets her to the door sooner" {
+  tab = open_tab("/?to=beach&day=weekday&walk=1000")
+  expect pressed(tab) == ["Weekday", "To the sea"]
+  expect by_stop(tab)
+    == ["Orla: 875X 875A", "Paineiras: 857X 5110 637A 857C", "Coqueiros: 875P", "Saúde: 875M"]
+  expect tab.texts(css(".exit small")) == [9, 16, 7, 12, 12, 12, 16, 12].map(it => "{it} min ride")
+  expect figures(tab) == ["3.4 min", "12.2 min", "10.6 min", "26.2 min"]
+}
+
+test "when two stops take the same time, the card has the one with the shorter walk" {
+  tab = open_tab("/?to=fort&day=weekday&walk=700")
+  expect pressed(tab) == ["Weekday", "To the sea"]
+  expect by_stop(tab) == ["Baluarte: 857X 637C", "Cais: 290A 637A"]
+  expect figures(tab) == ["7.0 min", "17.6 min", "7.2 min", "31.8 min"]
+}
+
+test "a line whose time equals the total stays off the card" {
+  tab = open_tab("/?to=rowing_club&day=sunday&walk=850")
+  expect pressed(tab) == ["Sunday", "To the hills"]
+  expect by_stop(tab) == ["Ipês: 470A 7103 7031", "Ginásio: 673G"]
+  expect figures(tab) == ["12.0 min", "13.3 min", "6.7 min", "32.0 min"]
+  expect tab.texts(css(".ladder .slow .sign")) == ["5011", "637A"]
+  tab.click("5011, too slow")
+  expect tab.has_text(
+    css(".reason"),
+    "26 min, and 6 on foot make 32, which doesn’t beat the 32.0 min",
+  )
+}
+
 test "a shorter walk drops the lines that stop too far away" {
   tab = open_tab("/?day=weekday")
   tab.type("How far will you walk?", "350")

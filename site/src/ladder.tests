@@ -73,6 +73,18 @@ test "only the fastest means all the lines that tie for it" {
   expect open_tab("/?to=zoo&day=weekday").texts(css(".habits strong"))[0] == "32.5 min"
 }
 
+test "only the fastest goes by the time to the door, and not by the ride" {
+  // 857X has the shortest ride, but takes 7 + 13 minutes. 875X takes 9 + 5, and comes every 40.
+  tab = open_tab("/?to=beach&walk=1000&day=weekday")
+  expect tab.texts(css(".habits strong")) == ["54.0 min", "26.2 min", "29.1 min"]
+
+  // 857X takes 7 + 7 to the hospital, and ties with six lines that take 8 + 6.
+  tab.visit("/?to=hospital&walk=1000&day=weekday")
+  tab.click(css(".habits span", text: "Only the fastest"))
+  expect tab.is_checked("Take 857X") and tab.is_checked("Take 875A")
+  expect not tab.is_checked("Take 5118")
+}
+
 test "a line that leaves the total as it is gets no arrow" {
   fast = Ride { number: "1", gap: 10, riding: 10, stop: :orla, walking: 0 }
   expect running_total([fast, Ride { ..fast, number: "2", riding: 20 }], 1) == "= 20.0"
@@ -81,6 +93,9 @@ test "a line that leaves the total as it is gets no arrow" {
 test "a time that only just beats waiting is shorter than the figure that she's given" {
   // The card takes 32.030 minutes, and 875P takes 20 + 12.
   tab = open_tab("/?to=fort&walk=900&day=saturday")
+  on_card = tab.texts(css(".ladder li:not(.slow) .sign"))
+  expect on_card.size == 7 and on_card.last() == "875P"
+  expect tab.texts(css(".figures .total dd")) == ["32.0 min"]
   expect tab.texts(css(".ladder > p strong, .heads b")) == ["32.04 min", "32.04"]
   tab.click(css(".tile", text: "875P"))
   expect tab.has_text(

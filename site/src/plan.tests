@@ -1,3 +1,4 @@
+import ./average { Average }
 import ./city { Place }
 import ./line { Day, Gaps }
 import ./model { plain_answer, plain_side }
@@ -59,13 +60,18 @@ test "she crosses the avenue for a quicker trip, but not for one that's only as 
   expect quicker_direction([seaward], question) == :sea
 }
 
-test "being willing to walk farther never makes the expected total worse" {
-  (place, day, direction) = (each(Place.all), each(Day.all), each(Direction.all))
-  averages = [100, 350, 450, 600, 800, 1000].map(walk_limit => {
-    card_for(lines, Question { place, walk_limit, day, direction }).average()
-  })
-
-  for i in 1..averages.size { expect not averages[i - 1].is_below(averages[i]) }
+test "being willing to walk farther never makes the time to the door longer, on any side" {
+  // With no side of her own, she gets the one that the page picks.
+  (place, day, side) =
+    (each(Place.all), each(Day.all), each(none, some(Direction.hills), some(Direction.sea)))
+  var before = Average.of([])
+  for walk_limit in 100..=1000 by 50 {
+    trip = Question { place, walk_limit, day, direction: :sea }
+    question = Question { ..trip, direction: side else quicker_direction(lines, trip) }
+    average = card_for(lines, question).average()
+    expect not before.is_below(average)
+    before = average
+  }
 }
 
 test "every place can be reached on every day, with a walk of 500 m" {
