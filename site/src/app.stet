@@ -5,6 +5,7 @@ import ./board { Board }
 import ./city { Place, busy_stop }
 import ./city_map { CityMap }
 import ./copier { BrowserCopier, Copier }
+import ./geometry { walking_meters_a_minute }
 import ./ladder { Ladder }
 import ./line { Day, Direction }
 import ./network { lines }
@@ -90,10 +91,10 @@ view Method() {
       "A line counts only if it runs that day, and stops near your destination after it leaves your side of the avenue. Everyone gets off at the end of the line, even on a circular one."
     </p>
     <p>
-      "Buses are taken to come at random, so the average wait for one line is its whole gap. Each line that you add shortens the wait, but may lengthen the ride. Lines join the card from the fastest down, for as long as the total falls."
+      "Buses are taken to come at random, so the average wait for one line is its whole gap. Each line that you add shortens the wait, but may lengthen the ride or the walk. Lines join the card in order of their time to the door, for as long as the total of all three falls."
     </p>
     <p>
-      "You get off at the first stop that’s within your walk. Walks are measured in a straight line, and aren’t part of the total. The city and its buses are made up."
+      "Of the stops that are within your walk, you get off at the one that gets you to the door soonest. Walks are measured in a straight line, at {walking_meters_a_minute} m a minute. The city and its buses are made up."
     </p>
   </section>
 }

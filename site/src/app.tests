@@ -169,6 +169,12 @@ test "a line whose time equals the total stays off the card" {
   )
 }
 
+test "the page explains that the walk counts" {
+  tab = open_tab("/?day=weekday")
+  expect tab.has_text(css(".ladder"), "another 28.9 min of waiting, riding and walking")
+  expect tab.has_text(css(".method"), "the one that gets you to the door soonest")
+}
+
 test "a shorter walk drops the lines that stop too far away" {
   tab = open_tab("/?day=weekday")
   tab.type("How far will you walk?", "350")

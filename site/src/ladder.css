@@ -50,7 +50,7 @@ li .track {
   padding-block: 0.25rem 0.5rem;
 }
 
-/* The rides that end in this shaded part are the ones worth taking. */
+/* The bars that end in this shaded part are the ones worth taking. */
 li .track::before {
   content: "";
   position: absolute;
@@ -69,8 +69,32 @@ small {
 }
 
 .bar {
+  display: flex;
   height: 0.55rem;
+  overflow: hidden;
   border-radius: 0 0.3rem 0.3rem 0;
+}
+
+.riding {
+  background: currentcolor;
+}
+
+.walking {
+  background: repeating-linear-gradient(-60deg, currentcolor 0 2px, transparent 2px 5px);
+}
+
+.key {
+  display: flex;
+  gap: 1rem;
+  color: var(--muted-foreground);
+  font-size: 0.78rem;
+}
+
+.key i {
+  display: inline-block;
+  width: 1.5rem;
+  height: 0.55rem;
+  margin-right: 0.4rem;
 }
 
 .running {

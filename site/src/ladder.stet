@@ -24,7 +24,11 @@ pub view Ladder(card: Card) {
     <h2>"When does a slow bus beat waiting?"</h2>
     <p>
       "If you let a bus go, you can expect another " <strong>"{fine_decimal(@cutoff)} min"</strong>
-      " of waiting and riding, however long you’ve stood there. So take any bus whose ride is shorter than that."
+      " of waiting, riding and walking, however long you’ve stood there. So take any bus whose ride and walk add up to less than that."
+    </p>
+    <p class="key" aria-hidden="true">
+      <span><i class="riding"></i>"Riding"</span>
+      <span><i class="walking"></i>"Walking"</span>
     </p>
     <div class="heads" aria-hidden="true">
       <span>"Line"</span>
@@ -44,14 +48,17 @@ pub view Ladder(card: Card) {
             <Sign number={ride.number}/>
           </label>
           <div class="track">
-            <small>"{ride.riding} min ride, about every {ride.gap} min"</small>
+            <small>
+              "{ride.riding} min ride + {ride.walking} min walk, about every {ride.gap} min"
+            </small>
             <div
               class="bar"
               style.width="{percent(100 * ride.time(), @scale)}%"
-              style.background-color={
-                if rank < card.flagged.size { line_color(rank) } else { "#9a937f" }
-              }
-            ></div>
+              style.color={if rank < card.flagged.size { line_color(rank) } else { "#9a937f" }}
+            >
+              <i class="riding" style.flex-grow={ride.riding}></i>
+              <i class="walking" style.flex-grow={ride.walking}></i>
+            </div>
           </div>
           <span class="running">{running_total(@rides, rank)}</span>
         </li>

@@ -11,7 +11,7 @@ fn outcome(tab: BrowserTab) -> Text { tab.texts(css(".outcome")).join("") }
 test "the total falls with each line on the card, and rises with the next" {
   tab = open_fort()
   expect tab.texts(css(".ladder .sign")) == ["857X", "637C", "857P", "637G"]
-  expect tab.texts(css(".ladder small"))[0] == "12 min ride, about every 36 min"
+  expect tab.texts(css(".ladder small"))[0] == "12 min ride + 5 min walk, about every 36 min"
 
   // These are 5300 / 100, 8300 / 220, 13628 / 364 and 17678 / 454.
   expect tab.texts(css(".running")) == ["53.0", "↓ 37.7", "↓ 37.4", "↑ 38.9"]
@@ -27,6 +27,20 @@ test "the bars and the cutoff are drawn to one scale" {
   }
 
   expect tab.count(css(".ladder[style*='--cutoff: 79%']")) == 1
+}
+
+test "each bar shows the ride, and then the walk" {
+  // The first two lines take 9 + 5 and 7 + 13 minutes.
+  tab = open_tab("/?to=beach&walk=1000&day=weekday")
+  rides = tab.bounding_boxes(css(".bar .riding"))
+  walks = tab.bounding_boxes(css(".bar .walking"))
+  bars = tab.bounding_boxes(css(".bar"))
+  for row, (riding, walking) in [(9.0, 5.0), (7.0, 13.0)] {
+    minute = bars[row].width / (riding + walking)
+    expect (rides[row].width - riding * minute).abs() < 1.0
+    expect (walks[row].width - walking * minute).abs() < 1.0
+    expect (walks[row].x - rides[row].x - rides[row].width).abs() < 1.0
+  }
 }
 
 test "the card is compared with the two obvious habits" {
