@@ -130,8 +130,13 @@ test "the drawing shows the bus's terminus, the time on the clock and the parts 
   tab.click("Flag it down")
   wait_bar = tab.bounding_box(css(".scores li:first-child .wait"))
   ride_bar = tab.bounding_box(css(".scores li:first-child .ride"))
-  waiting_share = wait_bar.width / (wait_bar.width + ride_bar.width)
-  expect (waiting_share - waited / (waited + 9.0)).abs() < 0.02
+  walk_bar = tab.bounding_box(css(".scores li:first-child .walk"))
+  whole = wait_bar.width + ride_bar.width + walk_bar.width
+  for (bar, minutes) in [(wait_bar, waited), (ride_bar, 9.0), (walk_bar, 5.0)] {
+    expect (bar.width / whole - minutes / (waited + 14.0)).abs() < 0.02
+  }
+
+  expect tab.texts(css("dialog .key span")) == ["waiting", "riding", "walking"]
 }
 
 test "across the avenue, a bus shows the other end of its line" {

@@ -39,6 +39,11 @@ small {
   color: white;
 }
 
+.walk {
+  background: #9fd3ee;
+  color: #10293a;
+}
+
 .key span {
   padding: 0.05rem 0.35rem;
   border-radius: 0.25rem;

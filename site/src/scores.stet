@@ -15,8 +15,10 @@ pub view Scores(card: Card, start: Traffic, own: Trip?) {
   <p class="key">
     "With the same buses, "
     <span class="wait">"waiting"</span>
-    " and "
+    ", "
     <span class="ride">"riding"</span>
+    " and "
+    <span class="walk">"walking"</span>
     " took:"
   </p>
   <ul class="scores">
@@ -44,6 +46,7 @@ view Score(rider: Str, trip: Trip, longest: Int) {
     <span class="bars">
       <i class="wait" style.width="{percent(trip.wait, longest)}%"></i>
       <i class="ride" style.width="{percent(trip.ride, longest)}%"></i>
+      <i class="walk" style.width="{percent(trip.walk, longest)}%"></i>
     </span>
     <strong>"{decimal(trip.total())} min"</strong>
   </li>
