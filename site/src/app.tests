@@ -284,11 +284,18 @@ test "the card warns of the day's look-alikes" {
   expect tab.texts(css(".lookalikes span")) == ["7031", "7130", "857P", "875C", "9012", "9120"]
 }
 
-test "a card of eight lines warns of look-alikes, and a longer one doesn't" {
+test "a card warns of look-alikes however long it is" {
   tab = open_tab("/?to=mall&day=weekday")
   expect flagged(tab).size == 8 and tab.count(css(".lookalikes")) == 1
   tab.visit("/?to=museum&day=sunday")
-  expect flagged(tab).size == 9 and tab.count(css(".lookalikes")) == 0
+  expect flagged(tab).size == 9 and tab.count(css(".lookalikes")) == 1
+
+  tab.visit("/?to=theater&day=weekday&walk=850")
+  expect pressed(tab) == ["Weekday", "To the sea"]
+  expect flagged(tab).size == 20 and tab.texts(css(".exit strong")) == ["Matriz", "Fórum"]
+  expect figures(tab) == ["1.3 min", "4.1 min", "6.5 min", "11.9 min"]
+  expect tab.texts(css(".lookalikes span")).join(" ")
+    == "209X 407A 407M 407X 470M 5101 5118 637G 673A 673G 7031 7130 857A 857X 875M 875P 875X 9012"
 }
 
 test "on the wrong side, she's told to cross" {

@@ -1,4 +1,10 @@
 import test_tabs { BrowserTab, css, open_tab }
+import ./advice { lookalikes }
+import ./city { Place, Stop }
+import ./line { Day, Direction }
+import ./network { lines }
+import ./plan { card_for }
+import ./reach { Question, Ride, WalkLimit }
 
 with test_tabs
 
@@ -109,5 +115,37 @@ test "the cards with the most lines and the most stops fit on one sheet, with no
     expect card.x < sign.x and sign.x + sign.width < card.x + card.width
     expect card.y < sign.y and sign.y + sign.height < card.y + card.height
     expect not signs[..i].any(other => other.overlaps(sign))
+  }
+}
+
+test "the longest card is printed with its look-alikes" {
+  tab = printed("/?to=library&day=weekday&walk=850")
+  expect tab.bounding_boxes(css(".exit .sign")).size == 24
+  expect tab.bounding_boxes(css(".lookalikes span")).size == 12
+  expect tab.bounding_box(css("html")).height <= F64(sheet_height)
+}
+
+// The tallest card needn't be the one with the most lines, so this prints them all. It goes by the
+// meter, since an address can ask for a walk that's between two of the slider's steps.
+test "every card fits on one sheet, with its warning" {
+  set_time_limit(240s)
+  tab = printed("/")
+  for place in Place.all {
+    // A card can only change when the walk brings another stop within reach.
+    walks = Stop.all.filter_map(stop => WalkLimit.of(stop.meters_to(place)))
+    for day in Day.all {
+      for direction in Direction.all {
+        var seen: List<List<Ride>> = [[]]
+        for walk_limit in walks {
+          card = card_for(lines, Question { place, walk_limit, day, direction })
+          if seen.has(card.flagged) { continue }
+          seen.push(card.flagged)
+          tab.visit("/?to={place.name}&walk={walk_limit}&day={day.name}&side={direction.name}")
+          expect tab.texts(css(".lookalikes span")) == lookalikes(lines, day, card)
+          expect tab.bounding_box(css("html")).height <= F64(sheet_height)
+          expect not tab.overflows_horizontally(css("html"))
+        }
+      }
+    }
   }
 }

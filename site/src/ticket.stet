@@ -11,7 +11,7 @@ import ./reach { Question }
 import ./sign { Sign, line_color }
 import ./words { decimal, distance }
 
-// A card with more lines than this has smaller signs, and leaves out the look-alikes.
+// A card with more lines than this has smaller signs.
 const roomy_size = 8
 
 pub view Ticket(question: Question, card: Card) {
@@ -23,9 +23,7 @@ pub view Ticket(question: Question, card: Card) {
       <p>{describe_trip(question)}</p>
     </header>
     for stop in card.exits() { <Exit question={question} card={card} stop={stop}/> }
-    if not is_crowded {
-      <Lookalikes numbers={lookalikes(lines, question.day, card)}/>
-    }
+    <Lookalikes numbers={lookalikes(lines, question.day, card)}/>
     if card.average().estimate() is some(estimate) { <Figures estimate={estimate}/> }
   </section>
 }
