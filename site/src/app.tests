@@ -364,9 +364,12 @@ test "an empty card can't be copied or tried" {
   expect not tab.is_visible("Copy") and not tab.is_visible("Try it at the stop")
 }
 
-test "the longest card fits a small phone, and so does the wait at the stop" {
-  tab = open_tab("/?to=theater&walk=1000&day=weekday")
+test "the longest cards fit a small phone, and so does the wait at the stop" {
+  tab = open_tab("/?to={each("library", "theater")}&walk=1000&day=weekday")
   tab.resize(340, 700)
+
+  // No figure is broken over two lines.
+  expect tab.bounding_boxes(css(".figures dd")).all(figure => figure.height < 35.0)
   tab.click(css(".tile", text: "875C"))
   expect not tab.overflows_horizontally(css("html"))
   tab.click("Try it at the stop")

@@ -112,6 +112,13 @@ dd {
   font-weight: 800;
 }
 
+/* A phone has no room for four figures in a row. */
+@media (width < 28rem) {
+  .figures {
+    grid-template-columns: 1fr 1fr;
+  }
+}
+
 @media print {
   .ticket {
     border: 2px solid var(--ink);
