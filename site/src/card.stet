@@ -81,7 +81,20 @@ pub fn Card.cutoff(self) -> Int? {
   if @flagged.all(ride => 10 * ride.time() < tenths) { return 10 * tenths }
 
   // The total is so close above a time that rounding to a tenth would make them look equal.
-  (100 * average.minutes).ceil_div(average.buses)
+  hundredths = (100 * average.minutes).ceil_div(average.buses)
+  prove if minutes >= 0 {
+    (hundredths - 1) * buses < 100 * minutes <= hundredths * buses
+  }
+
+  prove if minutes >= 0 {
+    every ride in @flagged { 100 * time_of(ride) < hundredths }
+  }
+
+  prove if minutes >= 0 {
+    every ride in @passed { 100 * time_of(ride) >= hundredths }
+  }
+
+  hundredths
 }
 
 pub fn Card.flags(self, number: Str) -> Bool { @flagged.any(ride => ride.number == number) }

@@ -4,7 +4,8 @@ import ./city { Place, Stop, busy_stop }
 import ./geometry { walking_minutes }
 import ./line { Day, Direction, Gap, Line }
 import ./reach_rule {
-  is_best_exit, is_exit, is_true_reason, is_true_ride, qualifies, stop_at, strands_her, time_of,
+  her_stop_never_strands_her, is_best_exit, is_exit, is_true_reason, is_true_ride, qualifies,
+  stop_at, strands_her, time_by, time_of, walk_from,
 }
 
 pub const shortest_walk = 100
@@ -60,6 +61,8 @@ pub fn reach(line: Line, question: Question) -> Reach {
   prove stop_at(line, question.direction, boarding) == busy_stop
   prove stop_at(line, question.direction, leaving) == path[leaving]
 
+  proof her_stop_never_strands_her(path[leaving], question)
+
   riding = line.minutes_along(path[boarding..=leaving])
   walking = walking_minutes(path[leaving].meters_to(question.place))
   :arrives(Ride { number: line.number, gap, riding, stop: path[leaving], walking })
@@ -75,6 +78,16 @@ fn best_exit(line: Line, path: [Stop], boarding: Size, question: Question) -> In
 
   var best: Int? = none, least = (0, 0)
   for position in boarding + 1..path.size {
+    invariant match best {
+      some(found) => is_best_exit(line, path[..position], boarding, found, question)
+        and least
+          == (
+            time_by(line, path, boarding, found, question.place),
+            walk_from(path[found], question.place),
+          )
+      none => every later in boarding + 1..position { not is_exit(line, path[later], question) }
+    }
+
     stop = path[position]
     if not question.accepts(stop) or line.skipped.has(stop) { continue }
     meters = stop.meters_to(question.place)

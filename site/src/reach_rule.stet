@@ -15,7 +15,7 @@ pub spec fn gap_for(line: Line, day: Day) -> Gap? {
   if day == :saturday { line.gaps.saturday } else { line.gaps.weekday }
 }
 
-spec fn walk_from(stop: Stop, place: Place) -> Int {
+pub spec fn walk_from(stop: Stop, place: Place) -> Int {
   meters_between(Point { x: stop.x, y: stop.y }, Point { x: place.x, y: place.y })
 }
 
@@ -39,6 +39,11 @@ spec fn squared_walk(stop: Stop, place: Place) -> Int {
 pub spec fn strands_her(stop: Stop, question: Question) -> Bool {
   squared_walk(stop, question.place) > question.walk_limit * question.walk_limit
     or squared_walk(stop, question.place) >= squared_walk(busy_stop, question.place)
+}
+
+pub proof fn her_stop_never_strands_her(stop: Stop, question: Question) {
+  require is_her_stop(stop, question)
+  claim not strands_her(stop, question)
 }
 
 // The stop that a bus comes to `step` stops into its run.
@@ -96,7 +101,7 @@ pub spec fn is_exit(line: Line, stop: Stop, question: Question) -> Bool {
 pub spec fn time_of(ride: Ride) -> Int { ride.riding + ride.walking }
 
 // The time to the door if she boards at `run[boarding]` and gets off at `run[leaving]`.
-spec fn time_by(line: Line, run: [Stop], boarding: Int, leaving: Int, place: Place) -> Int {
+pub spec fn time_by(line: Line, run: [Stop], boarding: Int, leaving: Int, place: Place) -> Int {
   require 0 <= boarding < leaving < run.size
 
   riding_time(line, run[boarding..=leaving]) + walking_time(run[leaving], place)
