@@ -29,6 +29,14 @@ pub spec fn is_quicker(a: [Ride], b: [Ride]) -> Bool {
   minute_count(a) * bus_count(b) < minute_count(b) * bus_count(a)
 }
 
+pub proof fn no_quicker_is_transitive(a: [Ride], b: [Ride], c: [Ride]) {
+  require not is_quicker(a, b) and not is_quicker(b, c)
+  claim not is_quicker(a, c)
+
+  prove bus_count(a) >= 0 and bus_count(b) >= 0 and bus_count(c) >= 0
+  prove if bus_count(b) == 0 { b.is_empty() and bus_count(a) == 0 and a.is_empty() }
+}
+
 // An expected total, as the exact fraction `minutes / buses`. Nothing is decided by a rounded one.
 // `walking` is the part of `minutes` that's spent on foot.
 pub type Average {

@@ -1,14 +1,14 @@
 // What the two rules promise together, in terms of the lines themselves. Each card here is any that
 // keeps the claims of `card_for`.
-import ./average { bus_count, is_quicker, minute_count }
+import ./average { bus_count, is_quicker, minute_count, no_quicker_is_transitive }
 import ./card { Card }
 import ./card_proofs { is_matched_in, no_selection_is_quicker }
 import ./line { Line }
-import ./plan { are_true_rides, verdict }
-import ./reach { Question, Ride }
+import ./plan { are_true_rides, card_for, quicker_direction, verdict }
+import ./reach { Question, Ride, WalkLimit }
 import ./reach_rule {
-  a_line_has_one_true_ride, is_possible_ride, is_true_ride, no_possible_ride_is_shorter, qualifies,
-  time_of,
+  a_line_has_one_true_ride, a_longer_walk_keeps_her_ride, is_possible_ride, is_true_ride,
+  no_possible_ride_is_shorter, qualifies, time_of,
 }
 
 // Let her pick any lines that get there, and get off each at any stop that will do. She won't beat
@@ -28,6 +28,67 @@ pub proof fn no_lines_are_quicker(lines: [Line], question: Question, card: Card,
   }
 
   no_selection_is_quicker(card, choice)
+}
+
+// On either side, offering to walk farther never makes her expected time to the door longer.
+pub proof fn walking_farther_never_costs(lines: [Line], question: Question, farther: WalkLimit) {
+  require lines.all_distinct(line => line.number) and question.walk_limit <= farther
+
+  spec offer = Question { ..question, walk_limit: farther }
+  spec near = card_for(lines, question)
+  spec far = card_for(lines, offer)
+  claim not is_quicker(near.flagged, far.flagged)
+
+  // She could still take the shorter walk's card.
+  prove every ride in near.flagged {
+    any line in lines { is_possible_ride(ride, line, offer) }
+  } by {
+    if lines.first_where(it => is_true_ride(ride, it, question)) is some(line) {
+      a_longer_walk_keeps_her_ride(ride, line, question, farther)
+    }
+  }
+
+  no_line_is_counted_twice(near.flagged + near.passed, lines, question)
+  prove near.flagged.all_distinct(ride => ride.number)
+  no_lines_are_quicker(lines, offer, far, near.flagged)
+}
+
+// Nor does it on the side that's chosen for her, though that may change with the walk.
+pub proof fn walking_farther_never_costs_on_the_chosen_side(
+  lines: [Line],
+  question: Question,
+  farther: WalkLimit,
+) {
+  require lines.all_distinct(line => line.number) and question.walk_limit <= farther
+
+  spec offer = Question { ..question, walk_limit: farther }
+  spec before = Question { ..question, direction: quicker_direction(lines, question) }
+  spec after = Question { ..offer, direction: quicker_direction(lines, offer) }
+  claim not is_quicker(card_for(lines, before).flagged, card_for(lines, after).flagged)
+
+  // The longer walk does no worse on her old side, and she only leaves that for one that's as
+  // quick.
+  spec near = card_for(lines, before).flagged
+  spec staying = card_for(lines, Question { ..before, walk_limit: farther }).flagged
+  spec far = card_for(lines, after).flagged
+  walking_farther_never_costs(lines, before, farther)
+  prove not is_quicker(near, staying)
+  prove not is_quicker(staying, far)
+  no_quicker_is_transitive(near, staying, far)
+}
+
+proof fn no_line_is_counted_twice(rides: [Ride], lines: [Line], question: Question) {
+  require are_true_rides(rides, lines, question) and lines.all_distinct(line => line.number)
+  claim rides.all_distinct(ride => ride.number)
+
+  spec qualifying = lines.filter(line => qualifies(line, question))
+  prove qualifying.all_distinct(line => line.number)
+  prove qualifying.map(line => line.number).all_distinct(number => number)
+  permutation_distinct(
+    rides.map(ride => ride.number),
+    qualifying.map(line => line.number),
+    number => number,
+  )
 }
 
 proof fn every_possible_ride_is_matched(
@@ -61,5 +122,23 @@ pub proof fn verdicts_follow_the_cutoff(lines: [Line], question: Question, card:
 
   claim if verdict(line, question, card) returns :too_slow(ride) {
     card.passed.has(ride) and time_of(ride) * buses >= minutes
+  }
+}
+
+// A line that gets there is on her card just when its time is under the cutoff that she's shown.
+pub proof fn the_shown_cutoff_decides(
+  lines: [Line],
+  question: Question,
+  card: Card,
+  line: Line,
+  ride: Ride,
+) {
+  require are_true_rides(card.flagged + card.passed, lines, question)
+  require lines.has(line) and lines.all_distinct(it => it.number)
+  require is_true_ride(ride, line, question)
+  claim if card.cutoff() returns shown {
+    shown is some(hundredths)
+      and (any own in card.flagged { own.number == line.number })
+        == (100 * time_of(ride) < hundredths)
   }
 }
