@@ -33,7 +33,6 @@ pub proof fn no_quicker_is_transitive(a: [Ride], b: [Ride], c: [Ride]) {
   require not is_quicker(a, b) and not is_quicker(b, c)
   claim not is_quicker(a, c)
 
-  prove bus_count(a) >= 0 and bus_count(b) >= 0 and bus_count(c) >= 0
   prove if bus_count(b) == 0 { b.is_empty() and bus_count(a) == 0 and a.is_empty() }
 }
 

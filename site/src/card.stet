@@ -86,14 +86,6 @@ pub fn Card.cutoff(self) -> Int? {
     (hundredths - 1) * buses < 100 * minutes <= hundredths * buses
   }
 
-  prove if minutes >= 0 {
-    every ride in @flagged { 100 * time_of(ride) < hundredths }
-  }
-
-  prove if minutes >= 0 {
-    every ride in @passed { 100 * time_of(ride) >= hundredths }
-  }
-
   hundredths
 }
 

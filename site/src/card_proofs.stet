@@ -26,7 +26,20 @@ pub proof fn every_line_helps_as_it_joins(card: Card, index: Int) {
   prove minutes == minute_count(earlier) + minute_count(card.flagged[index..]) - period
   prove minute_count(earlier) * buses >= bus_count(earlier) * minutes
   prove buses > 0 and bus_count(earlier) >= 0 and time_of(ride) * buses < minutes
-  prove time_of(ride) * bus_count(earlier) < minute_count(earlier)
+  beats_a_higher_total(time_of(ride), minutes, buses, minute_count(earlier), bus_count(earlier))
+}
+
+// A time that's below `minutes / buses` is below any total that's at least that.
+proof fn beats_a_higher_total(
+  time: Int,
+  minutes: Int,
+  buses: Int,
+  other_minutes: Int,
+  other_buses: Int,
+) {
+  require buses > 0 and time * buses < minutes and other_minutes * buses >= other_buses * minutes
+  require other_buses >= 0
+  claim other_buses == 0 or time * other_buses < other_minutes
 }
 
 // No line that she lets pass would lower it.

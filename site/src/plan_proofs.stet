@@ -7,8 +7,8 @@ import ./line { Line }
 import ./plan { are_true_rides, card_for, quicker_direction, verdict }
 import ./reach { Question, Ride, WalkLimit }
 import ./reach_rule {
-  a_line_has_one_true_ride, a_longer_walk_keeps_her_ride, is_possible_ride, is_true_ride,
-  no_possible_ride_is_shorter, qualifies, time_of,
+  a_line_has_one_true_ride, is_possible_ride, is_true_ride, no_possible_ride_is_shorter, qualifies,
+  time_of,
 }
 
 // Let her pick any lines that get there, and get off each at any stop that will do. She won't beat
@@ -42,14 +42,9 @@ pub proof fn walking_farther_never_costs(lines: [Line], question: Question, fart
   // She could still take the shorter walk's card.
   prove every ride in near.flagged {
     any line in lines { is_possible_ride(ride, line, offer) }
-  } by {
-    if lines.first_where(it => is_true_ride(ride, it, question)) is some(line) {
-      a_longer_walk_keeps_her_ride(ride, line, question, farther)
-    }
   }
 
   no_line_is_counted_twice(near.flagged + near.passed, lines, question)
-  prove near.flagged.all_distinct(ride => ride.number)
   no_lines_are_quicker(lines, offer, far, near.flagged)
 }
 
@@ -72,8 +67,6 @@ pub proof fn walking_farther_never_costs_on_the_chosen_side(
   spec staying = card_for(lines, Question { ..before, walk_limit: farther }).flagged
   spec far = card_for(lines, after).flagged
   walking_farther_never_costs(lines, before, farther)
-  prove not is_quicker(near, staying)
-  prove not is_quicker(staying, far)
   no_quicker_is_transitive(near, staying, far)
 }
 
@@ -82,13 +75,7 @@ proof fn no_line_is_counted_twice(rides: [Ride], lines: [Line], question: Questi
   claim rides.all_distinct(ride => ride.number)
 
   spec qualifying = lines.filter(line => qualifies(line, question))
-  prove qualifying.all_distinct(line => line.number)
   prove qualifying.map(line => line.number).all_distinct(number => number)
-  permutation_distinct(
-    rides.map(ride => ride.number),
-    qualifying.map(line => line.number),
-    number => number,
-  )
 }
 
 proof fn every_possible_ride_is_matched(

@@ -7,7 +7,7 @@
 import ./city { Place, Stop, busy_stop }
 import ./geometry { Point, meters_between, walking_meters_a_minute }
 import ./line { Day, Direction, Gap, Line, minutes_at_a_stop }
-import ./reach { Miss, Question, Ride, WalkLimit }
+import ./reach { Miss, Question, Ride }
 
 // This is none if the line doesn't run on `day`.
 pub spec fn gap_for(line: Line, day: Day) -> Gap? {
@@ -168,16 +168,6 @@ pub spec fn is_possible_ride(ride: Ride, line: Line, question: Question) -> Bool
 pub proof fn no_possible_ride_is_shorter(ride: Ride, other: Ride, line: Line, question: Question) {
   require is_true_ride(ride, line, question) and is_possible_ride(other, line, question)
   claim is_possible_ride(ride, line, question) and time_of(ride) <= time_of(other)
-}
-
-pub proof fn a_longer_walk_keeps_her_ride(
-  ride: Ride,
-  line: Line,
-  question: Question,
-  farther: WalkLimit,
-) {
-  require is_true_ride(ride, line, question) and question.walk_limit <= farther
-  claim is_possible_ride(ride, line, Question { ..question, walk_limit: farther })
 }
 
 // The definition leaves nothing open, so a claim that a ride is true fixes all of it.
