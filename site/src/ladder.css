@@ -47,7 +47,7 @@ label {
 li .track {
   position: relative;
   isolation: isolate;
-  padding-block: 0.25rem 0.5rem;
+  padding-block: 0.05rem 0.5rem;
 }
 
 /* The bars that end in this shaded part are the ones worth taking. */
@@ -57,8 +57,18 @@ li .track::before {
   z-index: -1;
   inset: 0 auto 0 0;
   width: var(--cutoff);
-  border-right: 2px solid #d9a400;
   background: #ffd23f26;
+}
+
+/* The line crosses each bar, and stops short of the caption above it. */
+.cutoff {
+  position: absolute;
+  z-index: -1;
+  bottom: 0;
+  left: var(--cutoff);
+  width: 2px;
+  height: 1.2rem;
+  background: #d9a400;
 }
 
 small {
@@ -71,6 +81,7 @@ small {
 .bar {
   display: flex;
   height: 0.55rem;
+  margin-top: 0.2rem;
   overflow: hidden;
   border-radius: 0 0.3rem 0.3rem 0;
 }

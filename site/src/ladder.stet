@@ -59,6 +59,7 @@ pub view Ladder(card: Card) {
               <i class="riding" style.flex-grow={ride.riding}></i>
               <i class="walking" style.flex-grow={ride.walking}></i>
             </div>
+            <i class="cutoff"></i>
           </div>
           <span class="running">{running_total(@rides, rank)}</span>
         </li>

@@ -29,6 +29,21 @@ test "the bars and the cutoff are drawn to one scale" {
   expect tab.count(css(".ladder[style*='--cutoff: 79%']")) == 1
 }
 
+test "the cutoff line crosses every bar, and none of the captions" {
+  tab = open_tab("/?day=weekday")
+  tab.resize(each(340, 1280), 800)
+  pieces = tab.bounding_boxes(css(".ladder .cutoff"))
+  captions = tab.bounding_boxes(css(".ladder small"))
+  bars = tab.bounding_boxes(css(".bar"))
+  figure = tab.bounding_box(css(".heads b"))
+  expect bars.size > 1 and pieces.size == bars.size and captions.size == bars.size
+  for row, piece in pieces {
+    expect not captions.any(caption => caption.overlaps(piece))
+    expect piece.y < bars[row].y and bars[row].y + bars[row].height < piece.y + piece.height
+    expect (piece.x - figure.x - figure.width / 2.0).abs() < 1.0
+  }
+}
+
 test "each bar shows the ride, and then the walk" {
   // The first two lines take 9 + 5 and 7 + 13 minutes.
   tab = open_tab("/?to=beach&walk=1000&day=weekday")
