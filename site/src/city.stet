@@ -1,7 +1,7 @@
 // Porto das Garças, a made-up city with hills to the west and the sea to the east.
 import ./geometry { Coordinate, Point, meters_between }
 
-// Where the rider is waiting.
+// The square, where the trip there begins and the trip back ends.
 pub const busy_stop = Stop.relogio
 
 pub table Stop | label: Str         | x: Coordinate | y: Coordinate {
@@ -86,6 +86,11 @@ pub table Place    | label: Str        | english: Str       | x: Coordinate | y:
 }
 
 pub fn Stop.point(self) -> Point { Point { x: @x, y: @y } }
+
+// Stops go alphabetically by this. Their labels won't do, since an accented letter sorts after "z".
+pub fn Stop.sort_key(self) -> Str {
+  if self == :relogio { "praca_do_relogio" } else { @name }
+}
 
 pub fn Place.point(self) -> Point { Point { x: @x, y: @y } }
 

@@ -14,6 +14,8 @@ pub fn explain(verdict: Verdict, question: Question, card: Card) -> Text {
     :misses(:drives_past(stop)) => "It drives past {stop.label} without stopping."
     :misses(:already_been(stop)) => "It passed {stop.label} on its way here, and isn’t going back."
     :misses(:nowhere_near) => "None of its stops is close enough to {question.place.label}."
+    :misses(:never_passes(stop)) => "It doesn’t pass {stop.label}."
+    :misses(:wrong_way) => "It won’t stop at {busy_stop.label} before the end of the line."
   }
 }
 

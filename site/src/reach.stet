@@ -2,7 +2,7 @@
 // direction and on that day. reach_rule.stet defines the terms that the claims use.
 import ./city { Place, Stop, busy_stop }
 import ./geometry { walking_minutes }
-import ./line { Day, Direction, Gap, Line }
+import ./line { Day, Direction, Gap, Heading, Line }
 import ./reach_rule {
   her_stop_never_strands_her, is_best_exit, is_exit, is_true_reason, is_true_ride, qualifies,
   stop_at, strands_her, time_by, time_of, walk_from,
@@ -18,8 +18,16 @@ pub type WalkLimit = Int where shortest_walk <= it <= longest_walk
 pub data Question { place: Place, walk_limit: WalkLimit, day: Day, direction: Direction }
 
 // A way of getting there. She boards the line `number`, gets off at `stop`, and walks to the door.
-// `riding` and `walking` are in whole minutes.
-pub data Ride { key number: Text, gap: Gap, riding: Int, stop: Stop, walking: Int }
+// `riding` and `walking` are in whole minutes. Coming back, it ends at the square with no walk, and
+// has a `heading`, since the number alone doesn't say which bus to take.
+pub data Ride {
+  key number: Text,
+  key heading: Heading? = none,
+  gap: Gap,
+  riding: Int,
+  stop: Stop,
+  walking: Int,
+}
 
 // The minutes from boarding to the door, by which lines are weighed.
 pub fn Ride.time(self) -> Int {
@@ -28,8 +36,17 @@ pub fn Ride.time(self) -> Int {
   @riding + @walking
 }
 
-// Why a line doesn't qualify.
-pub type Miss = not_today | drives_past(Stop) | already_been(Stop) | nowhere_near
+// The stop that the bus is heading for as she boards. It has to be a ride back.
+pub fn Ride.next_stop(self) -> Stop { @heading?.next else panic("{@number} has no heading") }
+
+// Why a line doesn't qualify. The last two are only for coming back.
+pub type Miss =
+  | not_today
+  | drives_past(Stop)
+  | already_been(Stop)
+  | nowhere_near
+  | never_passes(Stop)
+  | wrong_way
 
 pub type Reach = arrives(Ride) | misses(Miss)
 

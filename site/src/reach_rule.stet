@@ -141,6 +141,7 @@ pub spec fn is_timed_to_best_exit(ride: Ride, line: Line, question: Question) ->
 // Whether `ride` is the one that she'd really take on `line`.
 pub spec fn is_true_ride(ride: Ride, line: Line, question: Question) -> Bool {
   ride.number == line.number
+    and ride.heading is none
     and gap_for(line, question.day) == some(ride.gap)
     and calls_after_boarding(line, question.direction, ride.stop)
     and is_her_stop(ride.stop, question)
@@ -154,6 +155,7 @@ pub spec fn is_possible_ride(ride: Ride, line: Line, question: Question) -> Bool
   run = run_of(line, question.direction)
   boarding = run.find(busy_stop) else return false
   ride.number == line.number
+    and ride.heading is none
     and gap_for(line, question.day) == some(ride.gap)
     and not line.skipped.has(busy_stop)
     and ride.walking == walking_time(ride.stop, question.place)
@@ -184,7 +186,7 @@ pub spec fn is_true_reason(miss: Miss, line: Line, question: Question) -> Bool {
   if line.skipped.has(busy_stop) { return miss == :drives_past(busy_stop) }
   (behind, ahead) = (run[..boarding], run[boarding..])
   match miss {
-    :not_today => false
+    :not_today | :never_passes(_) | :wrong_way => false
     :drives_past(stop) => is_her_stop(stop, question) and ahead.has(stop) and line.skipped.has(stop)
     :already_been(stop) => is_her_stop(stop, question) and behind.has(stop) and not ahead.has(stop)
     :nowhere_near => every stop in run { not is_her_stop(stop, question) }

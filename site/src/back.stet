@@ -1,0 +1,55 @@
+// Coming back, a bus qualifies if it runs that day, stops at her stop, and stops at the square
+// later in the same run. back_rule.stet defines the terms that the claims use.
+import ./back_rule {
+  are_true_rides_back, brings_her_back, is_true_reason_back, is_true_ride_back, qualifies_back,
+}
+import ./card { Card }
+import ./city { Stop, busy_stop }
+import ./line { Day, Direction, Heading, Line }
+import ./reach { Reach, Ride }
+
+pub fn reach_back(line: Line, direction: Direction, day: Day, stop: Stop) -> Reach {
+  claim (result is :arrives(_)) == qualifies_back(line, direction, day, stop)
+  claim if result is :arrives(ride) { is_true_ride_back(ride, line, direction, day, stop) }
+  claim if result is :misses(miss) { is_true_reason_back(miss, line, day, stop) }
+
+  gap = line.gap_on(day) else return :misses(:not_today)
+  path = line.path_toward(direction)
+  boarding = path.find(stop) else return :misses(:never_passes(stop))
+  if line.skipped.has(stop) { return :misses(:drives_past(stop)) }
+  between = path[boarding + 1..].find(busy_stop) else return :misses(:wrong_way)
+  if line.skipped.has(busy_stop) { return :misses(:wrong_way) }
+
+  heading = Heading { direction, next: path[boarding + 1] }
+  riding = line.minutes_along(path[boarding..=boarding + 1 + between])
+  :arrives(Ride { number: line.number, heading, gap, riding, stop: busy_stop, walking: 0 })
+}
+
+// The card for someone who's already at `stop`, so it counts only waiting and riding.
+pub fn card_back(lines: [Line], day: Day, stop: Stop) -> Card {
+  // Every bus on it, with the heading shown, picks her up that day and takes her to the square.
+  claim every ride in result.flagged {
+    any line in lines { brings_her_back(ride, line, day, stop) }
+  }
+
+  claim are_true_rides_back(result.flagged + result.passed, lines, day, stop)
+
+  Card(rides_back(lines, day, stop))
+}
+
+// These are in the order that settles ties: the board's, and then alphabetically by heading.
+fn rides_back(lines: [Line], day: Day, stop: Stop) -> List<Ride> {
+  claim are_true_rides_back(result, lines, day, stop)
+
+  var rides = List<Ride>()
+  for line in lines { rides.append(rides_on(line, day, stop)) }
+  rides
+}
+
+// There are two where a circular line begins.
+fn rides_on(line: Line, day: Day, stop: Stop) -> List<Ride> {
+  var rides = List<Ride>()
+  if reach_back(line, :hills, day, stop) is :arrives(ride) { rides.push(ride) }
+  if reach_back(line, :sea, day, stop) is :arrives(ride) { rides.push(ride) }
+  rides.sorted_by(ride => ride.next_stop().sort_key())
+}
