@@ -1,9 +1,12 @@
 // What else is worth telling her, beyond the card.
+import ./back_rule { has_a_card }
 import ./card { Card }
+import ./city { Stop }
 import ./line { Day, Direction, Line }
 import ./plan { card_for, quicker_direction }
 import ./reach { Question, WalkLimit, longest_walk, walk_step }
 import ./reach_rule { gap_for, qualifies }
+import ./stop_card { stop_cards }
 
 // The lines that she'll see today and might mistake for one on her card, though they aren't on it.
 pub fn lookalikes(lines: [Line], day: Day, card: Card) -> List<Text> {
@@ -64,6 +67,28 @@ pub fn walk_that_would_do(lines: [Line], question: Question) -> WalkLimit? {
     farther = Question { ..question, walk_limit: meters }
     best = Question { ..farther, direction: quicker_direction(lines, farther) }
     if not card_for(lines, best).flagged.is_empty() { return best.walk_limit }
+  }
+
+  none
+}
+
+spec fn has_a_stop(lines: [Line], question: Question, walk_limit: WalkLimit) -> Bool {
+  any stop: Stop { has_a_card(stop, lines, Question { ..question, walk_limit }) }
+}
+
+// The shortest walk, beyond her limit, with which some stop would have a card for coming back.
+pub fn walk_back_that_would_do(lines: [Line], question: Question) -> WalkLimit? {
+  claim if result is some(found) {
+    found > question.walk_limit and found % walk_step == 0 and has_a_stop(lines, question, found)
+  }
+
+  claim every shorter in question.walk_limit + 1..(result else longest_walk + 1) {
+    if shorter % walk_step == 0 { not has_a_stop(lines, question, shorter) }
+  }
+
+  for meters in (question.walk_limit + 1).round_up(walk_step)..=longest_walk by walk_step {
+    farther = Question { ..question, walk_limit: meters }
+    if not stop_cards(lines, farther).is_empty() { return farther.walk_limit }
   }
 
   none

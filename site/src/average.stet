@@ -63,6 +63,12 @@ pub fn Average.add(edit self, ride: Ride) {
   @walking += buses * ride.walking
 }
 
+// The same trip, if she first walks for `minutes` to the stop.
+pub fn Average.after_walking(self, minutes: Int) -> Average {
+  on_foot = minutes * @buses
+  Average { minutes: @minutes + on_foot, walking: @walking + on_foot, buses: @buses }
+}
+
 // Whether a bus that's here now, and is `minutes` from the door, beats waiting on.
 pub fn Average.is_beaten_by(self, minutes: Int) -> Bool { minutes * @buses < @minutes }
 
@@ -91,7 +97,7 @@ pub fn Average.estimate(self) -> Estimate? {
 }
 
 // Whether `tenths` is within half a tenth of `minutes / buses`. An exact half goes up.
-spec fn is_nearest_tenth(tenths: Int, minutes: Int, buses: Int) -> Bool {
+pub spec fn is_nearest_tenth(tenths: Int, minutes: Int, buses: Int) -> Bool {
   (2 * tenths - 1) * buses <= 20 * minutes < (2 * tenths + 1) * buses
 }
 

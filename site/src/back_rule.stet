@@ -1,9 +1,10 @@
 // The rules for coming back as definitions, which the claims hold the code to. As reach_rule.stet
 // does, it reads the lines for itself.
-import ./city { Stop, busy_stop }
+import ./average { bus_count, minute_count }
+import ./city { Place, Stop, busy_stop }
 import ./line { Day, Direction, Line }
-import ./reach { Miss, Ride }
-import ./reach_rule { gap_for, riding_time, run_of, stop_at }
+import ./reach { Miss, Question, Ride }
+import ./reach_rule { gap_for, is_her_stop, riding_time, run_of, stop_at, walking_time }
 
 // Whether the bus runs that day, stops at `stop` when it's `step` stops into its run, and stops at
 // the square later in the same run.
@@ -75,4 +76,23 @@ pub spec fn are_true_rides_back(rides: [Ride], lines: [Line], day: Day, stop: St
       }
     }
   }
+}
+
+// Whether she may wait at `stop`, and some bus would bring her back from there.
+pub spec fn has_a_card(stop: Stop, lines: [Line], question: Question) -> Bool {
+  is_her_stop(stop, question) and any line in lines {
+    any direction: Direction { qualifies_back(line, direction, question.day, stop) }
+  }
+}
+
+// Her expected total from `place`, if she walks to `stop` and takes the first of `rides`, is this
+// over `bus_count(rides)`.
+pub spec fn minutes_back(place: Place, stop: Stop, rides: [Ride]) -> Int {
+  minute_count(rides) + walking_time(stop, place) * bus_count(rides)
+}
+
+// Whether `rides` from `stop` get her back sooner on average than `others` from `other_stop`.
+pub spec fn is_back_sooner(place: Place, stop: Stop, rides: [Ride], other_stop: Stop, others: [Ride]) -> Bool {
+  minutes_back(place, stop, rides) * bus_count(others)
+    < minutes_back(place, other_stop, others) * bus_count(rides)
 }

@@ -1,7 +1,8 @@
 // A slow, plain answer to a question, written from README.md. It shares only the city's and the
 // lines' data with the code, so keep it apart from both the code and its claims.
+import unicode
 import ./city { Place, Stop }
-import ./line { Direction, Line }
+import ./line { Day, Direction, Gap, Heading, Line }
 import ./network { lines }
 import ./reach { Question, Ride }
 
@@ -15,6 +16,11 @@ pub fn plain_answer(question: Question) -> Answer {
   rides = lines
     .filter_map(line => plain_ride(line, question))
     .sorted_by(ride => (ride.riding + ride.walking, ride.number[..]))
+  weigh(rides)
+}
+
+// `rides` are the fastest first.
+fn weigh(rides: [Ride]) -> Answer {
   if rides.is_empty() { return Answer { flagged: [], passed: [], total: none } }
 
   // This works from the other end to the code. It drops the slowest line until that would cost her.
@@ -47,23 +53,29 @@ fn total_of(rides: [Ride]) -> F64 {
   weighted / rate
 }
 
-// Follows the bus to the end of the line, with a clock that starts when she boards, and then picks
-// one of the stops that would do.
-fn plain_ride(line: Line, question: Question) -> Ride? {
-  gap = try [line.gaps.weekday, line.gaps.saturday, line.gaps.sunday][Int(question.day)]
-  speed = match line.service {
+fn gap_of(line: Line, day: Day) -> Gap? {
+  [line.gaps.weekday, line.gaps.saturday, line.gaps.sunday][Int(day)]
+}
+
+fn speed_of(line: Line) -> F64 {
+  match line.service {
     :local => 250.0
     :express => 400.0
     :minibus => 180.0
   }
+}
 
+// Follows the bus to the end of the line, with a clock that starts when she boards, and then picks
+// one of the stops that would do.
+fn plain_ride(line: Line, question: Question) -> Ride? {
+  gap = try gap_of(line, question.day)
   var run = copy line.path
   if question.direction == :hills { run.reverse() }
   while run[0] != :relogio { run.remove(0) }
 
   var clock = 0, at = Stop.relogio, choices = List<Ride>()
   for stop in run[1..] {
-    clock += rounded_up(F64(meters(stop.x - at.x, stop.y - at.y)) / speed)
+    clock += rounded_up(F64(meters(stop.x - at.x, stop.y - at.y)) / speed_of(line))
     at = stop
     if line.skipped.has(stop) { continue }
     clock += 1
@@ -75,4 +87,49 @@ fn plain_ride(line: Line, question: Question) -> Ride? {
   }
 
   choices.min_by(it => (it.riding + it.walking, plain_walk(it.stop, question.place), it.riding))
+}
+
+// A stop that has a card for coming back. `total` counts the walk, and `answer.total` doesn't.
+pub data PlainStop { stop: Stop, meters: Int, walking: Int, answer: Answer, total: F64 }
+
+// The best is first.
+pub fn plain_stops(question: Question) -> List<PlainStop> {
+  var stops = List<PlainStop>()
+  for stop in Stop.all {
+    walk = plain_walk(stop, question.place)
+    if walk > question.walk_limit or walk >= plain_walk(:relogio, question.place) { continue }
+    rides = lines
+      .flat_map(line => Direction.all.filter_map(way => plain_ride_back(line, way, question.day, stop)))
+      .sorted_by(ride => (ride.riding, ride.number[..], spelling(ride.heading?.next else stop)))
+    (answer, walking) = (weigh(rides), rounded_up(F64(walk) / 75.0))
+    at_the_stop = answer.total else continue
+    stops.push(PlainStop { stop, meters: walk, walking, answer, total: F64(walking) + at_the_stop })
+  }
+
+  stops.sort_by(it => (it.meters, spelling(it.stop)))
+  stops.sort_with((a, b) => a.total < b.total - tie)
+  stops
+}
+
+fn spelling(stop: Stop) -> List<u8> { unicode.nfd(stop.label).bytes.filter(byte => byte < 128) }
+
+// Follows the bus from the start of its run. She boards when it stops for her, and stays on until
+// the square.
+fn plain_ride_back(line: Line, direction: Direction, day: Day, her_stop: Stop) -> Ride? {
+  gap = try gap_of(line, day)
+  run = if direction == :hills { line.path.reversed() } else { line.path }
+  var heading: Heading? = none, clock = 0
+  for i in 1..run.size {
+    (at, next) = (run[i - 1], run[i])
+    if at == her_stop and not line.skipped.has(at) { heading = Heading { direction, next } }
+    if heading is none { continue }
+    clock += rounded_up(F64(meters(next.x - at.x, next.y - at.y)) / speed_of(line))
+    if line.skipped.has(next) { continue }
+    clock += 1
+    if next == :relogio {
+      return Ride { number: line.number, heading, gap, riding: clock, stop: next, walking: 0 }
+    }
+  }
+
+  none
 }

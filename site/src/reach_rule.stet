@@ -19,7 +19,7 @@ pub spec fn walk_from(stop: Stop, place: Place) -> Int {
   meters_between(Point { x: stop.x, y: stop.y }, Point { x: place.x, y: place.y })
 }
 
-spec fn walking_time(stop: Stop, place: Place) -> Int {
+pub spec fn walking_time(stop: Stop, place: Place) -> Int {
   walk_from(stop, place).ceil_div(walking_meters_a_minute)
 }
 
