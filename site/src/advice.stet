@@ -34,6 +34,11 @@ pub fn lookalikes(lines: [Line], day: Day, card: Card) -> List<Text> {
     .map(line => line.number)
 }
 
+// Coming back, she'll only see the lines whose route passes her stop, stopping or not.
+pub fn lookalikes_at(lines: [Line], day: Day, stop: Stop, card: Card) -> List<Text> {
+  lookalikes(lines.filter(line => line.path.has(stop)), day, card)
+}
+
 // Two numbers look alike if one character is all that differs, or if only the order does.
 fn look_alike(a: Str, b: Str) -> Bool {
   if a.size != b.size { return false }

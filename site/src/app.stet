@@ -2,71 +2,106 @@
 import icons { Icon }
 import widgets/toasts
 import ./board { Board }
-import ./city { Place, busy_stop }
+import ./card { Card }
+import ./city { Place, Stop, busy_stop }
 import ./city_map { CityMap }
 import ./copier { BrowserCopier, Copier }
 import ./geometry { walking_meters_a_minute }
 import ./ladder { Ladder }
 import ./line { Day, Direction }
 import ./network { lines }
+import ./origin { Leg }
 import ./plan { card_for, quicker_direction }
 import ./printer { BrowserPrinter, Printer }
-import ./question_form { QuestionForm }
+import ./question_form { QuestionForm, TripSwitch }
 import ./reach { Question, WalkLimit }
-import ./ticket { Ticket }
+import ./stop_card { choose_stop, stop_cards }
+import ./stop_list { StopList }
+import ./ticket { Ticket, TicketBack }
 import ./ticket_actions { TicketActions }
-import ./tips { Tips }
+import ./tips { Tips, TipsBack }
 import ./today
 
 with Printer = BrowserPrinter {}
 with Copier = BrowserCopier {}
 
-// Until she chooses, the day is today and the side is whichever is quicker.
+// Until she chooses, the day is today, and the side or the stop is whichever is quickest.
 view Page(
   edit to: Place = :beach,
   edit walk: WalkLimit = 500,
   edit day: Day? = none,
   edit side: Direction? = none,
+  edit trip: Leg = :there,
+  edit stop: Stop? = none,
 ) at "/" {
   // The number of the line that she's asking about.
   var picked: Text? = none
 
-  live trip = Question { place: @to, walk_limit: @walk, day: @day else today.day, direction: :sea }
-  live question = Question { ..@trip, direction: @side else quicker_direction(lines, @trip) }
-  live card = card_for(lines, @question)
+  live asked = Question { place: @to, walk_limit: @walk, day: @day else today.day, direction: :sea }
+  live question = Question { ..@asked, direction: @side else quicker_direction(lines, @asked) }
+  live stops = if @trip == :back { stop_cards(lines, @asked) } else { [] }
+  live chosen = choose_stop(@stops, @stop)
+  live card = if @trip == :there { card_for(lines, @question) } else { @chosen?.card else Card([]) }
 
-  // A side that suited the last place is as likely as not to be wrong for this one.
+  // A side or a stop that suited the last place is as likely as not to be wrong for this one.
   fn go_to(place: Place) {
-    if place != @to { (@to, @side, @picked) = (place, none, none) }
+    if place != @to { (@to, @side, @stop, @picked) = (place, none, none, none) }
+  }
+
+  fn switch_to(leg: Leg) {
+    if leg != @trip { (@trip, @stop) = (leg, none) }
   }
 
   <title>"Which Buses Will Do"</title>
   <Masthead/>
   <main class="planner">
     <div class="answer">
+      <TripSwitch chosen={@trip} on.leg={switch_to(value)}/>
       <QuestionForm
         question={@question}
+        leg={@trip}
         on.place={go_to(value)}
         on.walk_limit={@walk = value}
         on.day={@day = value}
         on.direction={@side = value}
       />
-      <Ticket question={@question} card={@card}/>
-      if not @card.flagged.is_empty() { <TicketActions question={@question} card={@card}/> }
-      <Tips
-        question={@question}
-        card={@card}
-        on.cross={@side = value}
-        on.walk_farther={(@walk, @side) = (value, none)}
-      />
+      if @trip == :there {
+        <Ticket question={@question} card={@card}/>
+      } else {
+        if @chosen is some(chosen) {
+          <StopList listed={@stops} chosen={chosen.stop} on.pick={@stop = value}/>
+        }
+        <TicketBack question={@question} found={@chosen}/>
+      }
+      if @trip == :there and not @card.flagged.is_empty() {
+        <TicketActions question={@question} card={@card}/>
+      }
+      if @trip == :there {
+        <Tips
+          question={@question}
+          card={@card}
+          on.cross={@side = value}
+          on.walk_farther={(@walk, @side) = (value, none)}
+        />
+      } else {
+        <TipsBack
+          question={@question}
+          has_a_card={@chosen is not none}
+          on.walk_farther={(@walk, @side) = (value, none)}
+        />
+      }
     </div>
     <div class="map-column">
-      <CityMap question={@question} card={@card} picked={@picked} on.place={go_to(value)}/>
+      if @trip == :there {
+        <CityMap question={@question} card={@card} picked={@picked} on.place={go_to(value)}/>
+      }
     </div>
     <div class="reasons">
-      if not @card.flagged.is_empty() { <Ladder key={@question} card={@card}/> }
-      <Board question={@question} card={@card} picked={edit @picked}/>
-      <Method/>
+      if @trip == :there {
+        if not @card.flagged.is_empty() { <Ladder key={@question} card={@card}/> }
+        <Board question={@question} card={@card} picked={edit @picked}/>
+        <Method/>
+      }
     </div>
   </main>
   <toasts.ToastList/>

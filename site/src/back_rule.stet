@@ -92,7 +92,13 @@ pub spec fn minutes_back(place: Place, stop: Stop, rides: [Ride]) -> Int {
 }
 
 // Whether `rides` from `stop` get her back sooner on average than `others` from `other_stop`.
-pub spec fn is_back_sooner(place: Place, stop: Stop, rides: [Ride], other_stop: Stop, others: [Ride]) -> Bool {
+pub spec fn is_back_sooner(
+  place: Place,
+  stop: Stop,
+  rides: [Ride],
+  other_stop: Stop,
+  others: [Ride],
+) -> Bool {
   minutes_back(place, stop, rides) * bus_count(others)
     < minutes_back(place, other_stop, others) * bus_count(rides)
 }

@@ -91,6 +91,20 @@ pub fn Card.cutoff(self) -> Int? {
 
 pub fn Card.flags(self, number: Str) -> Bool { @flagged.any(ride => ride.number == number) }
 
+// The stops that a card for coming back has buses heading for, beginning with the fastest's.
+pub fn Card.headings(self) -> List<Stop> {
+  claim every ride in @flagged {
+    ride.heading is some(heading) and result.count_of(heading.next) == 1
+  }
+
+  var stops = List<Stop>()
+  for ride in @flagged {
+    if not stops.has(ride.next_stop()) { stops.push(ride.next_stop()) }
+  }
+
+  stops
+}
+
 // The stops at which the flagged lines let her off, beginning with the fastest line's.
 pub fn Card.exits(self) -> List<Stop> {
   // The card is drawn and copied a stop at a time, so each line has to come under just one of

@@ -5,6 +5,9 @@ import ./plan { Verdict }
 import ./reach { Question, Ride }
 import ./words { distance, fine_decimal }
 
+pub const heading_warning =
+  "Only the heading shown will do. A bus’s heading is the next stop on its route."
+
 // Why a line got its verdict.
 pub fn explain(verdict: Verdict, question: Question, card: Card) -> Text {
   match verdict {
@@ -21,6 +24,10 @@ pub fn explain(verdict: Verdict, question: Question, card: Card) -> Text {
 
 pub fn describe_trip(question: Question) -> Text {
   "To {question.place.label} on {question.day.plural}, on the side {question.direction.phrase}"
+}
+
+pub fn describe_trip_back(question: Question) -> Text {
+  "From {question.place.label} back to {busy_stop.label} on {question.day.plural}"
 }
 
 pub fn card_as_text(question: Question, card: Card) -> Text {

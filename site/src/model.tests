@@ -99,7 +99,9 @@ pub fn plain_stops(question: Question) -> List<PlainStop> {
     walk = plain_walk(stop, question.place)
     if walk > question.walk_limit or walk >= plain_walk(:relogio, question.place) { continue }
     rides = lines
-      .flat_map(line => Direction.all.filter_map(way => plain_ride_back(line, way, question.day, stop)))
+      .flat_map(
+        line => Direction.all.filter_map(way => plain_ride_back(line, way, question.day, stop))
+      )
       .sorted_by(ride => (ride.riding, ride.number[..], spelling(ride.heading?.next else stop)))
     (answer, walking) = (weigh(rides), rounded_up(F64(walk) / 75.0))
     at_the_stop = answer.total else continue

@@ -53,7 +53,8 @@ select {
 }
 
 @media print {
-  .question {
+  .question,
+  .trip {
     display: none;
   }
 }

@@ -21,36 +21,38 @@ header p {
   color: var(--soft-ink);
 }
 
-.exit ul {
+ul {
   display: flex;
   flex-wrap: wrap;
   gap: 0.5rem 0.6rem;
-  margin: 0;
+  margin: 0.45rem 0 0;
   padding: 0;
   list-style: none;
 }
 
-.exit li {
+li {
   margin: 0;
   display: grid;
   justify-items: center;
   font-size: 1.8rem;
 }
 
-.crowded .exit li {
+.crowded li {
   font-size: 1.2rem;
 }
 
-.exit small {
+small {
   color: var(--soft-ink);
   font-size: 0.78rem;
 }
 
-.exit p {
+.exit p,
+.heading p,
+.her-stop,
+.caution {
   display: flex;
   align-items: center;
   gap: 0.45rem;
-  margin-bottom: 0.45rem;
 }
 
 .lookalikes {

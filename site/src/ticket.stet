@@ -1,14 +1,17 @@
-// The card itself: the numbers to flag down, grouped by where to get off.
+// The card itself: the numbers to flag down, grouped by where to get off, or by heading if she's
+// coming back.
 import icons { Icon }
-import ./advice { lookalikes }
+import ./advice { lookalikes, lookalikes_at }
 import ./average { Estimate }
 import ./card { Card }
 import ./city { Stop }
-import ./explain { describe_trip }
+import ./explain { describe_trip, describe_trip_back, heading_warning }
 import ./geometry { walking_minutes }
 import ./network { lines }
-import ./reach { Question }
+import ./origin { Leg }
+import ./reach { Question, Ride }
 import ./sign { Sign, line_color }
+import ./stop_card { StopCard }
 import ./words { decimal, distance }
 
 // A card with more lines than this has smaller signs.
@@ -24,7 +27,35 @@ pub view Ticket(question: Question, card: Card) {
     </header>
     for stop in card.exits() { <Exit question={question} card={card} stop={stop}/> }
     <Lookalikes numbers={lookalikes(lines, question.day, card)}/>
-    if card.average().estimate() is some(estimate) { <Figures estimate={estimate}/> }
+    if card.average().estimate() is some(estimate) { <Figures estimate={estimate} leg={:there}/> }
+  </section>
+}
+
+// `found` is none if no stop has a card.
+pub view TicketBack(question: Question, found: StopCard?) {
+  size = found?.card.flagged.size else 0
+
+  <section class="ticket" class.crowded={size > roomy_size} aria-label="Your card">
+    <header>
+      <h2>
+        if found is none { "No stop within your walk will do" } else { {headline(size)} }
+      </h2>
+      <p>{describe_trip_back(question)}</p>
+    </header>
+    if found is some(chosen) {
+      meters = chosen.meters()
+      <p class="her-stop">
+        <Icon name={icons.footprints}/>
+        <span>
+          "Walk {distance(meters)} to " <strong>{chosen.stop.label}</strong>
+          ", about {walking_minutes(meters)} min, and wait there."
+        </span>
+      </p>
+      for next in chosen.card.headings() { <HeadingFor card={chosen.card} next={next}/> }
+      <p class="caution"><Icon name={icons.triangle_alert}/><span>{heading_warning}</span></p>
+      <Lookalikes numbers={lookalikes_at(lines, question.day, chosen.stop, chosen.card)}/>
+      <Figures estimate={chosen.estimate()} leg={:back}/>
+    }
   </section>
 }
 
@@ -46,14 +77,27 @@ view Exit(question: Question, card: Card, stop: Stop) {
       </span>
     </p>
     <ul>
-      for rank, ride in card.flagged if ride.stop == stop {
-        <li>
-          <Sign number={ride.number} stripe={line_color(rank)}/>
-          <small>"{ride.riding} min ride"</small>
-        </li>
+      for rank, ride in card.flagged if ride.stop == stop { <Number ride={ride} rank={rank}/> }
+    </ul>
+  </div>
+}
+
+view HeadingFor(card: Card, next: Stop) {
+  <div class="heading">
+    <p><Icon name={icons.signpost}/><span>"Heading for " <strong>{next.label}</strong></span></p>
+    <ul>
+      for rank, ride in card.flagged if ride.next_stop() == next {
+        <Number ride={ride} rank={rank}/>
       }
     </ul>
   </div>
+}
+
+view Number(ride: Ride, rank: Int) {
+  <li>
+    <Sign number={ride.number} stripe={line_color(rank)}/>
+    <small>"{ride.riding} min ride"</small>
+  </li>
 }
 
 view Lookalikes(numbers: [Text]) {
@@ -65,11 +109,21 @@ view Lookalikes(numbers: [Text]) {
   }
 }
 
-view Figures(estimate: Estimate) {
+view Figures(estimate: Estimate, leg: Leg) {
   <dl class="figures" aria-live="polite" aria-atomic="true">
+    if leg == :back {
+      <div><dt>"Walk"</dt><dd>"{decimal(estimate.walk)} min"</dd></div>
+    }
     <div><dt>"Average wait"</dt><dd>"{decimal(estimate.wait)} min"</dd></div>
     <div><dt>"Average ride"</dt><dd>"{decimal(estimate.ride)} min"</dd></div>
-    <div><dt>"Average walk"</dt><dd>"{decimal(estimate.walk)} min"</dd></div>
-    <div class="total"><dt>"To the door"</dt><dd>"{decimal(estimate.total)} min"</dd></div>
+    if leg == :there {
+      <div><dt>"Average walk"</dt><dd>"{decimal(estimate.walk)} min"</dd></div>
+    }
+    <div class="total">
+      <dt>
+        if leg == :there { "To the door" } else { "To the square" }
+      </dt>
+      <dd>"{decimal(estimate.total)} min"</dd>
+    </div>
   </dl>
 }

@@ -1,18 +1,18 @@
 // Suggestions that go under the card, when a different question would serve her better.
 import icons { Drawing, Icon }
-import ./advice { walk_that_would_do }
+import ./advice { walk_back_that_would_do, walk_that_would_do }
 import ./card { Card }
 import ./city { busy_stop }
 import ./geometry { walking_minutes }
 import ./line { Direction }
 import ./network { lines }
+import ./origin { Leg }
 import ./plan { card_for, quicker_direction }
 import ./reach { Question, WalkLimit }
 import ./words { decimal, distance }
 
 pub view Tips(question: Question, card: Card, on.cross: Direction, on.walk_farther: WalkLimit) {
   live better = Question { ..question, direction: quicker_direction(lines, question) }
-  on_foot = busy_stop.meters_to(question.place)
 
   if @better != question and card_for(lines, @better).average().estimate() is some(across) {
     <Tip icon={icons.arrow_left_right}>
@@ -25,10 +25,29 @@ pub view Tips(question: Question, card: Card, on.cross: Direction, on.walk_farth
       <button on.click={on.walk_farther(meters)}>"Walk up to {distance(meters)}"</button>
     </Tip>
   }
+  <WholeWay question={question} leg={:there}/>
+}
+
+pub view TipsBack(question: Question, has_a_card: Bool, on.walk_farther: WalkLimit) {
+  if not has_a_card and walk_back_that_would_do(lines, question) is some(meters) {
+    <Tip icon={icons.footprints}>
+      <p>
+        "On {question.day.plural}, no bus back stops within {distance(question.walk_limit)} of {question.place.label}."
+      </p>
+      <button on.click={on.walk_farther(meters)}>"Walk up to {distance(meters)}"</button>
+    </Tip>
+  }
+  <WholeWay question={question} leg={:back}/>
+}
+
+view WholeWay(question: Question, leg: Leg) {
+  on_foot = busy_stop.meters_to(question.place)
+  subject = if leg == :there { "It’s" } else { "The square is" }
+
   if on_foot <= question.walk_limit {
     <Tip icon={icons.footprints}>
       <p>
-        "It’s only {distance(on_foot)} away. You could walk there in {walking_minutes(on_foot)} min."
+        "{subject} only {distance(on_foot)} away. You could walk there in {walking_minutes(on_foot)} min."
       </p>
     </Tip>
   }

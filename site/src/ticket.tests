@@ -1,0 +1,156 @@
+// The card for coming back, and the choices that lead to it. app.tests has those for going there.
+import test_tabs { BrowserTab, css, open_tab }
+
+with test_tabs
+
+pub fn open_back(place: Str, day: Str, walk: Int) -> BrowserTab {
+  open_tab("/?trip=back&to={place}&day={day}&walk={walk}")
+}
+
+pub fn pick_stop(tab: BrowserTab, label: Str) { tab.click(css(".stops strong", text: label)) }
+
+// Each stop with its meters and its total.
+fn stops(tab: BrowserTab) -> List<Text> {
+  (names, notes) = (tab.texts(css(".stops strong")), tab.texts(css(".stops small")))
+  List.filled_by(names.size, i => "{names[i]}: {notes[i].replace(" min in all", "")}")
+}
+
+// The card and the list have to agree on it.
+fn her_stop(tab: BrowserTab) -> Text {
+  named = tab.texts(css(".her-stop strong"))
+  expect tab.texts(css(".stops [aria-pressed=true] strong")) == named
+  named.join("")
+}
+
+// Each heading with its numbers and their rides, as in "Paineiras: 875X (9) 875A (16)".
+fn by_heading(tab: BrowserTab) -> List<Text> {
+  headings = tab.texts(css(".heading strong"))
+  List.filled_by(headings.size, i => {
+    group = ".heading:nth-of-type({i + 1})"
+    (numbers, rides) = (tab.texts(css("{group} .sign")), tab.texts(css("{group} small")))
+    buses = List.filled_by(numbers.size, j => "{numbers[j]} ({rides[j].replace(" min ride", "")})")
+    "{headings[i]}: {buses.join(" ")}"
+  })
+}
+
+fn figures(tab: BrowserTab) -> List<Text> { tab.texts(css(".figures dd")) }
+
+fn warned_of(tab: BrowserTab) -> List<Text> { tab.texts(css(".lookalikes span")) }
+
+fn expect_card_at_saude(tab: BrowserTab) {
+  expect her_stop(tab) == "Saúde" and by_heading(tab) == ["Paineiras: 5110 (16) 857C (16)"]
+  expect figures(tab) == ["5.0 min", "21.2 min", "16.0 min", "42.2 min"]
+}
+
+test "the switch keeps her place, walk, day and side, and coming back has no side to choose" {
+  tab = open_tab("/?to=hospital&walk=450&day=sunday&side=hills")
+  expect tab.texts(css(".trip [aria-pressed=true]")) == ["Going there"]
+    and tab.is_visible("To the sea")
+  going_there = tab.screen()
+  tab.click("Coming back")
+  tab.reload()
+  expect tab.texts(css(".trip [aria-pressed=true]")) == ["Coming back"]
+  expect her_stop(tab) == "Ouvidor" and not tab.is_visible("To the sea")
+  tab.click("Going there")
+  expect tab.screen() == going_there
+}
+
+test "she's sent to the stop with the lowest total, though another is nearer" {
+  tab = open_back("hospital", "sunday", 450)
+  expect stops(tab) == ["Ouvidor: 407 m, 20.0", "Saúde: 363 m, 42.2"]
+  expect tab.is_visible("From Santa Casa back to Praça do Relógio on Sundays")
+  expect tab.texts(css(".her-stop")) == ["Walk 407 m to Ouvidor, about 6 min, and wait there."]
+  expect by_heading(tab) == [
+    "Matriz: 5110 (8) 637A (8) 673C (8) 7103 (8) 857C (8) 875A (8) 875C (10)",
+    "Bosque: 5118 (12)",
+  ]
+
+  expect tab.has_text(css(".caution"), "Only the heading shown will do.")
+  expect tab.texts(css(".figures dt")) == ["Walk", "Average wait", "Average ride", "To the square"]
+  expect figures(tab) == ["6.0 min", "5.5 min", "8.5 min", "20.0 min"]
+  expect tab.count(css(".lookalikes, .tip")) == 0
+}
+
+test "the address keeps her pick, and the switch drops it" {
+  tab = open_back("hospital", "sunday", 450)
+  pick_stop(tab, "Saúde")
+  expect_card_at_saude(tab)
+  expect_card_at_saude(open_tab(tab.address()))
+  tab.click("Going there")
+  expect not tab.address().contains("saude")
+  tab.click("Coming back")
+  expect her_stop(tab) == "Ouvidor"
+}
+
+test "a new place drops her pick, but choosing again what's already chosen doesn't" {
+  tab = open_back("hospital", "weekday", 950)
+  pick_stop(tab, "Saúde")
+  tab.click("Coming back")
+  tab.type("Where from?", "Santa Casa (hospital)")
+  expect her_stop(tab) == "Saúde"
+  tab.type("Where from?", "Praia Grande (beach)")
+  expect her_stop(tab) == "Paineiras" and stops(tab).has("Saúde: 946 m, 32.9")
+}
+
+test "the look-alikes are those that pass her stop, stopping or not" {
+  tab = open_back("beach", "weekday", 500)
+  expect stops(tab) == ["Orla: 332 m, 30.9", "Coqueiros: 454 m, 32.1"]
+  expect by_heading(tab) == ["Paineiras: 875X (9) 875A (16)", "Coqueiros: 875P (20)"]
+  expect figures(tab) == ["5.0 min", "10.6 min", "15.3 min", "30.9 min"]
+  expect warned_of(tab) == ["857P", "857X", "875C"]
+}
+
+test "while her pick isn't on the list, she gets the best stop" {
+  tab = open_back("beach", "weekday", 500)
+  pick_stop(tab, "Coqueiros")
+  tab.type("How far will you walk?", "400")
+  expect her_stop(tab) == "Orla"
+  tab.click("Saturday")
+  tab.type("How far will you walk?", "1000")
+  expect her_stop(tab) == "Coqueiros" and not stops(tab)[0].starts_with("Coqueiros")
+  tab.visit("/?trip=back&day=weekday&stop={each("relogio", "moon")}")
+  expect her_stop(tab) == "Orla"
+}
+
+test "a long walk to a busier stop can be the quickest" {
+  tab = open_back("beach", "weekday", 950)
+  expect stops(tab) == [
+    "Paineiras: 923 m, 28.9",
+    "Orla: 332 m, 30.9",
+    "Coqueiros: 454 m, 32.1",
+    "Saúde: 946 m, 32.9",
+  ]
+  expect by_heading(tab) == ["Ouvidor: 857X (7) 5110 (12) 637A (12) 857C (12) 875A (12) 875C (15)"]
+  expect warned_of(tab) == ["875M", "875X"]
+}
+
+test "where a circular line begins, it can be on the card under both headings" {
+  tab = open_back("fort", "sunday", 500)
+  expect stops(tab) == ["Baluarte: 320 m, 42.0"]
+  expect by_heading(tab) == ["Cais: 637C (20) 857P (32)", "Orla: 7103 (20) 637C (34)"]
+  expect figures(tab) == ["5.0 min", "11.5 min", "25.5 min", "42.0 min"]
+}
+
+test "buses that would leave the total as it is stay off the card" {
+  tab = open_back("samba_school", "weekday", 450)
+  expect stops(tab) == ["Ladeira: 439 m, 18.0", "Cruzeiro: 351 m, 24.2", "Olaria: 432 m, 25.3"]
+  expect by_heading(tab)
+    == ["Santana: 407X (5) 209A (8) 407M (8) 7013 (8) 857P (8) 290P (10) 9012 (10)"]
+}
+
+test "if no stop has a card, she's offered the shortest walk that would do" {
+  tab = open_back("hospital", "sunday", 350)
+  expect tab.is_visible("No stop within your walk will do")
+  expect stops(tab) == [] and by_heading(tab) == [] and figures(tab) == []
+  expect tab.texts(css(".tip p")) == ["On Sundays, no bus back stops within 350 m of Santa Casa."]
+  tab.click("Walk up to 400 m")
+  expect_card_at_saude(tab)
+}
+
+test "she's told when the whole way back is within her walk" {
+  tab = open_back("theater", "weekday", 900)
+  expect tab.count(css(".tip")) == 0
+  tab.type("How far will you walk?", "950")
+  expect tab.texts(css(".tip p"))
+    == ["The square is only 924 m away. You could walk there in 13 min."]
+}
