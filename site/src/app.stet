@@ -10,7 +10,7 @@ import ./geometry { walking_meters_a_minute }
 import ./ladder { Ladder }
 import ./line { Day, Direction }
 import ./network { lines }
-import ./origin { Leg }
+import ./origin { Leg, Origin }
 import ./plan { card_for, quicker_direction }
 import ./printer { BrowserPrinter, Printer }
 import ./question_form { QuestionForm, TripSwitch }
@@ -41,6 +41,11 @@ view Page(
   live question = Question { ..@asked, direction: @side else quicker_direction(lines, @asked) }
   live stops = if @trip == :back { stop_cards(lines, @asked) } else { [] }
   live chosen = choose_stop(@stops, @stop)
+  live origin: Origin = match @chosen {
+    some(found) => :stop(found.stop)
+    none => if @trip == :there { :square } else { :no_stop }
+  }
+
   live card = if @trip == :there { card_for(lines, @question) } else { @chosen?.card else Card([]) }
 
   // A side or a stop that suited the last place is as likely as not to be wrong for this one.
@@ -97,8 +102,10 @@ view Page(
       }
     </div>
     <div class="reasons">
+      if not @card.flagged.is_empty() {
+        <Ladder key={(@question, @origin)} card={@card} leg={@trip}/>
+      }
       if @trip == :there {
-        if not @card.flagged.is_empty() { <Ladder key={@question} card={@card}/> }
         <Board question={@question} card={@card} picked={edit @picked}/>
         <Method/>
       }

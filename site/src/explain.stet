@@ -1,6 +1,7 @@
 // Puts verdicts and cards into sentences.
 import ./card { Card }
 import ./city { busy_stop }
+import ./line { Heading }
 import ./plan { Verdict }
 import ./reach { Question, Ride }
 import ./words { distance, fine_decimal }
@@ -20,6 +21,11 @@ pub fn explain(verdict: Verdict, question: Question, card: Card) -> Text {
     :misses(:never_passes(stop)) => "It doesn’t pass {stop.label}."
     :misses(:wrong_way) => "It won’t stop at {busy_stop.label} before the end of the line."
   }
+}
+
+// Coming back, a bus is known by its heading as well as its number.
+pub fn bus_name(number: Str, heading: Heading?) -> Text {
+  if heading is some(way) { "{number} heading for {way.next.label}" } else { number }
 }
 
 pub fn describe_trip(question: Question) -> Text {

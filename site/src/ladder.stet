@@ -1,35 +1,44 @@
 // Shows why the card stops where it does, and lets her try to beat it with a choice of her own.
 import ./average { Average }
 import ./card { Card }
+import ./explain { bus_name }
 import ./habit { Habit }
+import ./line { Heading }
+import ./origin { Leg }
 import ./reach { Ride }
 import ./sign { Sign, line_color }
 import ./words { decimal, fine_decimal, percent }
 
 // The card mustn't be empty. Her ticks are for this card alone, so give the view a key.
-pub view Ladder(card: Card) {
-  var ticked = numbers_of(card.flagged)
+pub view Ladder(card: Card, leg: Leg) {
+  var ticked = buses_of(card.flagged)
   live rides = card.rides()
-  live chosen = Average.of(@rides.filter(ride => @ticked.has(ride.number)))
+  live chosen = Average.of(@rides.filter(ride => @ticked.has(ride.bus())))
   live cutoff = card.cutoff() else panic("the card is empty")
 
   // The chart is as wide as this many hundredths of a minute.
   live scale = max(@cutoff, 100 * @rides[@rides.size - 1].time()) * 21 / 20
 
-  fn toggle(number: Str) {
-    if @ticked.has(number) { @ticked.swap_remove(number) } else { @ticked.add(number) }
+  fn toggle(bus: (Text, Heading?)) {
+    if @ticked.has(bus) { @ticked.swap_remove(bus) } else { @ticked.add(bus) }
   }
 
   <section class="part ladder" style.--cutoff="{percent(@cutoff, @scale)}%">
     <h2>"When does a slow bus beat waiting?"</h2>
     <p>
       "If you let a bus go, you can expect another " <strong>"{fine_decimal(@cutoff)} min"</strong>
-      " of waiting, riding and walking, however long you’ve stood there. So take any bus whose ride and walk add up to less than that."
+      if leg == :there {
+        " of waiting, riding and walking, however long you’ve stood there. So take any bus whose ride and walk add up to less than that."
+      } else {
+        " of waiting and riding, however long you’ve stood there. So take any bus whose ride to the square is shorter than that."
+      }
     </p>
-    <p class="key" aria-hidden="true">
-      <span><i class="riding"></i>"Riding"</span>
-      <span><i class="walking"></i>"Walking"</span>
-    </p>
+    if leg == :there {
+      <p class="key" aria-hidden="true">
+        <span><i class="riding"></i>"Riding"</span>
+        <span><i class="walking"></i>"Walking"</span>
+      </p>
+    }
     <div class="heads" aria-hidden="true">
       <span>"Line"</span>
       <span class="track"><b>{fine_decimal(@cutoff)}</b></span>
@@ -41,16 +50,14 @@ pub view Ladder(card: Card) {
           <label>
             <input
               type="checkbox"
-              aria-label="Take {ride.number}"
-              checked={@ticked.has(ride.number)}
-              on.change={toggle(ride.number)}
+              aria-label="Take {bus_name(ride.number, ride.heading)}"
+              checked={@ticked.has(ride.bus())}
+              on.change={toggle(ride.bus())}
             />
             <Sign number={ride.number}/>
           </label>
           <div class="track">
-            <small>
-              "{ride.riding} min ride + {ride.walking} min walk, about every {ride.gap} min"
-            </small>
+            <small>{caption(ride)}</small>
             <div
               class="bar"
               style.width="{percent(100 * ride.time(), @scale)}%"
@@ -69,8 +76,8 @@ pub view Ladder(card: Card) {
       for habit in Habit.all {
         boarded = habit.rides(card)
         <button
-          aria-pressed={@ticked == numbers_of(boarded)}
-          on.click={@ticked = numbers_of(habit.rides(card))}
+          aria-pressed={@ticked == buses_of(boarded)}
+          on.click={@ticked = buses_of(habit.rides(card))}
         >
           <span>{habit.label}</span>
           <strong>"{decimal(total_of(boarded))} min"</strong>
@@ -81,7 +88,16 @@ pub view Ladder(card: Card) {
   </section>
 }
 
-fn numbers_of(rides: [Ride]) -> Set<Text> { Set.of(rides.map(ride => ride.number)) }
+fn buses_of(rides: [Ride]) -> Set<(Text, Heading?)> { Set.of(rides.map(ride => ride.bus())) }
+
+fn caption(ride: Ride) -> Text {
+  detail = match ride.heading {
+    some(heading) => "heading for {heading.next.label}"
+    none => "+ {ride.walking} min walk"
+  }
+
+  "{ride.riding} min ride {detail}, about every {ride.gap} min"
+}
 
 fn total_of(rides: [Ride]) -> Int {
   Average.of(rides).estimate()?.total else panic("there are no lines to wait for")

@@ -1,4 +1,5 @@
 import test_tabs { BrowserTab, css, open_tab }
+import ./ticket { open_back, pick_stop }
 
 with test_tabs
 
@@ -30,7 +31,7 @@ test "the bars and the cutoff are drawn to one scale" {
 }
 
 test "the cutoff line crosses every bar, and none of the captions" {
-  tab = open_tab("/?day=weekday")
+  tab = open_tab("/?day=weekday&trip={each("there", "back")}")
   tab.resize(each(340, 1280), 800)
   pieces = tab.bounding_boxes(css(".ladder .cutoff"))
   captions = tab.bounding_boxes(css(".ladder small"))
@@ -131,4 +132,52 @@ test "a time that only just beats waiting is shorter than the figure that she's 
     css(".reason"),
     "in 20 min, and 12 on foot make 32, which beats the 32.04 min",
   )
+}
+
+test "coming back, the cutoff counts only waiting and riding" {
+  (place, day, walk, cutoff) = each(
+    ("hospital", "sunday", 450, "14.0"),
+    ("beach", "weekday", 950, "15.9"),
+    ("samba_school", "weekday", 450, "12.0"),
+  )
+
+  tab = open_back(place, day, walk)
+  expect tab.has_text(css(".ladder"), "another {cutoff} min of waiting and riding, however")
+  expect tab.texts(css(".heads b")) == [cutoff] and not tab.has_text(css(".ladder"), "alk")
+}
+
+test "coming back, a ride that equals the shown cutoff is too slow" {
+  // The card takes 10,952 / 914 minutes, which is 11.98.
+  tab = open_back("samba_school", "weekday", 450)
+  expect tab.texts(css(".ladder .slow .sign"))[..5] == ["673A", "673C", "875M", "9021", "9120"]
+  expect tab.texts(css(".slow .running"))[..5].all(total => total == "↑ 12.0")
+}
+
+test "each way of a circular line has its own bar and its own tick" {
+  // In 3,600 minutes, these send 60, 120, 72 and 60 buses.
+  tab = open_back("fort", "sunday", 500)
+  expect tab.texts(css(".ladder .sign")) == ["637C", "7103", "857P", "637C"]
+  expect tab.texts(css(".ladder small")) == [
+    "20 min ride heading for Cais, about every 60 min",
+    "20 min ride heading for Orla, about every 30 min",
+    "32 min ride heading for Cais, about every 50 min",
+    "34 min ride heading for Orla, about every 60 min",
+  ]
+
+  expect tab.texts(css(".running")) == ["80.0", "↓ 40.0", "↓ 37.7", "↓ 37.0"]
+  expect tab.texts(css(".habits strong")) == ["40.0 min", "37.0 min", "37.0 min"]
+  tab.click("Take 637C heading for Orla")
+  expect tab.is_checked("Take 637C heading for Cais")
+    and not tab.is_checked("Take 637C heading for Orla")
+  expect tab.count(css(".habits [aria-pressed=true]")) == 0
+  expect outcome(tab) == "The ticked lines take 37.7 min, which is 0.7 min more than the card."
+}
+
+test "her ticks start over at another stop, and on the other trip" {
+  tab = open_back("hospital", "sunday", 450)
+  tab.click("Take 5110 heading for Matriz")
+  pick_stop(tab, "Saúde")
+  expect outcome(tab) == "The ticked lines take 37.2 min. No other choice is quicker. Try one!"
+  tab.click("Going there")
+  expect tab.is_checked("Take 5110")
 }

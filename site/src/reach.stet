@@ -36,6 +36,9 @@ pub fn Ride.time(self) -> Int {
   @riding + @walking
 }
 
+// What tells its bus from the others at her stop.
+pub fn Ride.bus(self) -> (Text, Heading?) { (@number, @heading) }
+
 // The stop that the bus is heading for as she boards. It has to be a ride back.
 pub fn Ride.next_stop(self) -> Stop { @heading?.next else panic("{@number} has no heading") }
 

@@ -131,7 +131,7 @@ test "where a circular line begins, it can be on the card under both headings" {
   expect figures(tab) == ["5.0 min", "11.5 min", "25.5 min", "42.0 min"]
 }
 
-test "buses that would leave the total as it is stay off the card" {
+test "buses that would raise the total by a shade stay off the card" {
   tab = open_back("samba_school", "weekday", 450)
   expect stops(tab) == ["Ladeira: 439 m, 18.0", "Cruzeiro: 351 m, 24.2", "Olaria: 432 m, 25.3"]
   expect by_heading(tab)
