@@ -6,6 +6,7 @@ import ./back_rule {
 import ./card { Card }
 import ./city { Stop, busy_stop }
 import ./line { Day, Direction, Heading, Line }
+import ./plan { Verdict }
 import ./reach { Reach, Ride }
 
 pub fn reach_back(line: Line, direction: Direction, day: Day, stop: Stop) -> Reach {
@@ -52,4 +53,22 @@ fn rides_on(line: Line, day: Day, stop: Stop) -> List<Ride> {
   if reach_back(line, :hills, day, stop) is :arrives(ride) { rides.push(ride) }
   if reach_back(line, :sea, day, stop) is :arrives(ride) { rides.push(ride) }
   rides.sorted_by(ride => ride.next_stop().sort_key())
+}
+
+// `card` has to be the one for `day` and `stop`.
+pub fn verdict_back(line: Line, direction: Direction, day: Day, stop: Stop, card: Card) -> Verdict {
+  claim match result {
+    :flag_down(ride) =>
+      is_true_ride_back(ride, line, direction, day, stop) and card.flagged.has(ride)
+    :too_slow(ride) =>
+      is_true_ride_back(ride, line, direction, day, stop) and not card.flagged.has(ride)
+    :misses(miss) =>
+      not qualifies_back(line, direction, day, stop) and is_true_reason_back(miss, line, day, stop)
+  }
+
+  match reach_back(line, direction, day, stop) {
+    :arrives(ride) if card.flagged.has(ride) => :flag_down(ride)
+    :arrives(ride) => :too_slow(ride)
+    :misses(miss) => :misses(miss)
+  }
 }

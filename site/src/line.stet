@@ -77,6 +77,16 @@ pub fn Line.path_from(self, stop: Stop, direction: Direction) -> List<Stop> {
   path[start..]
 }
 
+// The ways in which she could board it at `stop`. She can't if it drives past, or its run ends
+// there.
+pub fn Line.headings_from(self, stop: Stop) -> List<Heading> {
+  if not @path.has(stop) or @skipped.has(stop) { return [] }
+  Direction.all.filter_map(direction => Heading {
+    direction,
+    next: try @path_from(stop, direction).get(1),
+  })
+}
+
 pub fn Line.is_circular(self) -> Bool { @path.first() == @path.last() }
 
 // The last stop, which is what the sign on the front of the bus says.
