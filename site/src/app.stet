@@ -105,10 +105,8 @@ view Page(
       if not @card.flagged.is_empty() {
         <Ladder key={(@question, @origin)} card={@card} leg={@trip}/>
       }
-      if @trip == :there {
-        <Board question={@question} card={@card} picked={edit @picked}/>
-        <Method/>
-      }
+      <Board question={@question} origin={@origin} card={@card} picked={edit @picked}/>
+      if @trip == :there { <Method/> }
     </div>
   </main>
   <toasts.ToastList/>

@@ -2,8 +2,10 @@
 import ./card { Card }
 import ./line_details { LineDetails }
 import ./network { line_numbered, lines }
-import ./plan { Verdict, verdict }
+import ./origin { Origin }
+import ./plan { Verdict }
 import ./reach { Question }
+import ./ruling { rulings }
 
 table Standing | label: Str {
   flagged      | "on your card"
@@ -19,12 +21,20 @@ table standing(verdict: Verdict) -> Standing {
   :misses(_)          => :wrong
 }
 
-pub view Board(question: Question, card: Card, edit picked: Text?) {
-  live standings = lines.map(line => standing(verdict(line, question, card)))
+fn introduce(origin: Origin) -> Text {
+  match origin {
+    :square => "These are all the lines at the square."
+    :stop(stop) => "These are all forty lines, whether or not they pass {stop.label}."
+    :no_stop => "These are all forty lines."
+  }
+}
+
+pub view Board(question: Question, origin: Origin, card: Card, edit picked: Text?) {
+  live standings = lines.map(line => standing(rulings(line, question, origin, card)[0].verdict))
 
   <section class="part board">
     <h2>"What about the one that’s coming?"</h2>
-    <p>"These are all the lines at the square. Pick a number to see where it goes."</p>
+    <p>"{introduce(origin)} Pick a number to see where it goes."</p>
     <div class="tiles">
       for i, line in lines {
         is_picked = @picked == line.number
@@ -48,7 +58,7 @@ pub view Board(question: Question, card: Card, edit picked: Text?) {
     </ul>
     <div aria-live="polite">
       if @picked is some(number) {
-        <LineDetails line={line_numbered(number)} question={question} card={card}/>
+        <LineDetails line={line_numbered(number)} question={question} origin={origin} card={card}/>
       }
     </div>
   </section>

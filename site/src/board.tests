@@ -1,4 +1,5 @@
 import test_tabs { BrowserTab, css, open_tab }
+import ./ticket { open_back, pick_stop }
 
 with test_tabs
 
@@ -66,4 +67,59 @@ test "a circular line shows the day's gap, and marks her stop only after the squ
   expect tab.texts(css(".details small")) == ["Local, circular, about every 60 min"]
   expect tab.texts(css(".details li"))[0] == "Baluarte"
   expect tab.count(css(".details mark")) == 1 and tab.count(css(".details li:last-child mark")) == 1
+}
+
+test "coming back, the reasons are for the stop that she picked" {
+  tab = open_back("hospital", "sunday", 450)
+  pick_stop(tab, "Saúde")
+  expect tab.count(css(".tile")) == 40
+  expect tab.texts(css(".tile[data-standing=flagged]")) == ["5110", "857C"]
+  expect ask_about(tab, "5110")
+    == "Flag it down. It reaches Praça do Relógio in 16 min, which beats the 37.2 min that you can expect if you wait."
+  expect ask_about(tab, "9102") == "Not this one. It drives past Saúde without stopping."
+  expect tab.texts(css(".details s")).has("Saúde")
+  expect ask_about(tab, "875P") == "Not this one. It doesn’t run on Sundays."
+  expect ask_about(tab, "875A") == "Not this one. It doesn’t pass Saúde."
+  expect tab.texts(css(".details h3")) == ["Between Terminal Oeste and Orla"]
+  expect tab.count(css(".details li")) == 9 and tab.count(css(".details b, .behind, mark")) == 0
+}
+
+test "a circular line gets a verdict for each way, and is on her card if either is" {
+  tab = open_back("beach", "weekday", 950)
+  tab.click("875C, on your card")
+  expect tab.texts(css(".details h3")) == ["Heading for Ouvidor", "Heading for Orla"]
+  expect tab.texts(css(".reason")) == [
+    "Flag it down. It reaches Praça do Relógio in 15 min, which beats the 15.9 min that you can expect if you wait.",
+    "Not this one. It reaches Praça do Relógio in 47 min, which doesn’t beat the 15.9 min that you can expect if you wait.",
+  ]
+
+  expect tab.texts(css(".details li:first-child")) == ["You", "You"]
+  expect tab.texts(css(".details mark")) == ["Praça do Relógio", "Praça do Relógio"]
+}
+
+test "a line that also leaves her stop the wrong way says so" {
+  tab = open_back("beach", "weekday", 950)
+  tab.click("7013, too slow")
+  expect tab.texts(css(".details h3")) == ["Heading for Ouvidor", "Heading for Saúde"]
+  expect tab.texts(css(".reason")) == [
+    "Not this one. It reaches Praça do Relógio in 16 min, which doesn’t beat the 15.9 min that you can expect if you wait.",
+    "Not this one. It won’t stop at Praça do Relógio before the end of the line.",
+  ]
+
+  expect tab.texts(css(".details:first-child li"))[..4] == ["Bosque", "Saúde", "You", "Ouvidor"]
+  expect tab.texts(css(".details:first-child .behind")) == ["Bosque", "Saúde"]
+  expect tab.count(css(".details mark")) == 1
+}
+
+test "a number that's on her card twice is counted once" {
+  tab = open_back("fort", "sunday", 500)
+  expect tab.texts(css(".tile[data-standing=flagged]")) == ["637C", "7103", "857P"]
+  expect tab.texts(css(".legend li"))[..2] == ["3 on your card", "0 too slow"]
+}
+
+test "with no stop to wait at, every number still has a reason" {
+  tab = open_back("hospital", "sunday", 350)
+  expect tab.count(css(".tile[data-standing=wrong], .tile[data-standing=resting]")) == 40
+  expect ask_about(tab, "5110") == "Not this one. None of its stops is close enough to Santa Casa."
+  expect ask_about(tab, "875P") == "Not this one. It doesn’t run on Sundays."
 }

@@ -49,7 +49,9 @@ pub fn card_as_text(question: Question, card: Card) -> Text {
 }
 
 fn arrival(ride: Ride) -> Text {
-  "It reaches {ride.stop.label} in {ride.riding} min, and {ride.walking} on foot make {ride.time()}"
+  reaches = "It reaches {ride.stop.label} in {ride.riding} min"
+  if ride.heading is not none { return reaches }
+  "{reaches}, and {ride.walking} on foot make {ride.time()}"
 }
 
 fn waiting_on(card: Card) -> Text {

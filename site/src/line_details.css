@@ -7,6 +7,10 @@
   background: var(--card);
 }
 
+.details + .details {
+  margin-top: 0.5rem;
+}
+
 header {
   display: flex;
   align-items: center;

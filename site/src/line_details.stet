@@ -1,33 +1,43 @@
-// One line's verdict, the reason for it, and its stops in the direction that she's facing.
+// One line's verdict, the reason for it, and its stops in the direction that she's facing. Coming
+// back, it has those for each way that it leaves her stop.
 import ./card { Card }
-import ./city { busy_stop }
+import ./city { Stop }
 import ./explain { explain }
-import ./line { Line }
-import ./plan { Verdict, verdict }
+import ./line { Direction, Line }
+import ./origin { Origin }
+import ./plan { Verdict }
 import ./reach { Question }
+import ./ruling { Ruling, rulings }
 import ./sign { Sign }
 
-pub view LineDetails(line: Line, question: Question, card: Card) {
-  found = verdict(line, question, card)
+pub view LineDetails(line: Line, question: Question, origin: Origin, card: Card) {
+  for i, ruling in rulings(line, question, origin, card) key i {
+    <article class="details">
+      <header>
+        <Sign number={line.number}/>
+        <div>
+          <h3>{title(line, question, origin, ruling)}</h3>
+          <small>{describe(line, question)}</small>
+        </div>
+      </header>
+      <p class="reason">
+        if ruling.verdict is :flag_down(_) {
+          <strong class="success">"Flag it down."</strong>
+        } else {
+          <strong class="danger">"Not this one."</strong>
+        }
+        " {explain(ruling.verdict, question, card)}"
+      </p>
+      <Itinerary line={line} boarding={ruling.boarding(question, origin)} found={ruling.verdict}/>
+    </article>
+  }
+}
 
-  <article class="details">
-    <header>
-      <Sign number={line.number}/>
-      <div>
-        <h3>"To {line.terminus(question.direction).label}"</h3>
-        <small>{describe(line, question)}</small>
-      </div>
-    </header>
-    <p class="reason">
-      if found is :flag_down(_) {
-        <strong class="success">"Flag it down."</strong>
-      } else {
-        <strong class="danger">"Not this one."</strong>
-      }
-      " {explain(found, question, card)}"
-    </p>
-    <Itinerary line={line} question={question} found={found}/>
-  </article>
+fn title(line: Line, question: Question, origin: Origin, ruling: Ruling) -> Text {
+  if origin == :square { return "To {line.terminus(question.direction).label}" }
+  if ruling.heading is some(heading) { return "Heading for {heading.next.label}" }
+  (first, last) = (line.terminus(:hills).label, line.terminus(:sea).label)
+  if line.is_circular() { "From {first} and back" } else { "Between {first} and {last}" }
 }
 
 fn describe(line: Line, question: Question) -> Text {
@@ -37,18 +47,19 @@ fn describe(line: Line, question: Question) -> Text {
   facts.join(", ")
 }
 
-view Itinerary(line: Line, question: Question, found: Verdict) {
-  path = line.path_toward(question.direction)
-  boarding = path.size - line.path_from(busy_stop, question.direction).size
+view Itinerary(line: Line, boarding: (Stop, Direction)?, found: Verdict) {
+  path = if boarding is some((_, direction)) { line.path_toward(direction) } else { line.path }
+  here = if boarding is some((her_stop, _)) { path.find(her_stop) } else { none }
 
   <ol aria-label="Stops">
     for i, stop in path key i {
-      <li class.behind={i < boarding}>
-        if i == boarding {
+      is_behind = here is some(position) and i < position
+      <li class.behind={is_behind}>
+        if here == i {
           <b>"You"</b>
         } else if line.skipped.has(stop) {
           <s>{stop.label}</s>
-        } else if i > boarding and found.ride()?.stop == stop {
+        } else if not is_behind and found.ride()?.stop == stop {
           <mark>{stop.label}</mark>
         } else {
           {stop.label}
