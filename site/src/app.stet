@@ -97,9 +97,13 @@ view Page(
       }
     </div>
     <div class="map-column">
-      if @trip == :there {
-        <CityMap question={@question} card={@card} picked={@picked} on.place={go_to(value)}/>
-      }
+      <CityMap
+        question={@question}
+        origin={@origin}
+        card={@card}
+        picked={@picked}
+        on.place={go_to(value)}
+      />
     </div>
     <div class="reasons">
       if not @card.flagged.is_empty() {

@@ -2,10 +2,12 @@
 import extra/zoomable { Zoom, Zoomable }
 import ./card { Card }
 import ./city { Place, Stop, busy_stop }
-import ./line { Direction, Line }
+import ./line { Line }
 import ./network { line_numbered }
+import ./origin { Origin }
 import ./place_pins { PlacePins, map_height, map_width }
 import ./reach { Question, Ride }
+import ./ruling { rulings }
 import ./scenery { Scenery }
 import ./sign { line_color }
 import ./strands { centerline, strand, stretch_to }
@@ -13,9 +15,16 @@ import ./strands { centerline, strand, stretch_to }
 // The routes are drawn out in a race, at this many milliseconds to a minute of riding.
 const drawing_pace = 45
 
-pub view CityMap(question: Question, card: Card, picked: Text?, on.place: Place) {
+pub view CityMap(question: Question, origin: Origin, card: Card, picked: Text?, on.place: Place) {
   var zoom = Zoom.new()
   place = question.place
+  (from, to) = if origin == :square {
+    (busy_stop.label, place.label)
+  } else {
+    (place.label, busy_stop.label)
+  }
+
+  route = picked.map(number => whole_route(line_numbered(number), question, origin, card))
 
   <figure class="map">
     <div class="frame">
@@ -24,17 +33,22 @@ pub view CityMap(question: Question, card: Card, picked: Text?, on.place: Place)
           <svg
             viewBox="0 0 {map_width} {map_height}"
             role="img"
-            aria-label="The routes from {busy_stop.label} to {place.label}"
+            aria-label="The routes from {from} to {to}"
           >
             <Scenery/>
             <circle class="walking-range" cx={place.x} cy={place.y} r={question.walk_limit}/>
-            <g class.dimmed={picked is not none}><Routes question={question} card={card}/></g>
-            if picked is some(number) {
-              <WholeLine line={line_numbered(number)} direction={question.direction}/>
-            }
-            <Stops place={place} exits={card.exits()}/>
+            <g class.dimmed={picked is not none}>
+              <Routes question={question} origin={origin} card={card}/>
+            </g>
+            if route is some(whole) { <WholeLine route={whole}/> }
+            <Stops place={place} origin={origin} card={card}/>
           </svg>
-          <PlacePins chosen={place} is_magnified={@zoom.scale > 1.5} on.place={on.place(value)}/>
+          <PlacePins
+            chosen={place}
+            leg={origin.leg()}
+            is_magnified={@zoom.scale > 1.5}
+            on.place={on.place(value)}
+          />
         </div>
       </Zoomable>
     </div>
@@ -42,22 +56,30 @@ pub view CityMap(question: Question, card: Card, picked: Text?, on.place: Place)
       <span><i class="key-flagged"></i>"On your card"</span>
       <span><i class="key-passed"></i>"Too slow"</span>
       <span><i class="key-range"></i>"Your walk"</span>
-      if picked is some(number) {
-        <span><i class="key-behind"></i>"Where {number} has already been"</span>
-      } else {
+      if route is some(whole) {
+        if whole.behind.size > 1 {
+          <span><i class="key-behind"></i>"Where {whole.number} has already been"</span>
+        }
+      } else if origin == :square {
         <span class="hint">"Pick any place to go there."</span>
+      } else {
+        <span class="hint">"Pick any place to come back from it."</span>
       }
     </figcaption>
   </figure>
 }
 
-view Routes(question: Question, card: Card) {
-  paths = card.flagged.map(ride => stops_of(ride, question))
+view Routes(question: Question, origin: Origin, card: Card) {
+  paths = card.flagged.map(ride => stops_of(ride, question, origin))
 
   for ride in card.passed {
-    <polyline class="passed" data-line={ride.number} points={centerline(stops_of(ride, question))}/>
+    <polyline
+      class="passed"
+      data-line={ride.number}
+      points={centerline(stops_of(ride, question, origin))}
+    />
   }
-  <g key={(question.place, question.direction)}>
+  <g key={(question.place, question.direction, origin)}>
     for rank, ride in card.flagged {
       <polyline
         class="flagged"
@@ -71,28 +93,46 @@ view Routes(question: Question, card: Card) {
   </g>
 }
 
-// The part that the bus has already done is dotted.
-view WholeLine(line: Line, direction: Direction) {
-  ahead = line.path_from(busy_stop, direction)
-  behind = line.path_from(busy_stop, direction.opposite())
-  terminus = line.terminus(direction)
+// A line's route from where she'd board it: the stops ahead, and those behind, going backward.
+data Route { number: Text, ahead: List<Stop>, behind: List<Stop> }
 
-  <polyline class="picked-behind" points={centerline(behind)}/>
-  <polyline class="picked-edge" points={centerline(ahead)}/>
-  <polyline class="picked-ahead" points={centerline(ahead)}/>
+// If the line leaves her stop both ways, this is the better. If she can't board, it's all ahead.
+fn whole_route(line: Line, question: Question, origin: Origin, card: Card) -> Route {
+  (stop, direction) = rulings(line, question, origin, card)[0].boarding(question, origin)
+    else return Route { number: line.number, ahead: line.path, behind: [] }
+
+  (path, ahead) = (line.path_toward(direction), line.path_from(stop, direction))
+  Route { number: line.number, ahead, behind: path[..=path.size - ahead.size].reversed() }
+}
+
+// The part that the bus has already done is dotted.
+view WholeLine(route: Route) {
+  terminus = route.ahead.last() else panic("a line has no stops")
+
+  <polyline class="picked-behind" points={centerline(route.behind)}/>
+  <polyline class="picked-edge" points={centerline(route.ahead)}/>
+  <polyline class="picked-ahead" points={centerline(route.ahead)}/>
   <g class="terminus" transform="translate({terminus.x} {terminus.y})">
     <rect x="-400" y="-85" width="350" height="170" rx="30"/>
-    <text x="-225" y="42">{line.number}</text>
+    <text x="-225" y="42">{route.number}</text>
   </g>
 }
 
-fn stops_of(ride: Ride, question: Question) -> List<Stop> {
-  stretch_to(line_numbered(ride.number), question.direction, ride.stop)
+fn stops_of(ride: Ride, question: Question, origin: Origin) -> List<Stop> {
+  line = line_numbered(ride.number)
+  if origin is :stop(her_stop) and ride.heading is some(heading) {
+    return stretch_to(line, heading.direction, her_stop, ride.stop)
+  }
+
+  stretch_to(line, question.direction, busy_stop, ride.stop)
 }
 
-view Stops(place: Place, exits: [Stop]) {
+view Stops(place: Place, origin: Origin, card: Card) {
+  // She walks between these and the place.
+  her_stops: List<Stop> = if origin is :stop(her_stop) { [her_stop] } else { card.exits() }
+
   for stop in Stop.all { <circle class="stop" cx={stop.x} cy={stop.y} r="26"/> }
-  for stop in exits {
+  for stop in her_stops {
     <line class="walk" x1={stop.x} y1={stop.y} x2={place.x} y2={place.y}/>
     <circle class="exit-stop" cx={stop.x} cy={stop.y} r="62"/>
 
@@ -103,5 +143,7 @@ view Stops(place: Place, exits: [Stop]) {
   }
   <circle class="here" cx={busy_stop.x} cy={busy_stop.y} r="105"/>
   <circle class="here-dot" cx={busy_stop.x} cy={busy_stop.y} r="42"/>
-  <text class="here-name" x={busy_stop.x} y={busy_stop.y - 165}>"You"</text>
+  <text class="here-name" x={busy_stop.x} y={busy_stop.y - 165}>
+    if origin == :square { "You" } else { "The square" }
+  </text>
 }

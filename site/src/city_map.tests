@@ -1,4 +1,5 @@
 import test_tabs { css, open_tab }
+import ./ticket { open_back, pick_stop }
 
 with test_tabs
 
@@ -43,4 +44,40 @@ test "a picked line's number is drawn at the end that it's heading for" {
   tab = open_tab("/?side=hills")
   tab.click(css(".tile", text: "875A"))
   expect tab.attribute(css(".map .terminus"), "transform") == "translate(550 2600)"
+}
+
+test "coming back, the map has her walk, her stop and the routes from there to the square" {
+  tab = open_back("hospital", "sunday", 450)
+  expect tab.attribute(css(".flagged[data-line='5118']"), "points")
+    == "4200,2700 4050,3300 4050,3300 3450,3150 3450,3150 3000,2700"
+  pick_stop(tab, "Saúde")
+  ends = ["x1", "y1", "x2", "y2"].map(name => tab.attribute(css("line.walk"), name) else "")
+  expect ends == ["4600", "3350", "4450", "3020"]
+  expect tab.texts(css(".exit-name, .here-name")) == ["Saúde", "The square"]
+  expect tab.count(css("polyline.flagged")) == 2
+  expect tab.attribute(css(".sheet > svg"), "aria-label")
+    == "The routes from Santa Casa to Praça do Relógio"
+
+  tab.click("Come back from Forte")
+  expect tab.texts(css(".exit-name")) == ["Baluarte"] and not tab.address().contains("saude")
+  tab.type("How far will you walk?", "100")
+  expect tab.count(css("line.walk, .exit-name, polyline.flagged")) == 0
+}
+
+test "each way of a circular line has its own route back" {
+  tab = open_back("beach", "weekday", 950)
+  expect tab.count(css(".flagged[data-line='875C']")) == 1
+  expect tab.attribute(css(".passed[data-line='875C']"), "points")
+    == "4800,2700 5400,2950 5200,3550 4850,4100 4400,4650 4050,3950 3450,3750 2600,3750 2550,3150 3000,2700"
+}
+
+test "coming back, a picked line is drawn from her stop, or whole if she can't board it" {
+  tab = open_back("beach", "weekday", 950)
+  tab.click(css(".tile", text: "875A"))
+  expect tab.attribute(css(".picked-behind"), "points") == "4800,2700 5400,2950"
+  expect tab.attribute(css(".map .terminus"), "transform") == "translate(550 2600)"
+  expect tab.is_visible("Where 875A has already been")
+  pick_stop(tab, "Saúde")
+  expect (tab.attribute(css(".picked-ahead"), "points") else "").words().list().size == 9
+  expect not tab.is_visible("Where 875A has already been")
 }

@@ -1,18 +1,21 @@
-// The buttons that choose a destination on the map.
+// The buttons that choose a place on the map.
 import icons { Drawing, Icon }
 import ./city { Place }
+import ./origin { Leg }
 
 // The part of the city that the map shows, in meters.
 pub const map_width = 6300
 pub const map_height = 5250
 
-pub view PlacePins(chosen: Place, is_magnified: Bool, on.place: Place) {
+pub view PlacePins(chosen: Place, leg: Leg, is_magnified: Bool, on.place: Place) {
+  verb = if leg == :there { "Go to" } else { "Come back from" }
+
   for place in Place.all {
     <button
       class="plain pin"
       class.magnified={is_magnified}
       data-place={place.name}
-      aria-label="Go to {place.label}"
+      aria-label="{verb} {place.label}"
       aria-pressed={place == chosen}
       style.left="{percent(place.x, map_width)}%"
       style.top="{percent(place.y, map_height)}%"

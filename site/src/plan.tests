@@ -37,7 +37,7 @@ test "the route that the map draws for a ride is the one that was timed" {
 
   for ride in card_for(lines, question).rides() {
     line = line_numbered(ride.number)
-    route = stretch_to(line, question.direction, ride.stop)
+    route = stretch_to(line, question.direction, :relogio, ride.stop)
     expect route.first() == :relogio and route.last() == ride.stop
     expect line.minutes_along(route) == ride.riding
   }

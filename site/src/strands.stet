@@ -1,14 +1,14 @@
 // How rides are drawn on the map. Where several share a street, they run side by side.
-import ./city { Stop, busy_stop }
+import ./city { Stop }
 import ./line { Direction, Line }
 
 // These are in meters, as the map is.
 const lane_width = 34.0
 const widest_bundle = 170.0
 
-// The stops from the square up to `exit`, which has to be one that the bus goes on to.
-pub fn stretch_to(line: Line, direction: Direction, exit: Stop) -> List<Stop> {
-  onward = line.path_from(busy_stop, direction)
+// The stops from `start` up to `exit`, which has to be one that the bus goes on to.
+pub fn stretch_to(line: Line, direction: Direction, start: Stop, exit: Stop) -> List<Stop> {
+  onward = line.path_from(start, direction)
   last = onward.find(exit) else panic("{line.number} doesn't go on to {exit.label}")
   onward[..=last]
 }
