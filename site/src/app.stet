@@ -78,8 +78,8 @@ view Page(
         }
         <TicketBack question={@question} found={@chosen}/>
       }
-      if @trip == :there and not @card.flagged.is_empty() {
-        <TicketActions question={@question} card={@card}/>
+      if not @card.flagged.is_empty() {
+        <TicketActions question={@question} origin={@origin} card={@card}/>
       }
       if @trip == :there {
         <Tips

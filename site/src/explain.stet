@@ -1,7 +1,8 @@
 // Puts verdicts and cards into sentences.
 import ./card { Card }
-import ./city { busy_stop }
+import ./city { Stop, busy_stop }
 import ./line { Heading }
+import ./origin { Origin }
 import ./plan { Verdict }
 import ./reach { Question, Ride }
 import ./words { distance, fine_decimal }
@@ -36,7 +37,9 @@ pub fn describe_trip_back(question: Question) -> Text {
   "From {question.place.label} back to {busy_stop.label} on {question.day.plural}"
 }
 
-pub fn card_as_text(question: Question, card: Card) -> Text {
+// The card mustn't be empty.
+pub fn card_as_text(question: Question, origin: Origin, card: Card) -> Text {
+  if origin is :stop(her_stop) { return card_back_as_text(question, her_stop, card) }
   var rows: List<Text> = [describe_trip(question), "At {busy_stop.label}, take the first of these:"]
   for stop in card.exits() {
     numbers = card.flagged.filter(ride => ride.stop == stop).map(ride => ride.number).join(", ")
@@ -45,6 +48,21 @@ pub fn card_as_text(question: Question, card: Card) -> Text {
     )
   }
 
+  rows.join("\n")
+}
+
+fn card_back_as_text(question: Question, stop: Stop, card: Card) -> Text {
+  var rows: List<Text> = [
+    describe_trip_back(question),
+    "Walk {distance(stop.meters_to(question.place))} to {stop.label}, and take the first of these:",
+  ]
+
+  for next in card.headings() {
+    numbers = card.flagged.filter(ride => ride.next_stop() == next).map(ride => ride.number)
+    rows.push("{numbers.join(", ")}: heading for {next.label}.")
+  }
+
+  rows.push(heading_warning)
   rows.join("\n")
 }
 

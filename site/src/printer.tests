@@ -5,6 +5,7 @@ import ./line { Day, Direction }
 import ./network { lines }
 import ./plan { card_for }
 import ./reach { Question, Ride, WalkLimit }
+import ./stop_card { stop_cards }
 
 with test_tabs
 
@@ -145,6 +146,44 @@ test "every card fits on one sheet, with its warning" {
           expect tab.bounding_box(css("html")).height <= F64(sheet_height)
           expect not tab.overflows_horizontally(css("html"))
         }
+      }
+    }
+  }
+}
+
+test "the printout for coming back gives the stop, the walk and the headings, and nothing else" {
+  expect rows(printed("/?trip=back&to=beach&day=weekday&walk=500")) == [
+    "Flag down whichever comes first From Praia Grande back to Praça do Relógio on weekdays",
+    "Walk 332 m to Orla, about 5 min, and wait there.",
+    "Heading for Paineiras",
+    "875X9 min ride",
+    "875A16 min ride",
+    "Heading for Coqueiros",
+    "875P20 min ride",
+    "Only the heading shown will do. A bus’s heading is the next stop on its route.",
+    "Don’t be fooled by 857P 857X 875C",
+    "Walk",
+    "5.0 min",
+    "Average wait",
+    "10.6 min",
+    "Average ride",
+    "15.3 min",
+    "To the square",
+    "30.9 min",
+  ]
+}
+
+// A stop's card doesn't depend on her walk, so the longest walk lists them all.
+test "every card for coming back fits on one sheet" {
+  set_time_limit(240s)
+  tab = printed("/")
+  for place in Place.all {
+    for day in Day.all {
+      for found in stop_cards(lines, Question { place, walk_limit: 1000, day, direction: :sea }) {
+        tab.visit("/?trip=back&to={place.name}&walk=1000&day={day.name}&stop={found.stop.name}")
+        expect tab.texts(css(".her-stop strong")) == [found.stop.label]
+        expect tab.bounding_box(css("html")).height <= F64(sheet_height)
+        expect not tab.overflows_horizontally(css("html"))
       }
     }
   }

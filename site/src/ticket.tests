@@ -154,3 +154,17 @@ test "she's told when the whole way back is within her walk" {
   expect tab.texts(css(".tip p"))
     == ["The square is only 924 m away. You could walk there in 13 min."]
 }
+
+test "the copy gives the stop, the walk and the headings" {
+  tab = open_back("fort", "sunday", 500)
+  tab.click("Copy")
+  expect tab.copied() == """
+    From Forte back to Praça do Relógio on Sundays
+    Walk 320 m to Baluarte, and take the first of these:
+    637C, 857P: heading for Cais.
+    7103, 637C: heading for Orla.
+    Only the heading shown will do. A bus’s heading is the next stop on its route.
+    """
+  tab.type("How far will you walk?", "300")
+  expect not tab.is_visible("Copy")
+}

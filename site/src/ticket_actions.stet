@@ -4,18 +4,19 @@ import widgets/toasts
 import ./card { Card }
 import ./copier { Copier }
 import ./explain { card_as_text }
+import ./origin { Origin }
 import ./practice { Practice }
 import ./printer { Printer }
 import ./reach { Question }
 
-pub view TicketActions(question: Question, card: Card) {
+pub view TicketActions(question: Question, origin: Origin, card: Card) {
   var is_practicing = false
 
   <div class="row">
-    <button class="primary" on.click={@is_practicing = true}>
+    <button class="primary" disabled={origin != :square} on.click={@is_practicing = true}>
       <Icon name={icons.hand}/>"Try it at the stop"
     </button>
-    <button class="ghost" on.click={copy_card(card_as_text(question, card))}>
+    <button class="ghost" on.click={copy_card(card_as_text(question, origin, card))}>
       <Icon name={icons.copy_icon}/>"Copy"
     </button>
     <button class="ghost" on.click={Printer.print()}><Icon name={icons.printer}/>"Print"</button>
