@@ -2,10 +2,12 @@
 import icons { Icon }
 import widgets/dialog
 import ./card { Card }
-import ./explain { explain }
+import ./city { busy_stop }
+import ./explain { bus_name, explain }
 import ./network { line_numbered, lines }
-import ./plan { verdict }
+import ./origin { Origin }
 import ./reach { Question }
+import ./ruling { rulings }
 import ./scores { Scores }
 import ./sign { Sign }
 import ./street_scene { StreetScene }
@@ -15,12 +17,18 @@ import ./words { decimal }
 const seeds = 1_000_000_000
 
 // The card mustn't be empty.
-pub view Practice(question: Question, card: Card, on.close) {
+pub view Practice(question: Question, origin: Origin, card: Card, on.close) {
   var seed = Random.below(seeds)
 
   <dialog.Dialog class="practice" aria-label="At the stop" on.close={on.close()}>
     <header>
-      <h2>"Waiting for a bus to {question.place.label}"</h2>
+      <h2>
+        if origin is :stop(stop) {
+          "Waiting at {stop.label} for a bus to {busy_stop.label}"
+        } else {
+          "Waiting for a bus to {question.place.label}"
+        }
+      </h2>
       <button class="ghost icon" aria-label="Close" on.click={on.close()}>
         <Icon name={icons.x}/>
       </button>
@@ -28,33 +36,43 @@ pub view Practice(question: Question, card: Card, on.close) {
     <Wait
       key={@seed}
       question={question}
+      origin={origin}
       card={card}
-      start={Traffic(lines, question.day, @seed)}
+      start={traffic_at(origin, question, @seed)}
       on.again={@seed = Random.below(seeds)}
     />
   </dialog.Dialog>
 }
 
-view Wait(question: Question, card: Card, start: Traffic, on.again) {
+fn traffic_at(origin: Origin, question: Question, seed: Int) -> Traffic {
+  if origin is :stop(stop) { return Traffic.at_stop(lines, question.day, stop, seed) }
+  Traffic(lines, question.day, seed)
+}
+
+view Wait(question: Question, origin: Origin, card: Card, start: Traffic, on.again) {
   var curb = start.at_curb()
   var is_aboard = false
   live line = line_numbered(@curb.bus.number)
+  live name = bus_name(@curb.bus.number, @curb.bus.heading)
+  live ruling = rulings(@line, question, origin, card)
+      .first_where(it => it.heading == @curb.bus.heading)
+    else panic("the {@name} doesn't leave her stop")
 
   <StreetScene bus={@curb.bus} line={@line} direction={question.direction} turn={@curb.passed}/>
   if @is_aboard {
     <p class="result" role="status">
       if @curb.bus.trip_on(card.rides()) is some(trip) {
-        <strong>"You waited {decimal(trip.wait)} min for the {trip.number}."</strong>
+        <strong>"You waited {decimal(trip.wait)} min for the {@name}."</strong>
       } else {
-        <strong class="danger">"The {@line.number} won’t get you there."</strong>
+        <strong class="danger">"The {@name} won’t get you there."</strong>
       }
-      " {explain(verdict(@line, question, card), question, card)}"
+      " {explain(@ruling.verdict, question, card)}"
     </p>
-    <Scores card={card} start={start} own={@curb.bus.trip_on(card.rides())}/>
+    <Scores card={card} leg={origin.leg()} start={start} own={@curb.bus.trip_on(card.rides())}/>
     <button class="primary" autofocus on.click={on.again()}>"Wait again"</button>
   } else {
     <p class="arrival" role="status">
-      "After {decimal(@curb.bus.after)} min, here comes the " <strong>{@line.number}</strong> "."
+      "After {decimal(@curb.bus.after)} min, here comes the " <strong>{@name}</strong> "."
     </p>
     <div class="moves">
       <button autofocus on.click={@curb.let_pass()}>"Let it pass"</button>
@@ -62,15 +80,28 @@ view Wait(question: Question, card: Card, start: Traffic, on.again) {
         <Icon name={icons.hand}/>"Flag it down"
       </button>
     </div>
-    <p class="reminder">
-      <span>"Your card:"</span>
-      for ride in card.flagged { <Sign number={ride.number}/> }
-    </p>
+    <Reminder origin={origin} card={card}/>
     <button class="link" on.click={@curb.skip_to(card.rides())}>
       "Skip to the next that gets there"
     </button>
     <p class="aside">
       "Every line’s buses come at random. Board one, and see how you did beside three other riders."
     </p>
+  }
+}
+
+view Reminder(origin: Origin, card: Card) {
+  if origin == :square {
+    <p class="reminder">
+      <span>"Your card:"</span>
+      for ride in card.flagged { <Sign number={ride.number}/> }
+    </p>
+  } else {
+    for next in card.headings() {
+      <p class="reminder">
+        <span>"Your card, heading for {next.label}:"</span>
+        for ride in card.flagged if ride.next_stop() == next { <Sign number={ride.number}/> }
+      </p>
+    }
   }
 }

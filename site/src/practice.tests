@@ -1,4 +1,5 @@
 import test_tabs { BrowserTab, css, open_tab }
+import ./ticket { open_back }
 
 with test_tabs
 
@@ -156,4 +157,47 @@ test "on a Sunday, only Sunday's lines come" {
     expect not resting.has(coming(tab))
     tab.click("Let it pass")
   }
+}
+
+test "coming back, each bus has its heading, and one that's going the wrong way won't do" {
+  set_time_limit(120s)
+  tab = open_back("beach", "weekday", 500)
+  tab.click("Try it at the stop")
+  expect tab.is_visible("Waiting at Orla for a bus to Praça do Relógio")
+  expect tab.texts(css(".reminder span")) == [
+    "Your card, heading for Paineiras:",
+    "875X",
+    "875A",
+    "Your card, heading for Coqueiros:",
+    "875P",
+  ]
+
+  while coming(tab) != "637C heading for Baluarte" {
+    expect coming(tab).contains(" heading for ") and not coming(tab).starts_with("857X")
+    tab.click("Let it pass")
+  }
+
+  expect tab.texts(css(".bus text")) == ["637C", "→ BALUARTE"]
+  tab.click("Flag it down")
+  expect tab.texts(css(".result")) == [
+    "The 637C heading for Baluarte won’t get you there. It won’t stop at Praça do Relógio before the end of the line.",
+  ]
+
+  expect scores(tab).size == 3
+}
+
+test "coming back, she's scored on the wait and that heading's ride, with no walk" {
+  set_time_limit(120s)
+  (heading, ride, outcome) = each(("Ouvidor", 15, "beats"), ("Orla", 47, "doesn’t beat"))
+  tab = open_back("beach", "weekday", 950)
+  tab.click("Try it at the stop")
+  while coming(tab) != "875C heading for {heading}" {
+    tab.click("Skip to the next that gets there")
+  }
+
+  total = minutes_waited(tab) + F64(ride)
+  tab.click("Flag it down")
+  expect scores(tab)[0] == "875C: {total.to_fixed(1)} min"
+  expect tab.has_text(css(".result"), "in {ride} min, which {outcome} the 15.9 min")
+  expect tab.texts(css("dialog .key")) == ["With the same buses, waiting and riding took:"]
 }

@@ -1,13 +1,14 @@
 // How her wait went, beside three riders who stood next to her and saw the same buses.
 import ./card { Card }
 import ./habit { Habit }
+import ./origin { Leg }
 import ./traffic { Traffic, Trip }
 import ./words { decimal, percent }
 
 const many_waits = 1000
 
 // `own` is none if she boarded a bus that doesn't get there.
-pub view Scores(card: Card, start: Traffic, own: Trip?) {
+pub view Scores(card: Card, leg: Leg, start: Traffic, own: Trip?) {
   live rivals = Habit.all.map(habit => first_trip(start, habit, card))
   live longest = max(own?.total() else 0, @rivals.map(trip => trip.total()).max() else 0)
   live means = Habit.all.map(habit => start.mean_total(habit.rides(card), many_waits))
@@ -15,10 +16,9 @@ pub view Scores(card: Card, start: Traffic, own: Trip?) {
   <p class="key">
     "With the same buses, "
     <span class="wait">"waiting"</span>
-    ", "
+    if leg == :there { ", " } else { " and " }
     <span class="ride">"riding"</span>
-    " and "
-    <span class="walk">"walking"</span>
+    if leg == :there { " and " <span class="walk">"walking"</span> }
     " took:"
   </p>
   <ul class="scores">

@@ -1,4 +1,4 @@
-// The view from the curb, with a bus pulling in. The clock tower shows how long she has waited.
+// The view from the curb, with a bus pulling in. The clock shows how long she has waited.
 import unicode
 import ./line { Direction, Line }
 import ./traffic { Bus }
@@ -12,6 +12,11 @@ const houses: List<(Int, Int, Literal)> = [
 
 // `turn` counts the buses, so that two in a row on one line each pull in.
 pub view StreetScene(bus: Bus, line: Line, direction: Direction, turn: Int) {
+  sign = match bus.heading {
+    some(heading) => "→ {heading.next.label}"
+    none => Text(line.terminus(direction).label)
+  }
+
   <svg viewBox="0 0 520 250" aria-hidden="true">
     <defs>
       <pattern id="paving" width="48" height="14" patternUnits="userSpaceOnUse">
@@ -22,11 +27,11 @@ pub view StreetScene(bus: Bus, line: Line, direction: Direction, turn: Int) {
     <rect width="520" height="250" fill="#cdeaf2"/>
     <path d="M0 110 Q60 10 150 70 T300 60 Q380 -10 440 60 T520 70 V180 H0 Z" fill="#9fcba5"/>
     for (x, height, color) in houses key x { <House x={x} height={height} color={color}/> }
-    <ClockTower tenths={bus.after}/>
+    <StreetClock tenths={bus.after} is_at_the_square={bus.heading is none}/>
     <rect y="172" width="520" height="56" fill="#5c5d61"/>
     <path d="M0 198 H520" stroke="#f4efe2" stroke-width="2" stroke-dasharray="26 22"/>
     <rect y="226" width="520" height="24" fill="url(#paving)"/>
-    <g class="bus" key={turn}><BusFront line={line} direction={direction}/></g>
+    <g class="bus" key={turn}><BusFront line={line} sign={sign}/></g>
   </svg>
 }
 
@@ -40,12 +45,16 @@ view House(x: Int, height: Int, color: Literal) {
   </g>
 }
 
-// The minute hand turns 6 degrees a minute.
-view ClockTower(tenths: Int) {
+// Only the square's clock has a tower. The minute hand turns 6 degrees a minute.
+view StreetClock(tenths: Int, is_at_the_square: Bool) {
   <g transform="translate(85 0)">
-    <path d="M-33 172 V42 H33 V172 Z" fill="#fff6e0"/>
-    <path d="M-38 44 L0 8 L38 44 Z" fill="#b5533c"/>
-    <path d="M-11 172 V142 a11 11 0 0 1 22 0 V172 Z" fill="#0a4a36"/>
+    if is_at_the_square {
+      <path d="M-33 172 V42 H33 V172 Z" fill="#fff6e0"/>
+      <path d="M-38 44 L0 8 L38 44 Z" fill="#b5533c"/>
+      <path d="M-11 172 V142 a11 11 0 0 1 22 0 V172 Z" fill="#0a4a36"/>
+    } else {
+      <path d="M-9 172 L-3 160 V100 H3 V160 L9 172 Z" fill="#0a4a36"/>
+    }
     <g transform="translate(0 80)" stroke="#261f08" stroke-linecap="round">
       <circle r="24" fill="white" stroke-width="3"/>
       <path d="M0 0 H-12" stroke-width="4"/>
@@ -54,7 +63,7 @@ view ClockTower(tenths: Int) {
   </g>
 }
 
-view BusFront(line: Line, direction: Direction) {
+view BusFront(line: Line, sign: Str) {
   <g transform="translate(230 24)" data-service={line.service.name}>
     <ellipse cx="95" cy="196" rx="108" ry="7" fill="#0005"/>
     <path d="M14 170 h30 v27 h-30 Z M146 170 h30 v27 h-30 Z" fill="#1c1b19"/>
@@ -63,7 +72,7 @@ view BusFront(line: Line, direction: Direction) {
     <rect class="body" width="190" height="182" rx="20"/>
     <rect x="12" y="10" width="166" height="56" rx="9" fill="#17150f"/>
     <text class="number" x="95" y="44">{line.number}</text>
-    <text class="terminus" x="95" y="60">{unicode.upper(line.terminus(direction).label)}</text>
+    <text class="terminus" x="95" y="60">{unicode.upper(sign)}</text>
     <rect x="12" y="71" width="166" height="62" rx="9" fill="#29444f"/>
     <path d="M40 133 L72 71 H96 L64 133 Z" fill="#ffffff1c"/>
     <circle cx="138" cy="104" r="10" fill="#14232a"/>

@@ -13,7 +13,7 @@ pub view TicketActions(question: Question, origin: Origin, card: Card) {
   var is_practicing = false
 
   <div class="row">
-    <button class="primary" disabled={origin != :square} on.click={@is_practicing = true}>
+    <button class="primary" on.click={@is_practicing = true}>
       <Icon name={icons.hand}/>"Try it at the stop"
     </button>
     <button class="ghost" on.click={copy_card(card_as_text(question, origin, card))}>
@@ -24,7 +24,13 @@ pub view TicketActions(question: Question, origin: Origin, card: Card) {
 
   // If the day turns while she's practicing, her wait starts over with the new day's buses.
   if @is_practicing {
-    <Practice key={question} question={question} card={card} on.close={@is_practicing = false}/>
+    <Practice
+      key={(question, origin)}
+      question={question}
+      origin={origin}
+      card={card}
+      on.close={@is_practicing = false}
+    />
   }
 }
 

@@ -1,28 +1,49 @@
-// Buses arriving at the square at random, as the card's arithmetic assumes that they do.
+// Buses arriving at her stop at random, as the card's arithmetic assumes that they do.
 import random
-import ./line { Day, Line }
+import ./city { Stop }
+import ./line { Day, Gap, Heading, Line }
 import ./reach { Ride }
 
 // `after` is how long she has waited when it comes, in tenths of a minute.
-pub data Bus { number: Text, after: Int }
+pub data Bus { number: Text, heading: Heading?, after: Int }
 
 // A wait that ended on a bus that gets there. The parts are in tenths of a minute.
 pub data Trip { number: Text, wait: Int, ride: Int, walk: Int }
 
 // An endless stream of buses. A copy gives the same buses again, so different riders can be tried
-// on one stream. `rates` has each line's buses a minute.
-pub type Traffic { rng: random.Rng, numbers: List<Text>, rates: List<F64>, minutes: F64 = 0.0 }
+// on one stream. `kinds` has each number and heading that comes, and `rates` its buses a minute.
+pub type Traffic {
+  rng: random.Rng,
+  kinds: List<(Text, Heading?)>,
+  rates: List<F64>,
+  minutes: F64 = 0.0,
+}
 
-// Some line has to run on `day`.
+// The buses on one side of the square. Some line has to run on `day`.
 pub fn Traffic.new(lines: [Line], day: Day, seed: Int) -> Traffic {
-  var traffic = Traffic { rng: random.new(seed), numbers: [], rates: [] }
+  var traffic = Traffic { rng: random.new(seed), kinds: [], rates: [] }
   for line in lines {
     gap = line.gap_on(day) else continue
-    traffic.numbers.push(line.number)
-    traffic.rates.push(1.0 / F64(gap))
+    traffic.add(line.number, none, gap)
   }
 
   traffic
+}
+
+// The buses that she could board at `stop`, going both ways. There has to be one on `day`.
+pub fn Traffic.at_stop(lines: [Line], day: Day, stop: Stop, seed: Int) -> Traffic {
+  var traffic = Traffic { rng: random.new(seed), kinds: [], rates: [] }
+  for line in lines {
+    gap = line.gap_on(day) else continue
+    for heading in line.headings_from(stop) { traffic.add(line.number, heading, gap) }
+  }
+
+  traffic
+}
+
+fn Traffic.add(edit self, number: Str, heading: Heading?, gap: Gap) {
+  @kinds.push((number, heading))
+  @rates.push(1.0 / F64(gap))
 }
 
 pub fn Traffic.next(edit self) -> Bus {
@@ -30,10 +51,8 @@ pub fn Traffic.next(edit self) -> Bus {
   for each_rate in @rates { rate += each_rate }
   @minutes -= (1.0 - @rng.float()).ln() / rate
   index = @rng.weighted(@rates) else panic("no line runs today")
-  Bus {
-    number: @numbers[index],
-    after: (@minutes * 10.0).round().to_int() else panic("endless wait"),
-  }
+  (number, heading) = @kinds[index]
+  Bus { number, heading, after: (@minutes * 10.0).round().to_int() else panic("endless wait") }
 }
 
 // Lets buses go by until one of `rides` comes. At least one of those has to run today.
@@ -47,7 +66,7 @@ pub fn Traffic.wait_for(edit self, rides: [Ride]) -> Trip {
 
 // This is none if the bus isn't one of `rides`.
 pub fn Bus.trip_on(self, rides: [Ride]) -> Trip? {
-  ride = try rides.first_where(it => it.number == @number)
+  ride = try rides.first_where(it => it.number == @number and it.heading == @heading)
   Trip { number: @number, wait: @after, ride: 10 * ride.riding, walk: 10 * ride.walking }
 }
 
