@@ -58,7 +58,7 @@ view Page(
   }
 
   <title>"Which Buses Will Do"</title>
-  <Masthead/>
+  <Masthead leg={@trip}/>
   <main class="planner">
     <div class="answer">
       <TripSwitch chosen={@trip} on.leg={switch_to(value)}/>
@@ -110,19 +110,23 @@ view Page(
         <Ladder key={(@question, @origin)} card={@card} leg={@trip}/>
       }
       <Board question={@question} origin={@origin} card={@card} picked={edit @picked}/>
-      if @trip == :there { <Method/> }
+      if @trip == :there { <Method/> } else { <MethodBack/> }
     </div>
   </main>
   <toasts.ToastList/>
 }
 
-view Masthead() {
+view Masthead(leg: Leg) {
   <header class="masthead">
     <div>
       <span class="logo"><Icon name={icons.bus_front}/></span>
       <h1>"Which buses will do?"</h1>
       <p>
-        "You’re at {busy_stop.label}, in Porto das Garças. Forty lines stop here, and none keeps to a timetable."
+        if leg == :there {
+          "You’re at {busy_stop.label}, in Porto das Garças. Forty lines stop here, and none keeps to a timetable."
+        } else {
+          "You’re going back to {busy_stop.label}, in Porto das Garças. Forty lines go there, and none keeps to a timetable."
+        }
       </p>
     </div>
   </header>
@@ -139,6 +143,21 @@ view Method() {
     </p>
     <p>
       "Of the stops that are within your walk, you get off at the one that gets you to the door soonest. Walks are measured in a straight line, at {walking_meters_a_minute} m a minute. The city and its buses are made up."
+    </p>
+  </section>
+}
+
+view MethodBack() {
+  <section class="part method">
+    <h2>"How it’s worked out"</h2>
+    <p>
+      "A bus counts only if it runs that day, picks you up at your stop, and goes on to the square. You can flag one going either way, so check its heading, which is the next stop on its route. Everyone gets off at the end of the line, even on a circular one."
+    </p>
+    <p>
+      "Buses are taken to come at random, so the average wait for one line, going one way, is its whole gap. Each bus that you add shortens the wait, but may lengthen the ride. They join the card in order of their rides, for as long as the total of the two falls."
+    </p>
+    <p>
+      "Of the stops that are within your walk, the quickest is the one with the lowest total of walking, waiting and riding. Walks are measured in a straight line, at {walking_meters_a_minute} m a minute. The city and its buses are made up."
     </p>
   </section>
 }

@@ -1,5 +1,8 @@
 // The card for coming back, and the choices that lead to it. app.tests has those for going there.
 import test_tabs { BrowserTab, css, open_tab }
+import ./city { Place }
+import ./line { Day }
+import ./model { PlainStop, plain_stops }
 
 with test_tabs
 
@@ -167,4 +170,80 @@ test "the copy gives the stop, the walk and the headings" {
     """
   tab.type("How far will you walk?", "300")
   expect not tab.is_visible("Copy")
+}
+
+test "coming back, nothing says that she's waiting at the square" {
+  phrases: List<Text> = [
+    "You’re at Praça", "stop here", "at the square", "of the avenue", "from Praça do Relógio",
+    "the door", "Where to?", "Go to", "Get off",
+  ]
+
+  tab = open_tab("/?day=weekday")
+  tab.click(css(".tile", text: "875X"))
+  expect phrases.all(phrase => tab.screen().contains(phrase))
+  tab.click("Coming back")
+  tab.type("How far will you walk?", each("100", "500"))
+  expect phrases.filter(phrase => tab.screen().contains(phrase)) == []
+}
+
+// Reads back each part of the page that says which bus to take, and compares it with the model.
+fn expect_answer(tab: BrowserTab, expected: PlainStop) {
+  (to_take, to_pass) = (expected.answer.flagged, expected.answer.passed)
+  expect her_stop(tab) == expected.stop.label
+  expect tab.has_text(css(".her-stop"), "Walk {expected.meters} m to")
+  expect tab.texts(css(".ladder li:not(.slow) .sign")) == to_take.map(ride => ride.number)
+  expect tab.texts(css(".ladder .slow .sign")) == to_pass.map(ride => ride.number)
+  expect Set.of(tab.texts(css(".tile[data-standing=flagged]")))
+    == Set.of(to_take.map(ride => ride.number))
+  expect tab.count(css("polyline.flagged")) == to_take.size
+  expect tab.count(css("polyline.passed")) == to_pass.size
+
+  var groups = Map<Stop, List<Ride>>()
+  for ride in to_take { groups.get_or_insert(ride.next_stop(), []).push(ride) }
+  expect by_heading(tab) == groups.map((next, rides) => {
+    "{next.label}: {rides.map(ride => "{ride.number} ({ride.riding})").join(" ")}"
+  })
+
+  shown = figures(tab)[3].cut(' ').0.to_float() else panic("no total is shown")
+  expect (shown - expected.total).abs() <= 0.05 + 1e-9
+  tab.click("Copy")
+  for next, rides in groups {
+    row = "{rides.map(ride => ride.number).join(", ")}: heading for {next.label}."
+    expect (tab.copied() else "").lines().has(row)
+  }
+}
+
+test "for each place, the best stop and the worst agree with a plain model" {
+  set_time_limit(120s)
+  tab = open_tab("/?trip=back")
+  for i, place in Place.all {
+    (day, walk_limit) = (Day.all[i % 3], [400, 500, 700, 1000][i % 4])
+    tab.click("Come back from {place.label}")
+    tab.click(day.label)
+    tab.type("How far will you walk?", "{walk_limit}")
+
+    expected = plain_stops(Question { place, walk_limit, day, direction: :sea })
+    expect tab.texts(css(".stops strong")) == expected.map(it => Text(it.stop.label))
+    expect_answer(tab, expected[0])
+    worst = expected[expected.size - 1]
+    pick_stop(tab, worst.stop.label)
+    expect_answer(tab, worst)
+  }
+}
+
+test "the longest lists of stops fit a small phone, and so does the wait at one" {
+  tab = open_back(each("library", "theater"), "weekday", 1000)
+  tab.resize(340, 700)
+  expect tab.bounding_boxes(css(".figures dd")).all(figure => figure.height < 35.0)
+  tab.click(css(".tile", text: "5110"))
+  expect not tab.overflows_horizontally(css("html"))
+  tab.click("Try it at the stop")
+  expect not tab.overflows_horizontally(css("dialog"))
+  tab.click("Flag it down")
+  expect not tab.overflows_horizontally(css("dialog"))
+}
+
+test "pressing things at random on the way back breaks nothing" {
+  set_time_limit(120s)
+  open_back("beach", "weekday", 950).run_random_steps(100)
 }
