@@ -36,6 +36,21 @@ pub fn lookalikes(lines: [Line], day: Day, card: Card) -> List<Text> {
 
 // Coming back, she'll only see the lines whose route passes her stop, stopping or not.
 pub fn lookalikes_at(lines: [Line], day: Day, stop: Stop, card: Card) -> List<Text> {
+  claim every number in result {
+    (every ride in card.flagged { ride.number != number }) and any line in lines {
+      line.number == number and gap_for(line, day) is not none and line.path.has(stop)
+    }
+  }
+
+  claim every line in lines {
+    if gap_for(line, day) is not none
+        and line.path.has(stop)
+        and (every ride in card.flagged { ride.number != line.number })
+        and any ride in card.flagged { look_alike(ride.number, line.number) } {
+      result.has(line.number)
+    }
+  }
+
   lookalikes(lines.filter(line => line.path.has(stop)), day, card)
 }
 

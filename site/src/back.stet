@@ -1,13 +1,15 @@
 // Coming back, a bus qualifies if it runs that day, stops at her stop, and stops at the square
 // later in the same run. back_rule.stet defines the terms that the claims use.
 import ./back_rule {
-  are_true_rides_back, brings_her_back, is_true_reason_back, is_true_ride_back, qualifies_back,
+  are_true_rides_back, brings_her_back, has_no_bus_twice, is_true_reason_back, is_true_ride_back,
+  qualifies_back,
 }
 import ./card { Card }
 import ./city { Stop, busy_stop }
 import ./line { Day, Direction, Heading, Line }
 import ./plan { Verdict }
 import ./reach { Reach, Ride }
+import ./reach_rule { stop_at }
 
 pub fn reach_back(line: Line, direction: Direction, day: Day, stop: Stop) -> Reach {
   claim (result is :arrives(_)) == qualifies_back(line, direction, day, stop)
@@ -20,6 +22,10 @@ pub fn reach_back(line: Line, direction: Direction, day: Day, stop: Stop) -> Rea
   if line.skipped.has(stop) { return :misses(:drives_past(stop)) }
   between = path[boarding + 1..].find(busy_stop) else return :misses(:wrong_way)
   if line.skipped.has(busy_stop) { return :misses(:wrong_way) }
+
+  // These two positions show that the square comes after her stop.
+  prove stop_at(line, direction, boarding) == stop
+  prove stop_at(line, direction, boarding + 1 + between) == busy_stop
 
   heading = Heading { direction, next: path[boarding + 1] }
   riding = line.minutes_along(path[boarding..=boarding + 1 + between])
@@ -35,12 +41,18 @@ pub fn card_back(lines: [Line], day: Day, stop: Stop) -> Card {
 
   claim are_true_rides_back(result.flagged + result.passed, lines, day, stop)
 
+  // A bus that was counted twice would make the wait look shorter than it is.
+  claim if lines.all_distinct(line => line.number) {
+    has_no_bus_twice(result.flagged + result.passed)
+  }
+
   Card(rides_back(lines, day, stop))
 }
 
 // These are in the order that settles ties: the board's, and then alphabetically by heading.
 fn rides_back(lines: [Line], day: Day, stop: Stop) -> List<Ride> {
   claim are_true_rides_back(result, lines, day, stop)
+  claim if lines.all_distinct(line => line.number) { has_no_bus_twice(result) }
 
   var rides = List<Ride>()
   for line in lines { rides.append(rides_on(line, day, stop)) }

@@ -54,6 +54,24 @@ pub spec fn is_true_ride_back(
     and ride.walking == 0
 }
 
+pub proof fn a_true_ride_brings_her_back(
+  ride: Ride,
+  line: Line,
+  direction: Direction,
+  day: Day,
+  stop: Stop,
+) {
+  require is_true_ride_back(ride, line, direction, day, stop)
+  claim brings_her_back(ride, line, day, stop) and qualifies_back(line, direction, day, stop)
+
+  spec run = run_of(line, direction)
+  if run.find(stop) is some(boarding) and run[boarding + 1..].find(busy_stop) is some(between) {
+    prove stop_at(line, direction, boarding + 1) == run[boarding + 1]
+    prove stop_at(line, direction, boarding + 1 + between) == busy_stop
+    prove picks_her_up(line, direction, day, stop, boarding)
+  }
+}
+
 // Whether `miss` is the first reason that applies to a bus that doesn't qualify.
 pub spec fn is_true_reason_back(miss: Miss, line: Line, day: Day, stop: Stop) -> Bool {
   if gap_for(line, day) is none { return miss == :not_today }
@@ -76,6 +94,10 @@ pub spec fn are_true_rides_back(rides: [Ride], lines: [Line], day: Day, stop: St
       }
     }
   }
+}
+
+pub spec fn has_no_bus_twice(rides: [Ride]) -> Bool {
+  rides.all_distinct(ride => (ride.number, ride.heading))
 }
 
 // Whether she may wait at `stop`, and some bus would bring her back from there.

@@ -68,19 +68,22 @@ pub proof fn no_choice_is_quicker(card: Card, numbers: Set<Text>) {
   prove excess(choice, buses, minutes) >= -period * buses
 }
 
-// Whether `rides` has one on the same line as `ride` that takes no longer.
+// Whether `rides` has one with the same number and heading as `ride` that takes no longer.
 pub spec fn is_matched_in(ride: Ride, rides: [Ride]) -> Bool {
   any own in rides { is_no_slower(own, ride) }
 }
 
 spec fn is_no_slower(own: Ride, ride: Ride) -> Bool {
-  own.number == ride.number and own.gap == ride.gap and time_of(own) <= time_of(ride)
+  own.number == ride.number
+    and own.heading == ride.heading
+    and own.gap == ride.gap
+    and time_of(own) <= time_of(ride)
 }
 
 // The same, for a list of rides on the card's lines, in any order, which may end at other stops.
 pub proof fn no_selection_is_quicker(card: Card, choice: [Ride]) {
   require every ride in choice { is_matched_in(ride, card.flagged + card.passed) }
-  require choice.all_distinct(ride => ride.number)
+  require choice.all_distinct(ride => (ride.number, ride.heading))
   claim not is_quicker(choice, card.flagged)
 
   selecting_never_helps(choice, card.flagged, bus_count(card.flagged), minute_count(card.flagged))
@@ -116,7 +119,7 @@ proof fn selecting_never_helps(choice: [Ride], savers: [Ride], buses: Int, minut
     is_matched_in(ride, savers) or time_of(ride) * buses >= minutes
   }
 
-  require choice.all_distinct(ride => ride.number) and buses >= 0
+  require choice.all_distinct(ride => (ride.number, ride.heading)) and buses >= 0
   claim excess(choice, buses, minutes) >= excess(savers, buses, minutes)
   decreases choice.size
 

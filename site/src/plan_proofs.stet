@@ -128,4 +128,18 @@ pub proof fn the_shown_cutoff_decides(
       and (any own in card.flagged { own.number == line.number })
         == (100 * time_of(ride) < hundredths)
   }
+
+  // No other line has its number, so a ride on the card with that number is this one.
+  prove every own in card.flagged {
+    if own.number == line.number { is_true_ride(own, line, question) }
+  }
+
+  prove every own in card.flagged {
+    if own.number == line.number { time_of(own) == time_of(ride) }
+  } by {
+    if own.number == line.number { a_line_has_one_true_ride(own, ride, line, question) }
+  }
+
+  prove every own in card.flagged { time_of(own) >= 0 }
+  prove minute_count(card.flagged) >= 0
 }
