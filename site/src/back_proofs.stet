@@ -74,7 +74,6 @@ pub proof fn no_stop_is_quicker(lines: [Line], question: Question, stop: Stop, c
     no_selection_is_quicker(found.card, choice)
     prove not is_back_sooner(place, stop, choice, stop, own)
     prove not goes_before(found, first)
-    prove not is_back_sooner(place, stop, own, first.stop, first.card.flagged)
     fractions_are_ordered(
       minutes_back(place, stop, choice),
       bus_count(choice),
@@ -94,7 +93,6 @@ proof fn no_ride_is_overlooked(ride: Ride, rides: [Ride], lines: [Line], day: Da
       and lines.first_where(it => is_true_ride_back(ride, it, heading.direction, day, stop))
         is some(line) {
     a_true_ride_brings_her_back(ride, line, heading.direction, day, stop)
-    prove any own in rides { is_true_ride_back(own, line, heading.direction, day, stop) }
   }
 }
 

@@ -63,13 +63,6 @@ pub proof fn a_true_ride_brings_her_back(
 ) {
   require is_true_ride_back(ride, line, direction, day, stop)
   claim brings_her_back(ride, line, day, stop) and qualifies_back(line, direction, day, stop)
-
-  spec run = run_of(line, direction)
-  if run.find(stop) is some(boarding) and run[boarding + 1..].find(busy_stop) is some(between) {
-    prove stop_at(line, direction, boarding + 1) == run[boarding + 1]
-    prove stop_at(line, direction, boarding + 1 + between) == busy_stop
-    prove picks_her_up(line, direction, day, stop, boarding)
-  }
 }
 
 // Whether `miss` is the first reason that applies to a bus that doesn't qualify.

@@ -107,6 +107,7 @@ fn best_first(listed: [StopCard]) -> List<StopCard> {
 
   var ranked = List<StopCard>()
   for i, found in listed {
+    // The stops that have been placed so far are in order.
     invariant is_permutation(ranked, listed[..i]) and ranked.sorted(goes_before)
 
     ranked.insert(rank_of(found, ranked), found)
@@ -123,8 +124,6 @@ fn rank_of(found: StopCard, ranked: [StopCard]) -> Int {
   claim every i in result..ranked.size { not goes_before(ranked[i], found) }
 
   for rank, other in ranked {
-    invariant every i in 0..rank { not goes_before(found, ranked[i]) }
-
     if found.is_better_than(other) {
       prove every i in rank..ranked.size { not goes_before(ranked[i], found) } by {
         stops_have_an_order(ranked[i], other, found)
@@ -152,14 +151,6 @@ fn stop_card(lines: [Line], question: Question, stop: Stop) -> StopCard? {
 proof fn stops_have_an_order(a: StopCard, b: StopCard, c: StopCard) {
   claim not goes_before(b, b) and not (goes_before(b, c) and goes_before(c, b))
   claim not goes_before(a, c) or goes_before(a, b) or goes_before(b, c)
-
-  no_sooner_is_transitive(a, b, c)
-  no_sooner_is_transitive(b, c, a)
-  no_sooner_is_transitive(c, a, b)
-}
-
-proof fn no_sooner_is_transitive(a: StopCard, b: StopCard, c: StopCard) {
-  claim if not is_sooner(a, b) and not is_sooner(b, c) { not is_sooner(a, c) }
 }
 
 // Her pick, or the best stop while that isn't on the list.
