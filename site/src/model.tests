@@ -135,3 +135,31 @@ fn plain_ride_back(line: Line, direction: Direction, day: Day, her_stop: Stop) -
 
   none
 }
+
+// A sign on the card, with the lines that it stands for. `name` is such as "5110" or "Any 875".
+pub data PlainSign { name: Text, rides: List<Ride> }
+
+// `rides` are the card's under one stop, or under one heading from `her_stop` if she's coming back.
+pub fn plain_signs(rides: [Ride], day: Day, her_stop: Stop? = none) -> List<PlainSign> {
+  in_sight = lines
+    .filter(line => gap_of(line, day) is not none)
+    .filter(line => her_stop is not some(stop) or neighbors(line, stop).has(rides[0].next_stop()))
+    .map(line => line.number)
+
+  var signs = Map<Text, List<Ride>>()
+  for ride in rides {
+    digits = ride.number.first_bytes(3)
+    kin = in_sight.filter(number => number.starts_with(digits) and number.to_int() is none)
+    folds = kin.has(ride.number)
+      and kin.size >= 2
+      and kin.all(number => rides.any(other => other.number == number))
+    signs.get_or_insert(if folds { "Any {digits}" } else { ride.number }, []).push(ride)
+  }
+
+  signs.map((name, its_rides) => PlainSign { name, rides: its_rides })
+}
+
+// The stops that `line` can be heading for as it leaves `stop`.
+fn neighbors(line: Line, stop: Stop) -> List<Stop> {
+  [line.path, line.path.reversed()].filter_map(run => run.get((try run.find(stop)) + 1))
+}
