@@ -1,6 +1,6 @@
 import test_tabs { BrowserTab, css, open_blank_tab, open_tab, wait }
 import ./city { Stop }
-import ./model { plain_answer, plain_side, plain_walk }
+import ./model { plain_answer, plain_list, plain_side, plain_signs, plain_walk }
 import ./reach { Ride }
 
 with test_tabs
@@ -65,10 +65,11 @@ fn expect_answer(tab: BrowserTab, question: Question) {
     group = ".exit:nth-child({i + 2})"
     rides = answer.flagged.filter(ride => ride.stop == stop)
     walk = "walk {plain_walk(stop, question.place).with_commas()} m"
-    expect tab.texts(css("{group} .sign")) == numbers(rides)
-    expect tab.texts(css("{group} small")) == rides.map(ride => "{ride.riding} min ride")
+    signs = plain_signs(rides, question.day)
+    expect tab.texts(css("{group} .sign")) == signs.map(sign => sign.name)
+    expect tab.texts(css("{group} small")) == signs.flat_map(sign => sign.captions())
     expect tab.has_text(css("{group} p"), "{walk}, about {rides[0].walking} min.")
-    message.push("{numbers(rides).join(", ")}: get off at {stop.label} and {walk}.")
+    message.push("{plain_list(signs)}: get off at {stop.label} and {walk}.")
   }
 
   if answer.total is some(total) {
@@ -288,7 +289,7 @@ test "a card warns of look-alikes however long it is" {
   tab = open_tab("/?to=mall&day=weekday")
   expect flagged(tab).size == 8 and tab.count(css(".lookalikes")) == 1
   tab.visit("/?to=museum&day=sunday")
-  expect flagged(tab).size == 9 and tab.count(css(".lookalikes")) == 1
+  expect tab.count(css(".exit small")) == 9 and tab.count(css(".lookalikes")) == 1
 
   tab.visit("/?to=theater&day=weekday&walk=850")
   expect pressed(tab) == ["Weekday", "To the sea"]

@@ -1,7 +1,9 @@
 // Puts verdicts and cards into sentences.
 import ./card { Card }
 import ./city { Stop, busy_stop }
+import ./family { CardSign, card_signs }
 import ./line { Heading }
+import ./network { lines }
 import ./origin { Origin }
 import ./plan { Verdict }
 import ./reach { Question, Ride }
@@ -41,8 +43,9 @@ pub fn describe_trip_back(question: Question) -> Text {
 pub fn card_as_text(question: Question, origin: Origin, card: Card) -> Text {
   if origin is :stop(her_stop) { return card_back_as_text(question, her_stop, card) }
   var rows: List<Text> = [describe_trip(question), "At {busy_stop.label}, take the first of these:"]
+  signs = card_signs(lines, question.day, origin, card)
   for stop in card.exits() {
-    numbers = card.flagged.filter(ride => ride.stop == stop).map(ride => ride.number).join(", ")
+    numbers = numbers_under(stop, signs, card)
     rows.push(
       "{numbers}: get off at {stop.label} and walk {distance(stop.meters_to(question.place))}."
     )
@@ -57,13 +60,20 @@ fn card_back_as_text(question: Question, stop: Stop, card: Card) -> Text {
     "Walk {distance(stop.meters_to(question.place))} to {stop.label}, and take the first of these:",
   ]
 
+  signs = card_signs(lines, question.day, :stop(stop), card)
   for next in card.headings() {
-    numbers = card.flagged.filter(ride => ride.next_stop() == next).map(ride => ride.number)
-    rows.push("{numbers.join(", ")}: heading for {next.label}.")
+    rows.push("{numbers_under(next, signs, card)}: heading for {next.label}.")
   }
 
   rows.push(heading_warning)
   rows.join("\n")
+}
+
+fn numbers_under(under: Stop, signs: [CardSign], card: Card) -> Text {
+  signs
+    .filter(sign => sign.under == under)
+    .map(sign => sign.family.map(family => "any {family}") else card.flagged[sign.ranks[0]].number)
+    .join(", ")
 }
 
 fn arrival(ride: Ride) -> Text {

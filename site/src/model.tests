@@ -139,6 +139,17 @@ fn plain_ride_back(line: Line, direction: Direction, day: Day, her_stop: Stop) -
 // A sign on the card, with the lines that it stands for. `name` is such as "5110" or "Any 875".
 pub data PlainSign { name: Text, rides: List<Ride> }
 
+// What's written under it.
+pub fn PlainSign.captions(self) -> List<Text> {
+  if @rides.size == 1 { return ["{@rides[0].riding} min ride"] }
+  @rides.map(ride => "{ride.number[3..]} {ride.riding} min")
+}
+
+// The list of numbers in a row of the copy.
+pub fn plain_list(signs: [PlainSign]) -> Text {
+  signs.map(sign => sign.name.replace("Any", "any")).join(", ")
+}
+
 // `rides` are the card's under one stop, or under one heading from `her_stop` if she's coming back.
 pub fn plain_signs(rides: [Ride], day: Day, her_stop: Stop? = none) -> List<PlainSign> {
   in_sight = lines

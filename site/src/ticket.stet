@@ -6,6 +6,8 @@ import ./average { Estimate }
 import ./card { Card }
 import ./city { Stop }
 import ./explain { describe_trip, describe_trip_back, heading_warning }
+import ./family { CardSign, card_signs }
+import ./family_sign { FamilySign }
 import ./geometry { walking_minutes }
 import ./network { lines }
 import ./origin { Leg }
@@ -19,13 +21,16 @@ const roomy_size = 8
 
 pub view Ticket(question: Question, card: Card) {
   is_crowded = card.flagged.size > roomy_size
+  signs = card_signs(lines, question.day, :square, card)
 
   <section class="ticket" class.crowded={is_crowded} aria-label="Your card">
     <header>
       <h2>{headline(card.flagged.size)}</h2>
       <p>{describe_trip(question)}</p>
     </header>
-    for stop in card.exits() { <Exit question={question} card={card} stop={stop}/> }
+    for stop in card.exits() {
+      <Exit question={question} card={card} signs={signs} stop={stop}/>
+    }
     <Lookalikes numbers={lookalikes(lines, question.day, card)}/>
     if card.average().estimate() is some(estimate) { <Figures estimate={estimate} leg={:there}/> }
   </section>
@@ -44,6 +49,7 @@ pub view TicketBack(question: Question, found: StopCard?) {
     </header>
     if found is some(chosen) {
       meters = chosen.meters()
+      signs = card_signs(lines, question.day, :stop(chosen.stop), chosen.card)
       <p class="her-stop">
         <Icon name={icons.footprints}/>
         <span>
@@ -51,7 +57,9 @@ pub view TicketBack(question: Question, found: StopCard?) {
           ", about {walking_minutes(meters)} min, and wait there."
         </span>
       </p>
-      for next in chosen.card.headings() { <HeadingFor card={chosen.card} next={next}/> }
+      for next in chosen.card.headings() {
+        <HeadingFor card={chosen.card} signs={signs} next={next}/>
+      }
       <p class="caution"><Icon name={icons.triangle_alert}/><span>{heading_warning}</span></p>
       <Lookalikes numbers={lookalikes_at(lines, question.day, chosen.stop, chosen.card)}/>
       <Figures estimate={chosen.estimate()} leg={:back}/>
@@ -65,7 +73,7 @@ pub table headline(flagged: Int) -> Str {
   else => "Flag down whichever comes first"
 }
 
-view Exit(question: Question, card: Card, stop: Stop) {
+view Exit(question: Question, card: Card, signs: [CardSign], stop: Stop) {
   meters = stop.meters_to(question.place)
 
   <div class="exit">
@@ -76,21 +84,27 @@ view Exit(question: Question, card: Card, stop: Stop) {
         " and walk {distance(meters)}, about {walking_minutes(meters)} min."
       </span>
     </p>
-    <ul>
-      for rank, ride in card.flagged if ride.stop == stop { <Number ride={ride} rank={rank}/> }
-    </ul>
+    <SignsUnder card={card} signs={signs} under={stop}/>
   </div>
 }
 
-view HeadingFor(card: Card, next: Stop) {
+view HeadingFor(card: Card, signs: [CardSign], next: Stop) {
   <div class="heading">
     <p><Icon name={icons.signpost}/><span>"Heading for " <strong>{next.label}</strong></span></p>
-    <ul>
-      for rank, ride in card.flagged if ride.next_stop() == next {
-        <Number ride={ride} rank={rank}/>
-      }
-    </ul>
+    <SignsUnder card={card} signs={signs} under={next}/>
   </div>
+}
+
+view SignsUnder(card: Card, signs: [CardSign], under: Stop) {
+  <ul>
+    for i, sign in signs if sign.under == under key i {
+      if sign.family is some(family) {
+        <li><FamilySign family={family} ranks={sign.ranks} card={card}/></li>
+      } else {
+        <Number ride={card.flagged[sign.ranks[0]]} rank={sign.ranks[0]}/>
+      }
+    }
+  </ul>
 }
 
 view Number(ride: Ride, rank: Int) {

@@ -2,7 +2,7 @@
 import test_tabs { BrowserTab, css, open_tab }
 import ./city { Place }
 import ./line { Day }
-import ./model { PlainStop, plain_stops }
+import ./model { PlainStop, plain_list, plain_signs, plain_stops }
 
 with test_tabs
 
@@ -25,16 +25,23 @@ fn her_stop(tab: BrowserTab) -> Text {
   named.join("")
 }
 
-// Each heading with its numbers and their rides, as in "Paineiras: 875X (9) 875A (16)".
-fn by_heading(tab: BrowserTab) -> List<Text> {
-  headings = tab.texts(css(".heading strong"))
-  List.filled_by(headings.size, i => {
-    group = ".heading:nth-of-type({i + 1})"
-    (numbers, rides) = (tab.texts(css("{group} .sign")), tab.texts(css("{group} small")))
-    buses = List.filled_by(numbers.size, j => "{numbers[j]} ({rides[j].replace(" min ride", "")})")
-    "{headings[i]}: {buses.join(" ")}"
+// Each stop or heading with its signs and rides, as in "Matriz: 857C (8) Any 875 (A 8, C 10)".
+pub fn by_group(tab: BrowserTab, kind: Str) -> List<Text> {
+  stops = tab.texts(css("{kind} strong"))
+  List.filled_by(stops.size, i => {
+    group = "{kind}:nth-of-type({i + 1})"
+    names = tab.texts(css("{group} .sign"))
+    signs = List.filled_by(names.size, j => {
+      rides = tab.texts(css("{group} li:nth-child({j + 1}) small"))
+      unit = if rides.size == 1 { " min ride" } else { " min" }
+      "{names[j]} ({rides.join(", ").replace(unit, "")})"
+    })
+
+    "{stops[i]}: {signs.join(" ")}"
   })
 }
+
+fn by_heading(tab: BrowserTab) -> List<Text> { by_group(tab, ".heading") }
 
 fn figures(tab: BrowserTab) -> List<Text> { tab.texts(css(".figures dd")) }
 
@@ -64,7 +71,7 @@ test "she's sent to the stop with the lowest total, though another is nearer" {
   expect tab.is_visible("From Santa Casa back to Praça do Relógio on Sundays")
   expect tab.texts(css(".her-stop")) == ["Walk 407 m to Ouvidor, about 6 min, and wait there."]
   expect by_heading(tab) == [
-    "Matriz: 5110 (8) 637A (8) 673C (8) 7103 (8) 857C (8) 875A (8) 875C (10)",
+    "Matriz: 5110 (8) 637A (8) 673C (8) 7103 (8) 857C (8) Any 875 (A 8, C 10)",
     "Bosque: 5118 (12)",
   ]
 
@@ -123,7 +130,7 @@ test "a long walk to a busier stop can be the quickest" {
     "Coqueiros: 454 m, 32.1",
     "Saúde: 946 m, 32.9",
   ]
-  expect by_heading(tab) == ["Ouvidor: 857X (7) 5110 (12) 637A (12) 857C (12) 875A (12) 875C (15)"]
+  expect by_heading(tab) == ["Ouvidor: Any 857 (X 7, C 12) 5110 (12) 637A (12) 875A (12) 875C (15)"]
   expect warned_of(tab) == ["875M", "875X"]
 }
 
@@ -138,7 +145,7 @@ test "buses that would raise the total by a shade stay off the card" {
   tab = open_back("samba_school", "weekday", 450)
   expect stops(tab) == ["Ladeira: 439 m, 18.0", "Cruzeiro: 351 m, 24.2", "Olaria: 432 m, 25.3"]
   expect by_heading(tab)
-    == ["Santana: 407X (5) 209A (8) 407M (8) 7013 (8) 857P (8) 290P (10) 9012 (10)"]
+    == ["Santana: Any 407 (X 5, M 8) 209A (8) 7013 (8) 857P (8) 290P (10) 9012 (10)"]
 }
 
 test "if no stop has a card, she's offered the shortest walk that would do" {
@@ -187,7 +194,7 @@ test "coming back, nothing says that she's waiting at the square" {
 }
 
 // Reads back each part of the page that says which bus to take, and compares it with the model.
-fn expect_answer(tab: BrowserTab, expected: PlainStop) {
+fn expect_answer(tab: BrowserTab, day: Day, expected: PlainStop) {
   (to_take, to_pass) = (expected.answer.flagged, expected.answer.passed)
   expect her_stop(tab) == expected.stop.label
   expect tab.has_text(css(".her-stop"), "Walk {expected.meters} m to")
@@ -198,17 +205,23 @@ fn expect_answer(tab: BrowserTab, expected: PlainStop) {
   expect tab.count(css("polyline.flagged")) == to_take.size
   expect tab.count(css("polyline.passed")) == to_pass.size
 
-  var groups = Map<Stop, List<Ride>>()
-  for ride in to_take { groups.get_or_insert(ride.next_stop(), []).push(ride) }
-  expect by_heading(tab) == groups.map((next, rides) => {
-    "{next.label}: {rides.map(ride => "{ride.number} ({ride.riding})").join(" ")}"
-  })
+  var headings = List<Stop>()
+  for ride in to_take {
+    if not headings.has(ride.next_stop()) { headings.push(ride.next_stop()) }
+  }
+
+  expect tab.texts(css(".heading strong")) == headings.map(next => Text(next.label))
 
   shown = figures(tab)[3].cut(' ').0.to_float() else panic("no total is shown")
   expect (shown - expected.total).abs() <= 0.05 + 1e-9
   tab.click("Copy")
-  for next, rides in groups {
-    row = "{rides.map(ride => ride.number).join(", ")}: heading for {next.label}."
+  for i, next in headings {
+    group = ".heading:nth-of-type({i + 1})"
+    signs =
+      plain_signs(to_take.filter(ride => ride.next_stop() == next), day, her_stop: expected.stop)
+    expect tab.texts(css("{group} .sign")) == signs.map(sign => sign.name)
+    expect tab.texts(css("{group} small")) == signs.flat_map(sign => sign.captions())
+    row = "{plain_list(signs)}: heading for {next.label}."
     expect (tab.copied() else "").lines().has(row)
   }
 }
@@ -224,10 +237,10 @@ test "for each place, the best stop and the worst agree with a plain model" {
 
     expected = plain_stops(Question { place, walk_limit, day, direction: :sea })
     expect tab.texts(css(".stops strong")) == expected.map(it => Text(it.stop.label))
-    expect_answer(tab, expected[0])
+    expect_answer(tab, day, expected[0])
     worst = expected[expected.size - 1]
     pick_stop(tab, worst.stop.label)
-    expect_answer(tab, worst)
+    expect_answer(tab, day, worst)
   }
 }
 
