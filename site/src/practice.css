@@ -47,7 +47,7 @@ h2 {
 .reminder {
   display: flex;
   flex-wrap: wrap;
-  align-items: center;
+  align-items: baseline;
   justify-content: center;
   gap: 0.3rem;
 }

@@ -4,6 +4,9 @@ import widgets/dialog
 import ./card { Card }
 import ./city { busy_stop }
 import ./explain { bus_name, explain }
+import ./family { CardSign, card_signs }
+import ./family_sign { FamilySign }
+import ./line { Day }
 import ./network { line_numbered, lines }
 import ./origin { Origin }
 import ./reach { Question }
@@ -80,7 +83,7 @@ view Wait(question: Question, origin: Origin, card: Card, start: Traffic, on.aga
         <Icon name={icons.hand}/>"Flag it down"
       </button>
     </div>
-    <Reminder origin={origin} card={card}/>
+    <Reminder day={question.day} origin={origin} card={card}/>
     <button class="link" on.click={@curb.skip_to(card.rides())}>
       "Skip to the next that gets there"
     </button>
@@ -90,18 +93,28 @@ view Wait(question: Question, origin: Origin, card: Card, start: Traffic, on.aga
   }
 }
 
-view Reminder(origin: Origin, card: Card) {
+view Reminder(day: Day, origin: Origin, card: Card) {
+  signs = card_signs(lines, day, origin, card)
+
   if origin == :square {
     <p class="reminder">
       <span>"Your card:"</span>
-      for ride in card.flagged { <Sign number={ride.number}/> }
+      for i, sign in signs key i { <ReminderSign sign={sign} card={card}/> }
     </p>
   } else {
     for next in card.headings() {
       <p class="reminder">
         <span>"Your card, heading for {next.label}:"</span>
-        for ride in card.flagged if ride.next_stop() == next { <Sign number={ride.number}/> }
+        for i, sign in signs if sign.under == next key i { <ReminderSign sign={sign} card={card}/> }
       </p>
     }
+  }
+}
+
+view ReminderSign(sign: CardSign, card: Card) {
+  if sign.family is some(family) {
+    <FamilySign family={family} ranks={sign.ranks} card={card}/>
+  } else {
+    <Sign number={card.flagged[sign.ranks[0]].number}/>
   }
 }

@@ -201,3 +201,33 @@ test "coming back, she's scored on the wait and that heading's ride, with no wal
   expect tab.has_text(css(".result"), "in {ride} min, which {outcome} the 15.9 min")
   expect tab.texts(css("dialog .key")) == ["With the same buses, waiting and riding took:"]
 }
+
+fn reminder(tab: BrowserTab) -> Text { tab.texts(css(".reminder .sign")).join(", ") }
+
+test "the reminder folds as the card does, but a bus that pulls in shows its whole number" {
+  set_time_limit(120s)
+  tab = open_back("coach_station", "saturday", 750)
+  tab.click("Try it at the stop")
+  expect reminder(tab) == "Any 209, 470A, 857P, 9021, 7130, 290P"
+  expect tab.texts(css(".reminder small")) == ["A 8 min", "P 8 min"]
+  while coming(tab) != "209P heading for Fórum" { tab.click("Skip to the next that gets there") }
+  expect tab.texts(css(".bus .number")) == ["209P"]
+}
+
+test "going there, the reminder stays in order of time, and folds only what the card does" {
+  (question, signs) = each(
+    ("to=stadium&day=sunday&walk=450", "5011, 857P, 290A, Any 637, 673C, 5118"),
+    ("to=fort&day=sunday&walk=700", "290A, 637C, 7103, 637A, 857P"),
+  )
+
+  tab = open_tab("/?{question}")
+  tab.click("Try it at the stop")
+  expect reminder(tab) == signs
+}
+
+test "a reminder with the widest folds fits a small phone" {
+  tab = open_tab("/?to=museum&day=weekday&walk=500&trip={each("there", "back")}")
+  tab.resize(320, 700)
+  tab.click("Try it at the stop")
+  expect reminder(tab).contains("Any 637") and not tab.overflows_horizontally(css("dialog"))
+}
