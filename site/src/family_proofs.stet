@@ -1,0 +1,43 @@
+// "Any 875" never puts a bus on her card that the other rules left off.
+import ./back { card_back }
+import ./back_rule { brings_her_back }
+import ./city { Stop }
+import ./family { card_signs }
+import ./family_rule { heads_for, is_of_family }
+import ./line { Day, Line }
+import ./plan { card_for }
+import ./reach { Question }
+import ./reach_rule { gap_for, is_true_ride }
+
+// Whichever of the day's 875s she boards, it's on her card and takes her to the stop over the sign.
+pub proof fn any_of_them_gets_her_there(lines: [Line], question: Question, line: Line) {
+  require lines.all_distinct(it => it.number)
+  require lines.has(line) and gap_for(line, question.day) is not none
+
+  spec card = card_for(lines, question)
+  claim every sign in card_signs(lines, question.day, :square, card) {
+    if sign.family is some(family) and is_of_family(line.number, family) {
+      any ride in card.flagged {
+        is_true_ride(ride, line, question) and ride.stop == sign.under
+      }
+    }
+  }
+}
+
+// Whichever of the day's 875s comes with the heading over the sign, it's on her card, picks her up
+// and takes her to the square.
+pub proof fn any_of_them_brings_her_back(lines: [Line], day: Day, stop: Stop, line: Line) {
+  require lines.all_distinct(it => it.number)
+  require lines.has(line) and gap_for(line, day) is not none
+
+  spec card = card_back(lines, day, stop)
+  claim every sign in card_signs(lines, day, :stop(stop), card) {
+    if sign.family is some(family)
+        and is_of_family(line.number, family)
+        and heads_for(line, stop, sign.under) {
+      any ride in card.flagged {
+        brings_her_back(ride, line, day, stop) and ride.heading?.next == sign.under
+      }
+    }
+  }
+}
