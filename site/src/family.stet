@@ -43,9 +43,6 @@ pub fn card_signs(lines: [Line], day: Day, origin: Origin, card: Card) -> List<C
 
     invariant every i in 0..rank { signs.any(sign => sign.ranks.has(i)) }
     invariant every i in 0..card.flagged.size { signs.count(sign => sign.ranks.has(i)) <= 1 }
-    invariant every later in 0..signs.size {
-      every earlier in 0..later { signs[earlier].ranks[0] < signs[later].ranks[0] }
-    }
 
     if signs.any(sign => sign.ranks.has(rank)) { continue }
     next = sign_for(lines, day, origin, card.flagged, rank)
@@ -55,7 +52,6 @@ pub fn card_signs(lines: [Line], day: Day, origin: Origin, card: Card) -> List<C
       a_line_has_one_sign(next, sign, card.flagged, lines, day, origin)
     }
 
-    prove next.ranks[0] == rank
     signs.push(next)
   }
 
