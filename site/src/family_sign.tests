@@ -68,6 +68,36 @@ test "neither the card nor its copy says any 875 while she's warned off one" {
   expect copied_rows(tab).has("875X, 875A: get off at Orla and walk 332 m.")
 }
 
+test "coming back, nothing says any 673 while she's warned off the 673G" {
+  tab = open_back("library", "sunday", 450)
+  numbers: List<Text> = ["9102", "407A", "5011", "673A", "673C", "875A", "9120", "7031"]
+  expect tab.texts(css(".her-stop strong, .heading strong")) == ["Fábrica", "Estação"]
+  expect tab.texts(css(".heading .sign")) == numbers and total(tab) == "19.8 min"
+  expect tab.texts(css(".lookalikes span")).has("673G")
+  expect copied_rows(tab).has("{numbers.join(", ")}: heading for Estação.")
+  tab.click("Try it at the stop")
+  expect tab.texts(css(".reminder .sign")) == numbers
+  tab.set_printing(true)
+  expect tab.texts(css(".sign")) == numbers
+}
+
+test "a family that she isn't warned off still folds on that card" {
+  tab = open_tab("/?to=library&walk=450&day=weekday&trip=back&stop=fabrica")
+  expect tab.texts(css(".heading strong")) == ["Estação"]
+  expect tab.texts(css(".heading .sign"))
+    == ["407A", "5011", "673A", "673C", "Any 875", "9021", "9120", "7031"]
+  expect tab.texts(css(".family small")) == ["A 8 min", "M 8 min"] and total(tab) == "17.2 min"
+  expect tab.texts(css(".lookalikes span")).has("673G")
+}
+
+test "a family still folds if its other line is on her card under another heading" {
+  tab = open_back("university", "weekday", 400)
+  expect tab.texts(css(".her-stop strong")) == ["Reitoria"]
+  groups = by_group(tab, ".heading")
+  expect groups.any(it => it.starts_with("Bosque: Any 407 (X 7, P 16)"))
+  expect groups.any(it => it.starts_with("Capela:") and it.contains("407A"))
+}
+
 test "each letter has its line's color from the map, and so does a sign after the fold" {
   tab = open_tab("/?to=stadium&day=sunday&walk=450")
   (number, target, color, rgb) = each(
