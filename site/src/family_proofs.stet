@@ -1,6 +1,8 @@
 // "Any 875" never puts a bus on her card that the other rules left off.
+import ./advice { lookalikes, lookalikes_at }
 import ./back { card_back }
 import ./back_rule { brings_her_back }
+import ./card { Card }
 import ./city { Stop }
 import ./family { card_signs }
 import ./family_rule { heads_for, is_of_family }
@@ -38,6 +40,21 @@ pub proof fn any_of_them_brings_her_back(lines: [Line], day: Day, stop: Stop, li
       any ride in card.flagged {
         brings_her_back(ride, line, day, stop) and ride.heading?.next == sign.under
       }
+    }
+  }
+}
+
+// Her card never says "Any" of a family and also warns her off one of its lines, on either trip.
+pub proof fn any_is_never_warned_off(lines: [Line], day: Day, stop: Stop, card: Card) {
+  claim every sign in card_signs(lines, day, :square, card) {
+    every number in lookalikes(lines, day, card) {
+      not (sign.family is some(family) and is_of_family(number, family))
+    }
+  }
+
+  claim every sign in card_signs(lines, day, :stop(stop), card) {
+    every number in lookalikes_at(lines, day, stop, card) {
+      not (sign.family is some(family) and is_of_family(number, family))
     }
   }
 }
