@@ -83,9 +83,11 @@ fn sign_for(lines: [Line], day: Day, origin: Origin, rides: [Ride], rank: Int) -
   }
 
   is_whole = lines.all(line => {
-    family_of(line.number) != family
-      or not comes_by(line, day, origin, under)
-      or ranks.any(i => rides[i].number == line.number)
+    if family_of(line.number) != family { return true }
+    if comes_by(line, day, origin, under) { return ranks.any(i => rides[i].number == line.number) }
+
+    // She may remember "any 673" and forget the heading.
+    not passes_her_stop(line, day, origin) or rides.any(ride => ride.number == line.number)
   })
 
   prove (ranks.size > 1 and is_whole) == folds(family, under, rides, lines, day, origin)
@@ -107,6 +109,10 @@ fn comes_by(line: Line, day: Day, origin: Origin, under: Stop) -> Bool {
   }
 
   false
+}
+
+fn passes_her_stop(line: Line, day: Day, origin: Origin) -> Bool {
+  line.gap_on(day) is not none and origin is :stop(her_stop) and line.path.has(her_stop)
 }
 
 expect family_of("875A") == "875" and letter_of("875A") == "A"

@@ -51,9 +51,10 @@ test "coming back, a line of the family with the same heading stops the fold" {
   expect coming(:bandeira, :saturday, :forum).starts_with("Any 209, ")
 }
 
-test "coming back, a line of the family that only has other headings doesn't stop the fold" {
-  // 673G passes Fábrica, but never on its way to Estação.
-  expect coming(:fabrica, :sunday, :estacao).contains("Any 673")
+test "coming back, a line of the family with other headings stops the fold if it's off her card" {
+  // 673G passes Fábrica, but never on its way to Estação. 407A is on her card, heading for Capela.
+  expect coming(:fabrica, :sunday, :estacao).contains("673A, 673C")
+  expect coming(:reitoria, :weekday, :bosque).contains("Any 407")
 }
 
 test "an empty card has no signs" {
@@ -83,7 +84,8 @@ test "every card for coming back has the model's signs" {
       card = card_back(lines, day, stop)
       for next in card.headings() {
         rides = card.flagged.filter(ride => ride.next_stop() == next)
-        expect signs_under(next, day, :stop(stop), card) == plain_signs(rides, day, her_stop: stop)
+        expect signs_under(next, day, :stop(stop), card)
+          == plain_signs(rides, day, back: (stop, card.flagged))
       }
     }
   }

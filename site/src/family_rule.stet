@@ -39,7 +39,16 @@ pub spec fn is_meant(line: Line, family: Str, under: Stop, day: Day, origin: Ori
     and if origin is :stop(her_stop) { heads_for(line, her_stop, under) } else { true }
 }
 
+// Whether she's coming back, and `line` is one of `family` that passes her stop, stopping or not.
+pub spec fn is_in_sight(line: Line, family: Str, day: Day, origin: Origin) -> Bool {
+  is_of_family(line.number, family)
+    and gap_for(line, day) is not none
+    and origin is :stop(her_stop)
+    and line.path.has(her_stop)
+}
+
 // Whether `rides` have two or more of `family` beneath `under`, and all that "any" would mean.
+// Coming back, they must also have the rest of it that she'd see, under some heading.
 pub spec fn folds(
   family: Str,
   under: Stop,
@@ -51,6 +60,8 @@ pub spec fn folds(
   rides.count(ride => is_kin(ride, family, under)) >= 2 and every line in lines {
     if is_meant(line, family, under, day, origin) {
       any ride in rides { ride.number == line.number and comes_under(ride, under) }
+    } else if is_in_sight(line, family, day, origin) {
+      any ride in rides { ride.number == line.number }
     }
   }
 }

@@ -150,12 +150,17 @@ pub fn plain_list(signs: [PlainSign]) -> Text {
   signs.map(sign => sign.name.replace("Any", "any")).join(", ")
 }
 
-// `rides` are the card's under one stop, or under one heading from `her_stop` if she's coming back.
-pub fn plain_signs(rides: [Ride], day: Day, her_stop: Stop? = none) -> List<PlainSign> {
-  in_sight = lines
-    .filter(line => gap_of(line, day) is not none)
-    .filter(line => her_stop is not some(stop) or neighbors(line, stop).has(rides[0].next_stop()))
-    .map(line => line.number)
+// `rides` are the card's under one stop, or under one heading if she's coming back. Then `back` has
+// her stop and her whole card.
+pub fn plain_signs(rides: [Ride], day: Day, back: (Stop, List<Ride>)? = none) -> List<PlainSign> {
+  var running = lines.filter(line => gap_of(line, day) is not none), strays = List<Line>()
+  if back is some((stop, whole_card)) {
+    running.retain(line => line.path.has(stop))
+    strays = running.filter(line => whole_card.all(ride => ride.number != line.number))
+    running.retain(line => neighbors(line, stop).has(rides[0].next_stop()))
+  }
+
+  in_sight = running.map(line => line.number)
 
   var signs = Map<Text, List<Ride>>()
   for ride in rides {
@@ -164,6 +169,7 @@ pub fn plain_signs(rides: [Ride], day: Day, her_stop: Stop? = none) -> List<Plai
     folds = kin.has(ride.number)
       and kin.size >= 2
       and kin.all(number => rides.any(other => other.number == number))
+      and not strays.any(line => line.number.starts_with(digits) and line.number.to_int() is none)
     signs.get_or_insert(if folds { "Any {digits}" } else { ride.number }, []).push(ride)
   }
 

@@ -217,8 +217,11 @@ fn expect_answer(tab: BrowserTab, day: Day, expected: PlainStop) {
   tab.click("Copy")
   for i, next in headings {
     group = ".heading:nth-of-type({i + 1})"
-    signs =
-      plain_signs(to_take.filter(ride => ride.next_stop() == next), day, her_stop: expected.stop)
+    signs = plain_signs(
+      to_take.filter(ride => ride.next_stop() == next),
+      day,
+      back: (expected.stop, to_take),
+    )
     expect tab.texts(css("{group} .sign")) == signs.map(sign => sign.name)
     expect tab.texts(css("{group} small")) == signs.flat_map(sign => sign.captions())
     row = "{plain_list(signs)}: heading for {next.label}."
