@@ -1,4 +1,4 @@
-import test_tabs { css, open_tab }
+import test_tabs { BoundingBox, css, open_tab }
 import ./ticket { open_back, pick_stop }
 
 with test_tabs
@@ -80,4 +80,37 @@ test "coming back, a picked line is drawn from her stop, or whole if she can't b
   pick_stop(tab, "Saúde")
   expect (tab.attribute(css(".picked-ahead"), "points") else "").words().list().size == 9
   expect not tab.is_visible("Where 875A has already been")
+}
+
+fn is_inside(inner: BoundingBox, outer: BoundingBox) -> Bool {
+  outer.x <= inner.x
+    and outer.y <= inner.y
+    and inner.x + inner.width <= outer.x + outer.width
+    and inner.y + inner.height <= outer.y + outer.height
+}
+
+test "on a phone, all of Terminal Oeste is inside the map, and clear of the pin" {
+  tab = open_tab("/?to=mall&day=weekday&walk=450")
+  tab.resize(each(320, 390), 800)
+  name = tab.bounding_box(css(".exit-name", text: "Terminal Oeste"))
+  expect is_inside(name, tab.bounding_box(css(".sheet")))
+  expect not name.overlaps(tab.bounding_box("Go to Shopping"))
+}
+
+test "on a wide screen, no other name runs into her stops', and the places can still be picked" {
+  (place, stops, neighbor) = each(
+    ("mall", "Cohab Fábrica Olaria", "Escola de Samba"),
+    ("hospital", "Bosque Ouvidor Paineiras", "Teatro"),
+  )
+
+  tab = open_tab("/?to={place}&day=weekday&walk=1000")
+  tab.resize(1400, 900)
+  expect tab.texts(css(".exit-name")).sorted().join(" ") == stops
+  every_name = tab.bounding_boxes(css(".sheet text, .pin span"))
+  for name in tab.bounding_boxes(css(".exit-name")) {
+    expect every_name.count(other => other.overlaps(name)) == 1
+  }
+
+  tab.click("Go to {neighbor}")
+  expect tab.texts(css(".pin[aria-pressed=true] span")) == [neighbor]
 }
