@@ -1,4 +1,10 @@
-import test_tabs { BoundingBox, css, open_tab }
+import test_tabs { BoundingBox, BrowserTab, css, open_tab }
+import ./line { Day, Direction }
+import ./network { lines }
+import ./origin { Leg }
+import ./plan { card_for }
+import ./reach { WalkLimit }
+import ./stop_card { stop_cards }
 import ./ticket { open_back, pick_stop }
 
 with test_tabs
@@ -113,4 +119,81 @@ test "on a wide screen, no other name runs into her stops', and the places can s
 
   tab.click("Go to {neighbor}")
   expect tab.texts(css(".pin[aria-pressed=true] span")) == [neighbor]
+}
+
+// A place, the stops that are named with it, and an address that shows them.
+pub data NamedMap { place: Place, leg: Leg, stops: List<Stop>, address: Text }
+
+// Every different set of names that the map can have.
+pub fn named_maps() -> List<NamedMap> {
+  var maps = Map<(Place, Leg, List<Stop>), Text>()
+  for place in Place.all {
+    for day in Day.all {
+      // A card can only change when the walk brings another stop within reach.
+      for walk_limit in Stop.all.filter_map(stop => WalkLimit.of(stop.meters_to(place))) {
+        address = "/?to={place.name}&walk={walk_limit}&day={day.name}"
+        for direction in Direction.all {
+          exits = card_for(lines, Question { place, walk_limit, day, direction }).exits()
+          if exits.is_empty() { continue }
+          maps[(place, :there, exits)] = "{address}&side={direction.name}"
+        }
+
+        for found in stop_cards(lines, Question { place, walk_limit, day, direction: :sea }) {
+          maps[(place, :back, [found.stop])] = "{address}&trip=back&stop={found.stop.name}"
+        }
+      }
+    }
+  }
+
+  maps.map((key, address) => NamedMap { place: key.0, leg: key.1, stops: key.2, address })
+}
+
+// In pixels, from a name to the middle of a stop.
+fn reach(name: BoundingBox, stop: BoundingBox) -> F64 {
+  (x, y) = (stop.x + stop.width / 2.0, stop.y + stop.height / 2.0)
+  across = x - x.clamp(name.x, name.x + name.width)
+  down = y - y.clamp(name.y, name.y + name.height)
+  (across * across + down * down).sqrt()
+}
+
+fn expect_readable_names(tab: BrowserTab, map: NamedMap) {
+  sheet = tab.bounding_box(css(".sheet"))
+  stops = tab.bounding_boxes(css(".exit-stop"))
+  pins = tab.bounding_boxes(css(".pin"))
+  things = tab.bounding_boxes(
+    css(".sheet text, .pin span, .pin[aria-pressed=true], .here, .zoomable-buttons")
+  )
+
+  expect tab.texts(css(".exit-name")) == map.stops.map(stop => Text(stop.label))
+  for i, name in tab.bounding_boxes(css(".exit-name")) {
+    expect is_inside(name, sheet)
+    expect things.count(thing => thing.overlaps(name)) == 1
+
+    // It's within two lines of its own stop, nearer than to any other of hers, and hides none.
+    expect reach(name, stops[i]) < 2.0 * name.height
+    expect stops.all(stop => reach(name, stop) >= reach(name, stops[i]))
+    expect stops.all(stop => reach(name, stop) > stop.width / 2.0)
+
+    // The pointer has to reach a pin that it lies over.
+    for j, pin in pins {
+      if pin.overlaps(name) { tab.hover(css(".pin[data-place={Place.all[j].name}]")) }
+    }
+  }
+
+  // The place that she chose keeps its name, on any map that names the places.
+  named = tab.texts(css(".pin span"))
+  expect named.is_empty() or named.has(map.place.label)
+}
+
+// The map is about 270 pixels wide in the narrowest of these, as it is at 320 with a scroll bar.
+// The rest are phones, a wide screen, and the widths at which its lettering changes.
+test "every stop's name is whole, inside the map, by its stop and clear of the rest" {
+  set_time_limit(240s)
+  maps = named_maps()
+  tab = open_tab("/")
+  tab.resize(each(305, 390, 466, 666, 1400), 900)
+  for map in maps {
+    tab.visit(map.address)
+    expect_readable_names(tab, map)
+  }
 }
