@@ -134,6 +134,7 @@ line {
   fill: var(--primary-text);
 }
 
+/* map_areas.stet has to agree with the sizes of lettering, and the widths at which they change. */
 text {
   fill: var(--foreground);
   stroke: var(--land);
@@ -149,10 +150,55 @@ text {
   font-size: 135px;
 }
 
+/* Her stop's name lies over the pins, which can be pressed through it. */
+.exit-name {
+  --meter: calc(100cqw / 6300);
+  position: absolute;
+  z-index: 2;
+  top: 0;
+  left: 0;
+  color: var(--foreground);
+  font-size: calc(110 * var(--meter));
+  font-weight: 700;
+  line-height: 1.15;
+  text-align: center;
+  white-space: nowrap;
+  text-shadow: 0.1em 0.1em 0.1em var(--land), -0.1em 0.1em 0.1em var(--land),
+    0.1em -0.1em 0.1em var(--land), -0.1em -0.1em 0.1em var(--land),
+    0 0 0.2em var(--land), 0 0 0.2em var(--land);
+  transform: translate(-50%, -50%);
+  translate: var(--on-large);
+  pointer-events: none;
+}
+
+.stacked {
+  width: min-content;
+  white-space: normal;
+}
+
+@container (width < 39rem) {
+  .exit-name {
+    font-size: calc(125 * var(--meter));
+    translate: var(--on-medium);
+  }
+}
+
 @container (width < 27rem) {
   text,
   .here-name {
     font-size: 170px;
+  }
+
+  .exit-name {
+    font-size: calc(170 * var(--meter));
+    translate: var(--on-small);
+  }
+
+  /* In the map's corner, these would cover stops. */
+  .frame :global(.zoomable-buttons) {
+    position: static;
+    justify-content: end;
+    padding: 0.3rem 0.5rem;
   }
 }
 

@@ -3,13 +3,15 @@ import extra/zoomable { Zoom, Zoomable }
 import ./card { Card }
 import ./city { Place, Stop, busy_stop }
 import ./line { Line }
+import ./map_areas { MapSize, map_height, map_width, square_name }
 import ./network { line_numbered }
 import ./origin { Origin }
-import ./place_pins { PlacePins, map_height, map_width }
+import ./place_pins { PlacePins }
 import ./reach { Question, Ride }
 import ./ruling { rulings }
 import ./scenery { Scenery }
 import ./sign { line_color }
+import ./stop_names { Lettering, MapScene, is_stacked, letter_map }
 import ./strands { centerline, strand, stretch_to }
 
 // The routes are drawn out in a race, at this many milliseconds to a minute of riding.
@@ -26,6 +28,11 @@ pub view CityMap(question: Question, origin: Origin, card: Card, picked: Text?, 
 
   route = picked.map(number => whole_route(line_numbered(number), question, origin, card))
 
+  // She walks between these and the place.
+  her_stops: List<Stop> = if origin is :stop(her_stop) { [her_stop] } else { card.exits() }
+  scene = MapScene { place, leg: origin.leg(), stops: her_stops, terminus: route?.ahead.last() }
+  letterings = MapSize.all.map(size => letter_map(scene, size) else panic("a name has no room"))
+
   <figure class="map">
     <div class="frame">
       <Zoomable label="Map of Porto das Garças" zoom={edit @zoom} most={4.0}>
@@ -41,14 +48,16 @@ pub view CityMap(question: Question, origin: Origin, card: Card, picked: Text?, 
               <Routes question={question} origin={origin} card={card}/>
             </g>
             if route is some(whole) { <WholeLine route={whole}/> }
-            <Stops place={place} origin={origin} card={card}/>
+            <Stops scene={scene}/>
           </svg>
           <PlacePins
             chosen={place}
             leg={origin.leg()}
+            letterings={letterings}
             is_magnified={@zoom.scale > 1.5}
             on.place={on.place(value)}
           />
+          <StopNames stops={her_stops} letterings={letterings}/>
         </div>
       </Zoomable>
     </div>
@@ -127,23 +136,35 @@ fn stops_of(ride: Ride, question: Question, origin: Origin) -> List<Stop> {
   stretch_to(line, question.direction, busy_stop, ride.stop)
 }
 
-view Stops(place: Place, origin: Origin, card: Card) {
-  // She walks between these and the place.
-  her_stops: List<Stop> = if origin is :stop(her_stop) { [her_stop] } else { card.exits() }
-
+view Stops(scene: MapScene) {
   for stop in Stop.all { <circle class="stop" cx={stop.x} cy={stop.y} r="26"/> }
-  for stop in her_stops {
-    <line class="walk" x1={stop.x} y1={stop.y} x2={place.x} y2={place.y}/>
+  for stop in scene.stops {
+    <line class="walk" x1={stop.x} y1={stop.y} x2={scene.place.x} y2={scene.place.y}/>
     <circle class="exit-stop" cx={stop.x} cy={stop.y} r="62"/>
-
-    // The name goes on the far side from the place, clear of its pin.
-    <text class="exit-name" x={stop.x} y={stop.y + (if stop.y < place.y { -105 } else { 175 })}>
-      {stop.label}
-    </text>
   }
   <circle class="here" cx={busy_stop.x} cy={busy_stop.y} r="105"/>
   <circle class="here-dot" cx={busy_stop.x} cy={busy_stop.y} r="42"/>
-  <text class="here-name" x={busy_stop.x} y={busy_stop.y - 165}>
-    if origin == :square { "You" } else { "The square" }
-  </text>
+  <text class="here-name" x={busy_stop.x} y={busy_stop.y - 165}>{square_name(scene.leg)}</text>
 }
+
+// Each name is given its spot on every size of map, and the styles take the one that fits.
+view StopNames(stops: [Stop], letterings: [Lettering]) {
+  for i, stop in stops key stop {
+    small = letterings[Int(MapSize.small)].names[i]
+    medium = letterings[Int(MapSize.medium)].names[i]
+    large = letterings[Int(MapSize.large)].names[i]
+    <span
+      class="exit-name"
+      class.stacked={is_stacked(stop)}
+      aria-hidden="true"
+      style.--on-small="{cqw(small.middle_x())}cqw {cqw(small.middle_y())}cqw"
+      style.--on-medium="{cqw(medium.middle_x())}cqw {cqw(medium.middle_y())}cqw"
+      style.--on-large="{cqw(large.middle_x())}cqw {cqw(large.middle_y())}cqw"
+    >
+      {stop.label}
+    </span>
+  }
+}
+
+// In hundredths of the map's width.
+fn cqw(meters: Int) -> F64 { F64(meters * 10_000 / map_width) / 100.0 }

@@ -59,7 +59,7 @@ test "coming back, the map has her walk, her stop and the routes from there to t
   pick_stop(tab, "Saúde")
   ends = ["x1", "y1", "x2", "y2"].map(name => tab.attribute(css("line.walk"), name) else "")
   expect ends == ["4600", "3350", "4450", "3020"]
-  expect tab.texts(css(".exit-name, .here-name")) == ["Saúde", "The square"]
+  expect tab.texts(css(".here-name, .exit-name")) == ["The square", "Saúde"]
   expect tab.count(css("polyline.flagged")) == 2
   expect tab.attribute(css(".sheet > svg"), "aria-label")
     == "The routes from Santa Casa to Praça do Relógio"
@@ -112,7 +112,7 @@ test "on a wide screen, no other name runs into her stops', and the places can s
   tab = open_tab("/?to={place}&day=weekday&walk=1000")
   tab.resize(1400, 900)
   expect tab.texts(css(".exit-name")).sorted().join(" ") == stops
-  every_name = tab.bounding_boxes(css(".sheet text, .pin span"))
+  every_name = tab.bounding_boxes(css(".exit-name, .sheet text, .pin span"))
   for name in tab.bounding_boxes(css(".exit-name")) {
     expect every_name.count(other => other.overlaps(name)) == 1
   }
@@ -121,38 +121,38 @@ test "on a wide screen, no other name runs into her stops', and the places can s
   expect tab.texts(css(".pin[aria-pressed=true] span")) == [neighbor]
 }
 
-// A place, the stops that are named with it, and an address that shows them.
+// The stops that are named with a place, and an address that shows them.
 pub data NamedMap { place: Place, leg: Leg, stops: List<Stop>, address: Text }
 
-// Every different set of names that the map can have.
-pub fn named_maps() -> List<NamedMap> {
-  var maps = Map<(Place, Leg, List<Stop>), Text>()
-  for place in Place.all {
-    for day in Day.all {
-      // A card can only change when the walk brings another stop within reach.
-      for walk_limit in Stop.all.filter_map(stop => WalkLimit.of(stop.meters_to(place))) {
-        address = "/?to={place.name}&walk={walk_limit}&day={day.name}"
-        for direction in Direction.all {
-          exits = card_for(lines, Question { place, walk_limit, day, direction }).exits()
-          if exits.is_empty() { continue }
-          maps[(place, :there, exits)] = "{address}&side={direction.name}"
-        }
+// Every different set of names that the map can have for `place`.
+pub fn named_maps(place: Place) -> List<NamedMap> {
+  var maps = Map<(Leg, List<Stop>), Text>()
+  for day in Day.all {
+    // A card can only change when the walk brings another stop within reach.
+    for walk_limit in Stop.all.filter_map(stop => WalkLimit.of(stop.meters_to(place))) {
+      address = "/?to={place.name}&walk={walk_limit}&day={day.name}"
+      for direction in Direction.all {
+        exits = card_for(lines, Question { place, walk_limit, day, direction }).exits()
+        if not exits.is_empty() { maps[(:there, exits)] = "{address}&side={direction.name}" }
+      }
 
-        for found in stop_cards(lines, Question { place, walk_limit, day, direction: :sea }) {
-          maps[(place, :back, [found.stop])] = "{address}&trip=back&stop={found.stop.name}"
-        }
+      for found in stop_cards(lines, Question { place, walk_limit, day, direction: :sea }) {
+        maps[(:back, [found.stop])] = "{address}&trip=back&stop={found.stop.name}"
       }
     }
   }
 
-  maps.map((key, address) => NamedMap { place: key.0, leg: key.1, stops: key.2, address })
+  maps.map((key, address) => NamedMap { place, leg: key.0, stops: key.1, address })
 }
 
-// In pixels, from a name to the middle of a stop.
-fn reach(name: BoundingBox, stop: BoundingBox) -> F64 {
-  (x, y) = (stop.x + stop.width / 2.0, stop.y + stop.height / 2.0)
-  across = x - x.clamp(name.x, name.x + name.width)
-  down = y - y.clamp(name.y, name.y + name.height)
+// In pixels, across and down from the middle of `circle` to the nearest point of `name`.
+fn offset(name: BoundingBox, circle: BoundingBox) -> (F64, F64) {
+  (x, y) = (circle.x + circle.width / 2.0, circle.y + circle.height / 2.0)
+  (x.clamp(name.x, name.x + name.width) - x, y.clamp(name.y, name.y + name.height) - y)
+}
+
+fn reach(name: BoundingBox, circle: BoundingBox) -> F64 {
+  (across, down) = offset(name, circle)
   (across * across + down * down).sqrt()
 }
 
@@ -161,7 +161,7 @@ fn expect_readable_names(tab: BrowserTab, map: NamedMap) {
   stops = tab.bounding_boxes(css(".exit-stop"))
   pins = tab.bounding_boxes(css(".pin"))
   things = tab.bounding_boxes(
-    css(".sheet text, .pin span, .pin[aria-pressed=true], .here, .zoomable-buttons")
+    css(".exit-name, .sheet text, .pin span, .pin[aria-pressed=true], .here, .zoomable-buttons")
   )
 
   expect tab.texts(css(".exit-name")) == map.stops.map(stop => Text(stop.label))
@@ -170,13 +170,15 @@ fn expect_readable_names(tab: BrowserTab, map: NamedMap) {
     expect things.count(thing => thing.overlaps(name)) == 1
 
     // It's within two lines of its own stop, nearer than to any other of hers, and hides none.
-    expect reach(name, stops[i]) < 2.0 * name.height
+    expect reach(name, stops[i]) < min(2.0 * name.height, sheet.width / 20.0)
     expect stops.all(stop => reach(name, stop) >= reach(name, stops[i]))
     expect stops.all(stop => reach(name, stop) > stop.width / 2.0)
 
-    // The pointer has to reach a pin that it lies over.
+    // Where it lies over a pin, the pointer has to reach the pin.
     for j, pin in pins {
-      if pin.overlaps(name) { tab.hover(css(".pin[data-place={Place.all[j].name}]")) }
+      (radius, (across, down)) = (pin.width / 2.0, offset(name, pin))
+      if reach(name, pin) > radius - 2.0 { continue }
+      tab.point_at(css(".pin[data-place={Place.all[j].name}]"), radius + across, radius + down)
     }
   }
 
@@ -188,12 +190,13 @@ fn expect_readable_names(tab: BrowserTab, map: NamedMap) {
 // The map is about 270 pixels wide in the narrowest of these, as it is at 320 with a scroll bar.
 // The rest are phones, a wide screen, and the widths at which its lettering changes.
 test "every stop's name is whole, inside the map, by its stop and clear of the rest" {
-  set_time_limit(240s)
-  maps = named_maps()
+  set_time_limit(120s)
   tab = open_tab("/")
-  tab.resize(each(305, 390, 466, 666, 1400), 900)
-  for map in maps {
+  for map in named_maps(each(Place.all)) {
     tab.visit(map.address)
-    expect_readable_names(tab, map)
+    for width in [305, 390, 466, 666, 1400] {
+      tab.resize(width, 900)
+      expect_readable_names(tab, map)
+    }
   }
 }

@@ -1,3 +1,4 @@
+/* map_areas.stet has to agree with the sizes here. */
 .pin {
   --size: clamp(22px, 3.7cqw, 34px);
   position: absolute;
@@ -50,6 +51,19 @@
   white-space: normal;
   text-align: left;
   translate: 0 -50%;
+}
+
+/* A place's name gives way to the name of her stop. */
+@container (27rem <= width < 39rem) {
+  .hidden-on-medium {
+    display: none;
+  }
+}
+
+@container (width >= 39rem) {
+  .hidden-on-large {
+    display: none;
+  }
 }
 
 /* A phone's map has room for names only once it's zoomed in. */

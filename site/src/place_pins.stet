@@ -1,13 +1,12 @@
 // The buttons that choose a place on the map.
 import icons { Drawing, Icon }
 import ./city { Place }
+import ./map_areas { MapSize, map_height, map_width }
 import ./origin { Leg }
+import ./stop_names { Lettering }
 
-// The part of the city that the map shows, in meters.
-pub const map_width = 6300
-pub const map_height = 5250
-
-pub view PlacePins(chosen: Place, leg: Leg, is_magnified: Bool, on.place: Place) {
+// `letterings` has one for each size of map, and the styles go by the one that fits.
+pub view PlacePins(chosen: Place, leg: Leg, letterings: [Lettering], is_magnified: Bool, on.place: Place) {
   verb = if leg == :there { "Go to" } else { "Come back from" }
 
   for place in Place.all {
@@ -22,7 +21,10 @@ pub view PlacePins(chosen: Place, leg: Leg, is_magnified: Bool, on.place: Place)
       on.click={on.place(place)}
     >
       <Icon name={symbol(place)}/>
-      <span>{place.label}</span>
+      <span
+        class.hidden-on-medium={letterings[Int(MapSize.medium)].hidden.has(place)}
+        class.hidden-on-large={letterings[Int(MapSize.large)].hidden.has(place)}
+      >{place.label}</span>
     </button>
   }
 }
