@@ -84,6 +84,42 @@ def check_the_scores(tab, scheme, expect):
         expect(found == {wanted}, f"{scheme}: the scores' bars for {part} are {found}")
 
 
+# The words inside `scope`, and its marks, which are the elements that have a size but hold nothing.
+WORDS_AND_MARKS = """scope => {
+    const words = [], marks = [];
+    for (const element of document.querySelectorAll(`${scope} :not(svg, svg *, input)`)) {
+        const box = element.getBoundingClientRect().toJSON();
+        if (box.width < 2 || box.height < 2) continue;
+        if (!element.hasChildNodes()) marks.push({ ...box, name: element.className || "a mark" });
+        for (const node of element.childNodes) {
+            if (node.nodeType != Node.TEXT_NODE || !/\\w/.test(node.data)) continue;
+            const range = new Range();
+            range.selectNode(node);
+            words.push({ ...range.getBoundingClientRect().toJSON(), name: node.data });
+        }
+    }
+    return [words, marks];
+}"""
+
+
+def check_that_nothing_is_lost(tab, scope, scheme, expect):
+    words, marks = tab.run(WORDS_AND_MARKS, scope)
+    expect(words and marks, f"{scheme}: {scope} is empty")
+    for word, picture in zip(words, tab.pictures(words)):
+        expect(is_readable(picture), f"{scheme}: {word['name']!r} can't be read")
+
+    # Only its foot counts, since the cutoff line has a bar across its middle.
+    for mark, picture in zip(marks, tab.pictures(marks)):
+        expect(any(ink(picture[-2] + picture[-1], scheme)), f"{scheme}: {mark['name']} doesn't show")
+
+
+# Between them these have both trips, folded signs, a list of stops and a tip.
+PAGES = [
+    "/?to=beach&day=weekday&side=hills",
+    "/?to=stadium&day=sunday&walk=450",
+    "/?to=fort&day=sunday&walk=700&trip=back",
+]
+
 with Checks() as expect, open_tab() as tab:
     tab.resize(1400, 3200)
     for scheme in PAPER:
@@ -94,3 +130,10 @@ with Checks() as expect, open_tab() as tab:
         check_the_chart(tab, scheme, expect)
         check_the_board(tab, scheme, expect)
         check_the_scores(tab, scheme, expect)
+
+        for address in PAGES:
+            tab.visit(address)
+            tab.click(".tile", "637C")
+            check_that_nothing_is_lost(tab, "body", scheme, expect)
+            board_a_bus(tab)
+            check_that_nothing_is_lost(tab, "dialog", scheme, expect)
