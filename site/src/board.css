@@ -79,3 +79,28 @@
   height: 0.9rem;
   border-radius: 0.2rem;
 }
+
+/* In high contrast the kinds are filled, thick-edged, plain and dashed, whether picked or not. */
+@media (forced-colors: active) {
+  [data-standing] {
+    forced-color-adjust: none;
+    border-color: CanvasText;
+    outline-color: Highlight;
+    background: Canvas;
+    color: CanvasText;
+  }
+
+  [data-standing="flagged"] {
+    background: CanvasText;
+    color: Canvas;
+  }
+
+  [data-standing="slow"] {
+    border-width: 3px;
+  }
+
+  .tile:hover,
+  .tile[aria-pressed="true"] {
+    box-shadow: 0 0 0 2px Canvas, 0 0 0 4px Highlight;
+  }
+}

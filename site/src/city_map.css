@@ -218,7 +218,9 @@ figcaption i {
   vertical-align: middle;
 }
 
+/* The routes keep their colors in high contrast, so their mark does too. */
 .key-flagged {
+  forced-color-adjust: none;
   height: 9px;
   border-radius: 2px;
   background: linear-gradient(#e5383b 33%, #1d7fe0 0 67%, #12a150 0);

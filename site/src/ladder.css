@@ -150,3 +150,22 @@ strong {
 .outcome {
   color: var(--muted-foreground);
 }
+
+/* High contrast leaves out backgrounds, unless they're in its own colors. */
+@media (forced-colors: active) {
+  .riding,
+  .walking {
+    forced-color-adjust: none;
+    color: CanvasText;
+  }
+
+  .cutoff {
+    background: Highlight;
+  }
+
+  .habits button[aria-pressed="true"] {
+    border-color: Highlight;
+    background: Highlight;
+    color: HighlightText;
+  }
+}

@@ -58,3 +58,37 @@ small {
 .long-run strong {
   white-space: nowrap;
 }
+
+/* In high contrast, waiting is hollow, and riding and walking are as they are on the chart. */
+@media (forced-colors: active) {
+  .wait {
+    --fill: Canvas;
+  }
+
+  .ride {
+    --fill: CanvasText;
+  }
+
+  .walk {
+    --fill: repeating-linear-gradient(-60deg, CanvasText 0 2px, Canvas 2px 5px);
+  }
+
+  .bars i,
+  .key span::before {
+    forced-color-adjust: none;
+    background: var(--fill);
+    box-shadow: inset 0 0 0 1px CanvasText;
+  }
+
+  .key span {
+    white-space: nowrap;
+  }
+
+  .key span::before {
+    content: "";
+    display: inline-block;
+    width: 1.2rem;
+    height: 0.8em;
+    margin-right: 0.3rem;
+  }
+}
