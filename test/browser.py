@@ -1,10 +1,12 @@
 """Drives the built site in Chromium, for the settings that a page test can't change."""
 
+import base64
 import contextlib
 import functools
 import http.server
 import json
 import os
+import re
 import shutil
 import subprocess
 import sys
@@ -99,7 +101,7 @@ class Tab:
         self.send("Emulation.setDeviceMetricsOverride",
                   width=width, height=height, deviceScaleFactor=1, mobile=False)
 
-    def set_media(self, kind="screen", scheme="light", forced_colors="none"):
+    def set_media(self, kind="", scheme="light", forced_colors="none"):
         features = {"prefers-color-scheme": scheme, "forced-colors": forced_colors,
                     "prefers-reduced-motion": "reduce"}
         self.send("Emulation.setEmulatedMedia", media=kind,
@@ -130,6 +132,12 @@ class Tab:
                     }));
             });
         }""", self.send("Page.captureScreenshot")["data"], boxes)
+
+    def sheets(self, width, height):
+        """How many sheets of this size in inches the page prints on, with half-inch margins."""
+        margins = {f"margin{side}": 0.5 for side in ("Top", "Right", "Bottom", "Left")}
+        pdf = self.send("Page.printToPDF", paperWidth=width, paperHeight=height, **margins)
+        return len(re.findall(rb"/Type /Page\b", base64.b64decode(pdf["data"])))
 
 
 class Checks:
