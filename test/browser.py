@@ -34,7 +34,7 @@ def open_tab(text_size=16):
         chromium = subprocess.Popen(
             ["sh", "-c", 'exec "$@" 3<&0 4>&1 >/dev/null', "sh", program, "--headless",
              "--no-sandbox", "--remote-debugging-pipe", f"--user-data-dir={profile}",
-             f"--blink-settings=defaultFontSize={text_size}"],
+             "--disable-ipc-flooding-protection", f"--blink-settings=defaultFontSize={text_size}"],
             stdin=subprocess.PIPE, stdout=subprocess.PIPE, stderr=subprocess.DEVNULL,
         )
         try:
@@ -79,7 +79,7 @@ class Tab:
         call = f"({function})(...{json.dumps(arguments)})"
         reply = self.send("Runtime.evaluate", expression=call, awaitPromise=True, returnByValue=True)
         if "exceptionDetails" in reply:
-            sys.exit(f"{call}: {reply['result'].get('description')}")
+            sys.exit(f"the page threw {reply['exceptionDetails']}")
         return reply["result"].get("value")
 
     def visit(self, address):
