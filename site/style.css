@@ -7,7 +7,7 @@
   --sign-panel: #17150f;
   --sign-light: #ffbe2e;
   --font-sign: ui-monospace, "SF Mono", "Cascadia Mono", Menlo, "DejaVu Sans Mono", monospace;
-  --font-size: 15px;
+  --font-size: 0.9375rem;
   --page-width: 90rem;
   --page-margin: clamp(1rem, 3vw, 2rem);
 }
@@ -15,6 +15,20 @@
 @media screen and (prefers-color-scheme: dark) {
   :root {
     --page: #161a18;
+  }
+}
+
+/* With larger text, a phone can be as little as 15rem wide. */
+@media screen and (width < 20rem) {
+  :root {
+    --page-margin: 0.5rem;
+  }
+}
+
+/* Any larger, and the longest cards wouldn't fit on one sheet. */
+@media print {
+  :root {
+    font-size: min(1rem, 20px);
   }
 }
 

@@ -72,12 +72,14 @@ with open_tab() as tab:
     ordinary = {name: tab.run(READ_TEXT, scope) for name, scope in states(tab)}
 
 with Checks() as expect:
-    for text_size in 20, 24:
+    # Text and buttons are a little larger still on a touch screen.
+    for text_size, has_touch in (20, False), (24, False), (24, True):
         with open_tab(text_size) as tab:
+            tab.send("Emulation.setTouchEmulationEnabled", enabled=has_touch)
             for name, scope in states(tab):
                 for width in WIDTHS:
                     tab.resize(width, 740)
-                    where = f"{name}, {text_size} px on {width}"
+                    where = f"{name}, {text_size} px on {width}{' with touch' * has_touch}"
                     for part in tab.run(SIDEWAYS):
                         expect(False, f"{where}: the {part} is too small for what's in it")
 

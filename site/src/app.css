@@ -51,11 +51,13 @@ h1 {
 
 .answer {
   display: grid;
+  grid-template-columns: minmax(0, 1fr);
   gap: 1.2rem;
 }
 
 .reasons {
   display: grid;
+  grid-template-columns: minmax(0, 1fr);
   gap: 2.5rem;
 }
 
@@ -95,5 +97,6 @@ h1 {
   .planner {
     display: block;
     max-width: 35rem;
+    padding-bottom: 0;
   }
 }

@@ -10,6 +10,12 @@
   }
 }
 
+@media (width < 20rem) {
+  .tiles {
+    grid-template-columns: repeat(4, 1fr);
+  }
+}
+
 .tile {
   justify-content: center;
   padding: 0.5rem 0;

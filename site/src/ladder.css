@@ -119,13 +119,14 @@ small {
 }
 
 .habits {
-  display: grid;
-  grid-template-columns: repeat(3, 1fr);
+  display: flex;
+  flex-wrap: wrap;
   gap: 0.5rem;
 }
 
 .habits button {
   display: grid;
+  flex: 1;
   align-content: space-between;
   gap: 0.1rem;
   height: auto;
@@ -149,6 +150,22 @@ strong {
 
 .outcome {
   color: var(--muted-foreground);
+}
+
+/* With larger text on a phone, each bar goes under its number. */
+@media (width < 20rem) {
+  .heads,
+  li {
+    grid-template-columns: 1fr auto;
+    grid-auto-flow: dense;
+    row-gap: 0.2rem;
+    margin-top: 0.5rem;
+  }
+
+  .track {
+    grid-column: 1 / -1;
+    margin-right: 0.8rem;
+  }
 }
 
 /* High contrast leaves out backgrounds, unless they're in its own colors. */

@@ -34,13 +34,15 @@ h2 {
 }
 
 .moves {
-  display: grid;
-  grid-template-columns: 1fr 1fr;
+  display: flex;
+  flex-wrap: wrap;
   gap: 0.6rem;
 }
 
 .moves button {
+  flex: 1;
   min-height: 3rem;
+  padding-inline: 0.25rem;
   font-size: 1.05rem;
 }
 
@@ -62,6 +64,13 @@ h2 {
   color: var(--muted-foreground);
   font-size: 0.9rem;
   text-align: center;
+}
+
+/* With larger text, a phone has no room for wide margins. */
+@media (width < 20rem) {
+  .practice {
+    padding: 1rem;
+  }
 }
 
 /* The look would print an open dialog over the page, but a printout is just the card. */

@@ -10,7 +10,10 @@ label,
   font-weight: 600;
 }
 
+/* With larger text, a place's name may need two lines. */
 select {
+  height: auto;
+  white-space: normal;
   font-weight: 600;
   background-color: var(--card);
 }
@@ -39,12 +42,14 @@ select {
 
 .segmented {
   display: flex;
+  flex-wrap: wrap;
   width: 100%;
+  height: auto;
 }
 
 .segmented button {
   flex: 1;
-  padding-inline: 0.5rem;
+  padding-inline: 0.1rem;
 }
 
 .segmented button[aria-pressed="true"] {

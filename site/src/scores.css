@@ -59,6 +59,17 @@ small {
   white-space: nowrap;
 }
 
+/* With larger text on a phone, each bar goes under its rider. */
+@media (width < 20rem) {
+  .scores {
+    grid-template-columns: 1fr auto;
+  }
+
+  .rider {
+    grid-column: 1 / -1;
+  }
+}
+
 /* In high contrast, waiting is hollow, and riding and walking are as they are on the chart. */
 @media (forced-colors: active) {
   .wait {

@@ -2,9 +2,10 @@
 .ticket {
   --ink: #261f08;
   --soft-ink: #5c4b10;
+  --inset: 1.4rem;
   display: grid;
   gap: 1rem;
-  padding: 1.25rem 1.4rem;
+  padding: 1.25rem var(--inset);
   border-radius: 1rem;
   background: linear-gradient(160deg, #ffe37a, #ffd23f);
   color: var(--ink);
@@ -75,8 +76,8 @@ small {
   grid-template-columns: repeat(4, auto);
   justify-content: space-between;
   gap: 0.5rem;
-  margin: 0 -1.4rem;
-  padding: 1rem 1.4rem 0;
+  margin: 0 calc(-1 * var(--inset));
+  padding: 1rem var(--inset) 0;
   border-top: 2px dashed #261f0840;
 }
 
@@ -115,9 +116,15 @@ dd {
 }
 
 /* A phone has no room for four figures in a row. */
-@media (width < 28rem) {
+@media screen and (width < 28rem) {
   .figures {
     grid-template-columns: 1fr 1fr;
+  }
+}
+
+@media screen and (width < 20rem) {
+  .ticket {
+    --inset: 0.7rem;
   }
 }
 
