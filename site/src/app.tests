@@ -270,6 +270,16 @@ test "the address keeps the whole question" {
   expect shared.texts(css(".ticket h2")) == ["Wait for this one"] and flagged(shared) == ["637C"]
 }
 
+test "/index.html opens the page, and keeps her choices" {
+  tab = open_tab("/index.html?to=fort&walk=700&day=sunday")
+  expect pressed(tab) == ["Sunday", "To the sea"] and figures(tab).last() == "37.4 min"
+  expect by_stop(tab) == ["Cais: 290A 637A", "Baluarte: 637C 7103 857P"]
+  tab.click("Saturday")
+  tab.reload()
+  expect tab.value("Where to?") == "fort" and tab.texts(css("output")) == ["700 m"]
+  expect pressed(tab)[0] == "Saturday"
+}
+
 test "a garbled address still gives a card" {
   tab = open_tab("/?to=moon&walk=99999&day=someday&side=up")
   expect tab.texts(css("output")) == ["500 m"]
