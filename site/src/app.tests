@@ -280,6 +280,42 @@ test "/index.html opens the page, and keeps her choices" {
   expect pressed(tab)[0] == "Saturday"
 }
 
+// A choice that's none is left out of the address.
+test "whatever the address asks, /index.html shows what / does, and stays /index.html" (
+  to: Place?,
+  walk: WalkLimit?,
+  day: Day?,
+  side: Direction?,
+  trip: Leg?,
+  stop: Stop?,
+) {
+  choices: List<Text?> = [
+    to.map(it => "to={it.name}"),
+    walk.map(it => "walk={it}"),
+    day.map(it => "day={it.name}"),
+    side.map(it => "side={it.name}"),
+    trip.map(it => "trip={it.name}"),
+    stop.map(it => "stop={it.name}"),
+  ]
+
+  query = choices.filter_map(it => it).join("&")
+  (top, named) = (open_tab("/?{query}"), open_tab("/index.html?{query}"))
+
+  // The first line of a screen is its address.
+  expect named.screen().lines()[1..] == top.screen().lines()[1..] and named.title() == top.title()
+  for tab in [top, named] {
+    tab.type("How far will you walk?", "850")
+    for choice in ["Going there", "To the hills", "Saturday", "Coming back"] { tab.click(choice) }
+  }
+
+  expect named.address() == "/index.html{top.address()[1..]}"
+}
+
+test "any other address has nothing at it" {
+  tab = open_tab(each("/index", "/index.htm", "/fort", "/fort/index.html", "/index.html/fort"))
+  expect tab.has_text(css("body"), "nothing at this address") and tab.count(css(".ticket")) == 0
+}
+
 test "a garbled address still gives a card" {
   tab = open_tab("/?to=moon&walk=99999&day=someday&side=up")
   expect tab.texts(css("output")) == ["500 m"]
