@@ -25,15 +25,55 @@ import ./today
 with Printer = BrowserPrinter {}
 with Copier = BrowserCopier {}
 
-// Until she chooses, the day is today, and the side or the stop is whichever is quickest.
+const first_place = Place.beach
+const first_walk = 500
+
 view Page(
-  edit to: Place = :beach,
-  edit walk: WalkLimit = 500,
+  edit to: Place = first_place,
+  edit walk: WalkLimit = first_walk,
   edit day: Day? = none,
   edit side: Direction? = none,
   edit trip: Leg = :there,
   edit stop: Stop? = none,
 ) at "/" {
+  <Planner
+    to={edit @to}
+    walk={edit @walk}
+    day={edit @day}
+    side={edit @side}
+    trip={edit @trip}
+    stop={edit @stop}
+  />
+}
+
+// This is the page's own name on many hosts. It doesn't move to "/", which they may not serve.
+view PageByName(
+  edit to: Place = first_place,
+  edit walk: WalkLimit = first_walk,
+  edit day: Day? = none,
+  edit side: Direction? = none,
+  edit trip: Leg = :there,
+  edit stop: Stop? = none,
+) at "/index.html" {
+  <Planner
+    to={edit @to}
+    walk={edit @walk}
+    day={edit @day}
+    side={edit @side}
+    trip={edit @trip}
+    stop={edit @stop}
+  />
+}
+
+// Until she chooses, the day is today, and the side or the stop is whichever is quickest.
+view Planner(
+  edit to: Place,
+  edit walk: WalkLimit,
+  edit day: Day?,
+  edit side: Direction?,
+  edit trip: Leg,
+  edit stop: Stop?,
+) {
   // The number of the line that she's asking about.
   var picked: Text? = none
 

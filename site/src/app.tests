@@ -280,25 +280,17 @@ test "/index.html opens the page, and keeps her choices" {
   expect pressed(tab)[0] == "Saturday"
 }
 
-// A choice that's none is left out of the address.
-test "whatever the address asks, /index.html shows what / does, and stays /index.html" (
-  to: Place?,
-  walk: WalkLimit?,
-  day: Day?,
-  side: Direction?,
-  trip: Leg?,
-  stop: Stop?,
-) {
-  choices: List<Text?> = [
-    to.map(it => "to={it.name}"),
-    walk.map(it => "walk={it}"),
-    day.map(it => "day={it.name}"),
-    side.map(it => "side={it.name}"),
-    trip.map(it => "trip={it.name}"),
-    stop.map(it => "stop={it.name}"),
-  ]
+test "whatever the address asks, /index.html shows what / does, and stays /index.html" {
+  // Each choice is both left out and given, and the last of these is garbled.
+  query = each(
+    "",
+    "to=fort&walk=700",
+    "day=sunday&side=hills",
+    "trip=back",
+    "to=library&walk=1000&day=saturday&side=sea&trip=back&stop=fabrica",
+    "to=moon&walk=99999&day=someday&side=up&trip=away&stop=none",
+  )
 
-  query = choices.filter_map(it => it).join("&")
   (top, named) = (open_tab("/?{query}"), open_tab("/index.html?{query}"))
 
   // The first line of a screen is its address.
