@@ -100,6 +100,9 @@ pub fn landmark_areas(size: MapSize, leg: Leg) -> List<Area> {
     text_area("1 km", 800, 5060, 100),
   ]
 
-  if size != :small { areas.push(Area { left: 4660, top: 4660, right: map_width, bottom: map_height }) }
+  if size != :small {
+    areas.push(Area { left: 4660, top: 4660, right: map_width, bottom: map_height })
+  }
+
   areas
 }

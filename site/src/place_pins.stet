@@ -6,7 +6,13 @@ import ./origin { Leg }
 import ./stop_names { Lettering }
 
 // `letterings` has one for each size of map, and the styles go by the one that fits.
-pub view PlacePins(chosen: Place, leg: Leg, letterings: [Lettering], is_magnified: Bool, on.place: Place) {
+pub view PlacePins(
+  chosen: Place,
+  leg: Leg,
+  letterings: [Lettering],
+  is_magnified: Bool,
+  on.place: Place,
+) {
   verb = if leg == :there { "Go to" } else { "Come back from" }
 
   for place in Place.all {
@@ -24,7 +30,9 @@ pub view PlacePins(chosen: Place, leg: Leg, letterings: [Lettering], is_magnifie
       <span
         class.hidden-on-medium={letterings[Int(MapSize.medium)].hidden.has(place)}
         class.hidden-on-large={letterings[Int(MapSize.large)].hidden.has(place)}
-      >{place.label}</span>
+      >
+        {place.label}
+      </span>
     </button>
   }
 }
