@@ -1,15 +1,11 @@
 import test_tabs { BrowserTab, css, open_blank_tab, open_tab, wait }
-import ./city { Stop }
-import ./model { plain_answer, plain_list, plain_side, plain_signs, plain_walk }
+import ./model { plain_answer, plain_side }
+import ./page_helpers { by_stop, expect_answer, figures, pressed, warned_of }
 import ./reach { Ride }
 
 with test_tabs
 
 fn flagged(tab: BrowserTab) -> List<Text> { tab.texts(css(".exit .sign")) }
-
-fn figures(tab: BrowserTab) -> List<Text> { tab.texts(css(".figures dd")) }
-
-fn pressed(tab: BrowserTab) -> List<Text> { tab.texts(css(".question [aria-pressed=true]")) }
 
 test "the card has the lines to flag down, where to get off, and how long it takes" {
   tab = open_tab("/?day=weekday")
@@ -27,8 +23,6 @@ test "the card has the lines to flag down, where to get off, and how long it tak
   expect figures(tab) == ["5.4 min", "17.2 min", "6.3 min", "28.9 min"]
 }
 
-fn numbers(rides: [Ride]) -> List<Text> { rides.map(ride => ride.number) }
-
 fn expect_advice(tab: BrowserTab, ride: Ride, advice: Str) {
   tile = css(".tile", text: ride.number)
   tab.click(tile)
@@ -37,49 +31,14 @@ fn expect_advice(tab: BrowserTab, ride: Ride, advice: Str) {
   tab.click(tile)
 }
 
-// Reads back each part of the page that says which bus to take, and compares it with the model.
-fn expect_answer(tab: BrowserTab, question: Question) {
+fn expect_way_there(tab: BrowserTab, question: Question) {
   answer = plain_answer(question)
-  (to_take, to_pass) = (numbers(answer.flagged), numbers(answer.passed))
   expect pressed(tab) == [question.day.label, question.direction.label]
-  expect tab.texts(css(".tile[data-standing=flagged]")) == to_take.sorted()
-  expect tab.texts(css(".tile[data-standing=slow]")) == to_pass.sorted()
-  expect tab.texts(css(".ladder li:not(.slow) .sign")) == to_take
-  expect tab.texts(css(".ladder .slow .sign")) == to_pass
-  expect tab.count(css("polyline.flagged")) == to_take.size
-  expect tab.count(css("polyline.passed")) == to_pass.size
+  expect_answer(tab, question, answer)
 
   // The lines on each side of the cutoff are the likeliest to get the wrong advice.
   if answer.flagged.last() is some(ride) { expect_advice(tab, ride, "Flag it down.") }
   if answer.passed.first() is some(ride) { expect_advice(tab, ride, "Not this one.") }
-
-  var exits = List<Stop>()
-  for ride in answer.flagged {
-    if not exits.has(ride.stop) { exits.push(ride.stop) }
-  }
-
-  expect tab.texts(css(".exit strong")) == exits.map(stop => Text(stop.label))
-  var message = List<Text>()
-  for i, stop in exits {
-    // The card's header is its first child.
-    group = ".exit:nth-child({i + 2})"
-    rides = answer.flagged.filter(ride => ride.stop == stop)
-    walk = "walk {plain_walk(stop, question.place).with_commas()} m"
-    signs = plain_signs(rides, question.day)
-    expect tab.texts(css("{group} .sign")) == signs.map(sign => sign.name)
-    expect tab.texts(css("{group} small")) == signs.flat_map(sign => sign.captions())
-    expect tab.has_text(css("{group} p"), "{walk}, about {rides[0].walking} min.")
-    message.push("{plain_list(signs)}: get off at {stop.label} and {walk}.")
-  }
-
-  if answer.total is some(total) {
-    shown = figures(tab)[3].cut(' ').0.to_float() else panic("no total is shown")
-    expect (shown - total).abs() <= 0.05 + 1e-9
-    tab.click("Copy")
-    expect (tab.copied() else "").lines()[2..].join("\n") == message.join("\n")
-  } else {
-    expect figures(tab) == [] and tab.is_visible("No bus from here will do")
-  }
 }
 
 // The proofs stop at the views, so this checks that the page hands them her question, and shows
@@ -95,26 +54,19 @@ test "for each place, the page follows her choices and agrees with a plain model
 
     asked = Question { place, walk_limit, day, direction: :sea }
     quicker = plain_side(asked)
-    expect_answer(tab, Question { ..asked, direction: quicker })
+    expect_way_there(tab, Question { ..asked, direction: quicker })
 
     slower: Direction = if quicker == :sea { :hills } else { :sea }
     tab.click(slower.label)
-    expect_answer(tab, Question { ..asked, direction: slower })
+    expect_way_there(tab, Question { ..asked, direction: slower })
   }
-}
-
-// Each stop on the card with its lines, as in "Orla: 875X 875A".
-fn by_stop(tab: BrowserTab) -> List<Text> {
-  stops = tab.texts(css(".exit strong"))
-  List.filled_by(stops.size, i => {
-    "{stops[i]}: {tab.texts(css(".exit:nth-child({i + 2}) .sign")).join(" ")}"
-  })
 }
 
 test "offering to walk farther doesn't send her across the avenue for a longer trip" {
   tab = open_tab("/?to=observatory&day=weekday&walk={each(850, 900)}")
   expect pressed(tab) == ["Weekday", "To the hills"]
-  expect by_stop(tab) == ["Saudade: 875X 209P 5101 5110 857A 470M 5111 7130"]
+  expect by_stop(tab)
+    == ["Saudade: 875X (5) 209P (8) 5101 (8) 5110 (8) 857A (8) 470M (10) 5111 (10) 7130 (10)"]
   expect figures(tab) == ["3.8 min", "8.3 min", "8.0 min", "20.1 min"]
 }
 
@@ -129,9 +81,9 @@ test "a short ride with a long walk is too slow, and its reason says so" {
   tab = open_tab("/?to=hospital&day=weekday&walk=1000")
   expect pressed(tab) == ["Weekday", "To the sea"]
   expect by_stop(tab) == [
-    "Ouvidor: 407P 5110 637A 673C 857C 875A 5111 875C",
-    "Paineiras: 857X",
-    "Bosque: 5118 673A 875M 875P",
+    "Ouvidor: 407P (8) 5110 (8) 637A (8) 673C (8) 857C (8) 875A (8) 5111 (10) 875C (10)",
+    "Paineiras: 857X (7)",
+    "Bosque: 5118 (8) 673A (8) 875M (8) 875P (8)",
   ]
 
   expect figures(tab) == ["2.0 min", "8.3 min", "6.3 min", "16.6 min"]
@@ -144,23 +96,27 @@ test "a short ride with a long walk is too slow, and its reason says so" {
 test "she stays on past a stop that will do, for one that gets her to the door sooner" {
   tab = open_tab("/?to=beach&day=weekday&walk=1000")
   expect pressed(tab) == ["Weekday", "To the sea"]
-  expect by_stop(tab)
-    == ["Orla: 875X 875A", "Paineiras: 857X 5110 637A 857C", "Coqueiros: 875P", "Saúde: 875M"]
-  expect tab.texts(css(".exit small")) == [9, 16, 7, 12, 12, 12, 16, 12].map(it => "{it} min ride")
+  expect by_stop(tab) == [
+    "Orla: 875X (9) 875A (16)",
+    "Paineiras: 857X (7) 5110 (12) 637A (12) 857C (12)",
+    "Coqueiros: 875P (16)",
+    "Saúde: 875M (12)",
+  ]
+
   expect figures(tab) == ["3.4 min", "12.2 min", "10.6 min", "26.2 min"]
 }
 
 test "when two stops take the same time, the card has the one with the shorter walk" {
   tab = open_tab("/?to=fort&day=weekday&walk=700")
   expect pressed(tab) == ["Weekday", "To the sea"]
-  expect by_stop(tab) == ["Baluarte: 857X 637C", "Cais: 290A 637A"]
+  expect by_stop(tab) == ["Baluarte: 857X (12) 637C (20)", "Cais: 290A (16) 637A (21)"]
   expect figures(tab) == ["7.0 min", "17.6 min", "7.2 min", "31.8 min"]
 }
 
 test "a line whose time equals the total stays off the card" {
   tab = open_tab("/?to=rowing_club&day=sunday&walk=850")
   expect pressed(tab) == ["Sunday", "To the hills"]
-  expect by_stop(tab) == ["Ipês: 470A 7103 7031", "Ginásio: 673G"]
+  expect by_stop(tab) == ["Ipês: 470A (12) 7103 (12) 7031 (20)", "Ginásio: 673G (10)"]
   expect figures(tab) == ["12.0 min", "13.3 min", "6.7 min", "32.0 min"]
   expect tab.texts(css(".ladder .slow .sign")) == ["5011", "637A"]
   tab.click("5011, too slow")
@@ -273,7 +229,7 @@ test "the address keeps the whole question" {
 test "/index.html opens the page, and keeps her choices" {
   tab = open_tab("/index.html?to=fort&walk=700&day=sunday")
   expect pressed(tab) == ["Sunday", "To the sea"] and figures(tab).last() == "37.4 min"
-  expect by_stop(tab) == ["Cais: 290A 637A", "Baluarte: 637C 7103 857P"]
+  expect by_stop(tab) == ["Cais: 290A (16) 637A (21)", "Baluarte: 637C (20) 7103 (20) 857P (32)"]
   tab.click("Saturday")
   tab.reload()
   expect tab.value("Where to?") == "fort" and tab.texts(css("output")) == ["700 m"]
@@ -316,11 +272,11 @@ test "a garbled address still gives a card" {
 
 test "the card warns of the day's look-alikes" {
   tab = open_tab("/?day=weekday")
-  expect tab.texts(css(".lookalikes span")) == ["857P", "857X", "875C", "875M"]
+  expect warned_of(tab) == ["857P", "857X", "875C", "875M"]
 
   // 857X and 875M don't run on Sundays, while 7103 and 9102 join the card and bring their own.
   tab.click("Sunday")
-  expect tab.texts(css(".lookalikes span")) == ["7031", "7130", "857P", "875C", "9012", "9120"]
+  expect warned_of(tab) == ["7031", "7130", "857P", "875C", "9012", "9120"]
 }
 
 test "a card warns of look-alikes however long it is" {
@@ -333,7 +289,7 @@ test "a card warns of look-alikes however long it is" {
   expect pressed(tab) == ["Weekday", "To the sea"]
   expect flagged(tab).size == 20 and tab.texts(css(".exit strong")) == ["Matriz", "Fórum"]
   expect figures(tab) == ["1.3 min", "4.1 min", "6.5 min", "11.9 min"]
-  expect tab.texts(css(".lookalikes span")).join(" ")
+  expect warned_of(tab).join(" ")
     == "209X 407A 407M 407X 470M 5101 5118 637G 673A 673G 7031 7130 857A 857X 875M 875P 875X 9012"
 }
 

@@ -1,8 +1,4 @@
-import ./line { Gaps }
-
-fn line_along(path: List<Stop>) -> Line {
-  Line { number: "1", gaps: Gaps { weekday: 10, saturday: 30 }, path }
-}
+import ./sample_lines { line_along }
 
 // The stops on this path are 600 m apart.
 const avenue = line_along([:estacao, :relogio, :matriz, :ouvidor, :paineiras])

@@ -1,11 +1,5 @@
 import test_tabs { BoundingBox, BrowserTab, css, open_tab }
-import ./line { Day, Direction }
-import ./network { lines }
-import ./origin { Leg }
-import ./plan { card_for }
-import ./reach { WalkLimit }
-import ./stop_card { stop_cards }
-import ./ticket { open_back, pick_stop }
+import ./page_helpers { NamedMap, named_maps, open_back, pick_stop }
 
 with test_tabs
 
@@ -119,30 +113,6 @@ test "on a wide screen, no other name runs into her stops', and the places can s
 
   tab.click("Go to {neighbor}")
   expect tab.texts(css(".pin[aria-pressed=true] span")) == [neighbor]
-}
-
-// The stops that are named with a place, and an address that shows them.
-pub data NamedMap { place: Place, leg: Leg, stops: List<Stop>, address: Text }
-
-// Every different set of names that the map can have for `place`.
-pub fn named_maps(place: Place) -> List<NamedMap> {
-  var maps = Map<(Leg, List<Stop>), Text>()
-  for day in Day.all {
-    // A card can only change when the walk brings another stop within reach.
-    for walk_limit in Stop.all.filter_map(stop => WalkLimit.of(stop.meters_to(place))) {
-      address = "/?to={place.name}&walk={walk_limit}&day={day.name}"
-      for direction in Direction.all {
-        exits = card_for(lines, Question { place, walk_limit, day, direction }).exits()
-        if not exits.is_empty() { maps[(:there, exits)] = "{address}&side={direction.name}" }
-      }
-
-      for found in stop_cards(lines, Question { place, walk_limit, day, direction: :sea }) {
-        maps[(:back, [found.stop])] = "{address}&trip=back&stop={found.stop.name}"
-      }
-    }
-  }
-
-  maps.map((key, address) => NamedMap { place, leg: key.0, stops: key.1, address })
 }
 
 // In pixels, across and down from the middle of `circle` to the nearest point of `name`.

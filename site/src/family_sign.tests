@@ -1,19 +1,14 @@
 // Folded cards, as the page shows them.
 import test_tabs { BrowserTab, css, open_tab }
-import ./ticket { by_group, open_back }
+import ./page_helpers { by_heading, by_stop, copied_rows, open_back, warned_of }
 
 with test_tabs
 
 fn total(tab: BrowserTab) -> Text { tab.texts(css(".total dd")).join("") }
 
-fn copied_rows(tab: BrowserTab) -> List<Text> {
-  tab.click("Copy")
-  (tab.copied() else "").lines().map(row => Text(row))
-}
-
 test "two 875s share a sign on the card and in its copy, but not on the board or the chart" {
   tab = open_tab("/?to=hospital&day=sunday&walk=450")
-  expect by_group(tab, ".exit")
+  expect by_stop(tab)
     == ["Ouvidor: 5110 (8) 637A (8) 673C (8) 7103 (8) 857C (8) Any 875 (A 8, C 10) 5118 (12)"]
   expect tab.texts(css(".family small")) == ["A 8 min", "C 10 min"] and total(tab) == "20.0 min"
   expect copied_rows(tab).last()
@@ -25,24 +20,24 @@ test "two 875s share a sign on the card and in its copy, but not on the board or
 
 test "the letters are in the card's order, and the look-alikes go by single lines" {
   tab = open_tab("/?to=stadium&day=sunday&walk=450")
-  expect by_group(tab, ".exit") == [
+  expect by_stop(tab) == [
     "Tiradentes: 5011 (12) 857P (12) 673C (16)",
     "Alfândega: 290A (12) Any 637 (C 12, A 17) 5118 (20)",
   ]
 
   expect total(tab) == "27.9 min"
-  expect tab.texts(css(".lookalikes span")) == ["209A", "5110", "673A", "673G", "857A", "857C"]
+  expect warned_of(tab) == ["209A", "5110", "673A", "673G", "857A", "857C"]
 }
 
 test "nothing folds across stops" {
-  expect by_group(open_tab("/?to=fort&day=sunday&walk=700"), ".exit")
+  expect by_stop(open_tab("/?to=fort&day=sunday&walk=700"))
     == ["Cais: 290A (16) 637A (21)", "Baluarte: 637C (20) 7103 (20) 857P (32)"]
 }
 
 test "coming back, a family folds under its heading" {
   tab = open_back("fort", "sunday", 700)
   expect tab.texts(css(".her-stop strong")) == ["Cais"] and total(tab) == "39.9 min"
-  expect by_group(tab, ".heading")
+  expect by_heading(tab)
     == ["Alfândega: 290A (16) Any 637 (C 16, A 21)", "Baluarte: 7103 (24)", "Pontal: 857P (28)"]
   expect copied_rows(tab).has("290A, any 637: heading for Alfândega.")
 }
@@ -50,21 +45,21 @@ test "coming back, a family folds under its heading" {
 test "a circular line doesn't fold with itself across headings" {
   tab = open_back("fort", "sunday", 500)
   expect tab.texts(css(".her-stop strong")) == ["Baluarte"]
-  expect by_group(tab, ".heading") == ["Cais: 637C (20) 857P (32)", "Orla: 7103 (20) 637C (34)"]
+  expect by_heading(tab) == ["Cais: 637C (20) 857P (32)", "Orla: 7103 (20) 637C (34)"]
 }
 
 test "the printout folds as the card does" {
   tab = open_back("coach_station", "saturday", 750)
   tab.set_printing(each(false, true))
   expect tab.texts(css(".her-stop strong")) == ["Bandeira"]
-  expect by_group(tab, ".heading")
+  expect by_heading(tab)
     == ["Fórum: Any 209 (A 8, P 8) 470A (8) 857P (8) 9021 (8) 7130 (10) 290P (14)"]
 }
 
 test "neither the card nor its copy says any 875 while she's warned off one" {
   tab = open_tab("/?to=beach&day=weekday&walk=500")
-  expect tab.texts(css(".lookalikes span")).has("875C")
-  expect by_group(tab, ".exit")[0] == "Orla: 875X (9) 875A (16)"
+  expect warned_of(tab).has("875C")
+  expect by_stop(tab)[0] == "Orla: 875X (9) 875A (16)"
   expect copied_rows(tab).has("875X, 875A: get off at Orla and walk 332 m.")
 }
 
@@ -73,7 +68,7 @@ test "coming back, nothing says any 673 while she's warned off the 673G" {
   numbers: List<Text> = ["9102", "407A", "5011", "673A", "673C", "875A", "9120", "7031"]
   expect tab.texts(css(".her-stop strong, .heading strong")) == ["Fábrica", "Estação"]
   expect tab.texts(css(".heading .sign")) == numbers and total(tab) == "19.8 min"
-  expect tab.texts(css(".lookalikes span")).has("673G")
+  expect warned_of(tab).has("673G")
   expect copied_rows(tab).has("{numbers.join(", ")}: heading for Estação.")
   tab.click("Try it at the stop")
   expect tab.texts(css(".reminder .sign")) == numbers
@@ -87,13 +82,13 @@ test "a family that she isn't warned off still folds on that card" {
   expect tab.texts(css(".heading .sign"))
     == ["407A", "5011", "673A", "673C", "Any 875", "9021", "9120", "7031"]
   expect tab.texts(css(".family small")) == ["A 8 min", "M 8 min"] and total(tab) == "17.2 min"
-  expect tab.texts(css(".lookalikes span")).has("673G")
+  expect warned_of(tab).has("673G")
 }
 
 test "a family still folds if its other line is on her card under another heading" {
   tab = open_back("university", "weekday", 400)
   expect tab.texts(css(".her-stop strong")) == ["Reitoria"]
-  groups = by_group(tab, ".heading")
+  groups = by_heading(tab)
   expect groups.any(it => it.starts_with("Bosque: Any 407 (X 7, P 16)"))
   expect groups.any(it => it.starts_with("Capela:") and it.contains("407A"))
 }

@@ -1,5 +1,5 @@
 import test_tabs { BrowserTab, css, open_tab }
-import ./ticket { open_back, pick_stop }
+import ./page_helpers { open_back, pick_stop }
 
 with test_tabs
 

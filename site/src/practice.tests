@@ -1,5 +1,5 @@
 import test_tabs { BrowserTab, css, open_tab }
-import ./ticket { open_back }
+import ./page_helpers { open_back }
 
 with test_tabs
 

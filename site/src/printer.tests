@@ -1,11 +1,8 @@
 import test_tabs { BrowserTab, css, open_tab }
 import ./advice { lookalikes }
-import ./city { Place, Stop }
-import ./line { Day, Direction }
+import ./city { Place }
 import ./network { lines }
-import ./plan { card_for }
-import ./reach { Question, Ride, WalkLimit }
-import ./stop_card { stop_cards }
+import ./page_helpers { every_card, warned_of }
 
 with test_tabs
 
@@ -126,28 +123,20 @@ test "the longest card is printed with its look-alikes" {
   expect tab.bounding_box(css("html")).height <= F64(sheet_height)
 }
 
-// The tallest card needn't be the one with the most lines, so this prints them all. It goes by the
-// meter, since an address can ask for a walk that's between two of the slider's steps.
-test "every card fits on one sheet, with its warning" {
+// The tallest card needn't be the one with the most lines, so this prints them all.
+test "every card fits on one sheet, with its warning going there and its stop coming back" {
   set_time_limit(240s)
   tab = printed("/")
-  for place in Place.all {
-    // A card can only change when the walk brings another stop within reach.
-    walks = Stop.all.filter_map(stop => WalkLimit.of(stop.meters_to(place)))
-    for day in Day.all {
-      for direction in Direction.all {
-        var seen: List<List<Ride>> = [[]]
-        for walk_limit in walks {
-          card = card_for(lines, Question { place, walk_limit, day, direction })
-          if seen.has(card.flagged) { continue }
-          seen.push(card.flagged)
-          tab.visit("/?to={place.name}&walk={walk_limit}&day={day.name}&side={direction.name}")
-          expect tab.texts(css(".lookalikes span")) == lookalikes(lines, day, card)
-          expect tab.bounding_box(css("html")).height <= F64(sheet_height)
-          expect not tab.overflows_horizontally(css("html"))
-        }
-      }
+  for found in every_card(each(Place.all)) {
+    tab.visit(found.address)
+    if found.origin is :stop(stop) {
+      expect tab.texts(css(".her-stop strong")) == [stop.label]
+    } else {
+      expect warned_of(tab) == lookalikes(lines, found.day, found.card)
     }
+
+    expect tab.bounding_box(css("html")).height <= F64(sheet_height)
+    expect not tab.overflows_horizontally(css("html"))
   }
 }
 
@@ -171,20 +160,4 @@ test "the printout for coming back gives the stop, the walk and the headings, an
     "To the square",
     "30.9 min",
   ]
-}
-
-// A stop's card doesn't depend on her walk, so the longest walk lists them all.
-test "every card for coming back fits on one sheet" {
-  set_time_limit(240s)
-  tab = printed("/")
-  for place in Place.all {
-    for day in Day.all {
-      for found in stop_cards(lines, Question { place, walk_limit: 1000, day, direction: :sea }) {
-        tab.visit("/?trip=back&to={place.name}&walk=1000&day={day.name}&stop={found.stop.name}")
-        expect tab.texts(css(".her-stop strong")) == [found.stop.label]
-        expect tab.bounding_box(css("html")).height <= F64(sheet_height)
-        expect not tab.overflows_horizontally(css("html"))
-      }
-    }
-  }
 }

@@ -1,11 +1,7 @@
-import ./line { Gaps }
+import ./sample_lines { line_along }
 
 // The beach is 332 m from Orla, and 454 m from Coqueiros.
 const to_the_beach = Question { place: :beach, walk_limit: 400, day: :weekday, direction: :sea }
-
-fn line_along(path: List<Stop>) -> Line {
-  Line { number: "1", gaps: Gaps { weekday: 10, saturday: 30 }, path }
-}
 
 const avenue = line_along([:estacao, :relogio, :matriz, :ouvidor, :paineiras, :orla])
 

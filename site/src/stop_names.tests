@@ -1,4 +1,4 @@
-import ./city_map { named_maps }
+import ./page_helpers { named_maps }
 
 // Picking a line can't take a name's room away, so these scenes have none.
 test "every name has room, on each size of map" {

@@ -2,50 +2,19 @@
 import test_tabs { BrowserTab, css, open_tab }
 import ./city { Place }
 import ./line { Day }
-import ./model { PlainStop, plain_list, plain_signs, plain_stops }
+import ./model { PlainStop, plain_stops }
+import ./page_helpers {
+  by_heading, expect_answer, figures, her_stop, open_back, pick_stop, warned_of,
+}
+import ./reach { Question }
 
 with test_tabs
-
-pub fn open_back(place: Str, day: Str, walk: Int) -> BrowserTab {
-  open_tab("/?trip=back&to={place}&day={day}&walk={walk}")
-}
-
-pub fn pick_stop(tab: BrowserTab, label: Str) { tab.click(css(".stops strong", text: label)) }
 
 // Each stop with its meters and its total.
 fn stops(tab: BrowserTab) -> List<Text> {
   (names, notes) = (tab.texts(css(".stops strong")), tab.texts(css(".stops small")))
   List.filled_by(names.size, i => "{names[i]}: {notes[i].replace(" min in all", "")}")
 }
-
-// The card and the list have to agree on it.
-fn her_stop(tab: BrowserTab) -> Text {
-  named = tab.texts(css(".her-stop strong"))
-  expect tab.texts(css(".stops [aria-pressed=true] strong")) == named
-  named.join("")
-}
-
-// Each stop or heading with its signs and rides, as in "Matriz: 857C (8) Any 875 (A 8, C 10)".
-pub fn by_group(tab: BrowserTab, kind: Str) -> List<Text> {
-  stops = tab.texts(css("{kind} strong"))
-  List.filled_by(stops.size, i => {
-    group = "{kind}:nth-of-type({i + 1})"
-    names = tab.texts(css("{group} .sign"))
-    signs = List.filled_by(names.size, j => {
-      rides = tab.texts(css("{group} li:nth-child({j + 1}) small"))
-      unit = if rides.size == 1 { " min ride" } else { " min" }
-      "{names[j]} ({rides.join(", ").replace(unit, "")})"
-    })
-
-    "{stops[i]}: {signs.join(" ")}"
-  })
-}
-
-fn by_heading(tab: BrowserTab) -> List<Text> { by_group(tab, ".heading") }
-
-fn figures(tab: BrowserTab) -> List<Text> { tab.texts(css(".figures dd")) }
-
-fn warned_of(tab: BrowserTab) -> List<Text> { tab.texts(css(".lookalikes span")) }
 
 fn expect_card_at_saude(tab: BrowserTab) {
   expect her_stop(tab) == "Saúde" and by_heading(tab) == ["Paineiras: 5110 (16) 857C (16)"]
@@ -193,40 +162,10 @@ test "coming back, nothing says that she's waiting at the square" {
   expect phrases.filter(phrase => tab.screen().contains(phrase)) == []
 }
 
-// Reads back each part of the page that says which bus to take, and compares it with the model.
-fn expect_answer(tab: BrowserTab, day: Day, expected: PlainStop) {
-  (to_take, to_pass) = (expected.answer.flagged, expected.answer.passed)
+fn expect_way_back(tab: BrowserTab, question: Question, expected: PlainStop) {
   expect her_stop(tab) == expected.stop.label
   expect tab.has_text(css(".her-stop"), "Walk {expected.meters} m to")
-  expect tab.texts(css(".ladder li:not(.slow) .sign")) == to_take.map(ride => ride.number)
-  expect tab.texts(css(".ladder .slow .sign")) == to_pass.map(ride => ride.number)
-  expect Set.of(tab.texts(css(".tile[data-standing=flagged]")))
-    == Set.of(to_take.map(ride => ride.number))
-  expect tab.count(css("polyline.flagged")) == to_take.size
-  expect tab.count(css("polyline.passed")) == to_pass.size
-
-  var headings = List<Stop>()
-  for ride in to_take {
-    if not headings.has(ride.next_stop()) { headings.push(ride.next_stop()) }
-  }
-
-  expect tab.texts(css(".heading strong")) == headings.map(next => Text(next.label))
-
-  shown = figures(tab)[3].cut(' ').0.to_float() else panic("no total is shown")
-  expect (shown - expected.total).abs() <= 0.05 + 1e-9
-  tab.click("Copy")
-  for i, next in headings {
-    group = ".heading:nth-of-type({i + 1})"
-    signs = plain_signs(
-      to_take.filter(ride => ride.next_stop() == next),
-      day,
-      back: (expected.stop, to_take),
-    )
-    expect tab.texts(css("{group} .sign")) == signs.map(sign => sign.name)
-    expect tab.texts(css("{group} small")) == signs.flat_map(sign => sign.captions())
-    row = "{plain_list(signs)}: heading for {next.label}."
-    expect (tab.copied() else "").lines().has(row)
-  }
+  expect_answer(tab, question, expected.answer, back: expected)
 }
 
 test "for each place, the best stop and the worst agree with a plain model" {
@@ -238,12 +177,13 @@ test "for each place, the best stop and the worst agree with a plain model" {
     tab.click(day.label)
     tab.type("How far will you walk?", "{walk_limit}")
 
-    expected = plain_stops(Question { place, walk_limit, day, direction: :sea })
+    question = Question { place, walk_limit, day, direction: :sea }
+    expected = plain_stops(question)
     expect tab.texts(css(".stops strong")) == expected.map(it => Text(it.stop.label))
-    expect_answer(tab, day, expected[0])
+    expect_way_back(tab, question, expected[0])
     worst = expected[expected.size - 1]
     pick_stop(tab, worst.stop.label)
-    expect_answer(tab, day, worst)
+    expect_way_back(tab, question, worst)
   }
 }
 
