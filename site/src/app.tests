@@ -310,6 +310,17 @@ test "with too short a walk, she's offered the shortest that will do, from the r
   expect flagged(tab) == ["875X", "875A", "875P"]
 }
 
+test "an address can ask for a walk that's between the slider's steps" {
+  // Orla is 332 m from the beach.
+  tab = open_tab("/?to=beach&day=weekday&walk=331")
+  expect tab.texts(css("output")) == ["331 m"] and tab.is_visible("No bus from here will do")
+  expect tab.texts(css(".tip p")) == ["On weekdays, no bus stops within 331 m of it."]
+  expect tab.is_visible("Walk up to 350 m")
+  tab.visit("/?to=beach&day=weekday&walk=332")
+  expect tab.texts(css("output")) == ["332 m"] and flagged(tab) == ["875X", "875A", "875P"]
+  expect figures(tab).last() == "30.9 min"
+}
+
 test "each suggestion can send her to the hills' side too" {
   (walk, suggestion) = each((400, "Cross the avenue"), (100, "Walk up to 400 m"))
   tab = open_tab("/?to=zoo&day=weekday&side=sea&walk={walk}")

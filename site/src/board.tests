@@ -111,6 +111,26 @@ test "a line that also leaves her stop the wrong way says so" {
   expect tab.count(css(".details mark")) == 1
 }
 
+test "the line that she picked stays picked on the way back, and gets that trip's verdicts" {
+  tab = open_tab("/?to=beach&day=weekday&walk=500")
+  _ = ask_about(tab, "875C")
+  tab.click("Coming back")
+  expect tab.texts(css(".tile[aria-pressed=true]")) == ["875C"]
+  expect tab.texts(css(".details h3")) == ["Heading for Coqueiros", "Heading for Paineiras"]
+  expect tab.texts(css(".reason")) == [
+    "Not this one. It reaches Praça do Relógio in 42 min, which doesn’t beat the 25.9 min that you can expect if you wait.",
+    "Not this one. It won’t stop at Praça do Relógio before the end of the line.",
+  ]
+}
+
+test "a circular line that doesn't pass her stop is named by where it begins" {
+  tab = open_back("beach", "weekday", 500)
+  expect tab.has_text(css(".board"), "These are all forty lines, whether or not they pass Orla.")
+  expect ask_about(tab, "857C") == "Not this one. It doesn’t pass Orla."
+  expect tab.texts(css(".details h3, .details small"))
+    == ["From Pescadores and back", "Local, circular, about every 20 min"]
+}
+
 test "a number that's on her card twice is counted once" {
   tab = open_back("fort", "sunday", 500)
   expect tab.texts(css(".tile[data-standing=flagged]")) == ["637C", "7103", "857P"]

@@ -1,4 +1,4 @@
-import test_tabs { BoundingBox, BrowserTab, css, open_tab }
+import test_tabs { BoundingBox, BrowserTab, becomes_true, css, open_tab }
 import ./page_helpers { NamedMap, named_maps, open_back, pick_stop }
 
 with test_tabs
@@ -113,6 +113,28 @@ test "on a wide screen, no other name runs into her stops', and the places can s
 
   tab.click("Go to {neighbor}")
   expect tab.texts(css(".pin[aria-pressed=true] span")) == [neighbor]
+}
+
+fn unnamed_places(tab: BrowserTab) -> List<Text> {
+  named = tab.texts(css(".pin span"))
+  Place.all.map(place => Text(place.label)).filter(label => not named.has(label))
+}
+
+test "a place's name gives way to her stop's only on a map that has no room for both" {
+  tab = open_tab("/?to=stadium&walk=950&day=saturday&side=sea")
+  tab.resize(600, 900)
+  expect tab.texts(css(".exit-name")) == ["Palmeiras", "Tiradentes", "Bandeira"]
+  expect unnamed_places(tab) == ["Rodoviária"]
+  tab.resize(1400, 900)
+  expect unnamed_places(tab) == []
+}
+
+test "a phone's map names the places only once she zooms in" {
+  tab = open_tab("/?to=beach&day=weekday")
+  tab.resize(390, 900)
+  expect unnamed_places(tab).size == 20
+  tab.click("Zoom in")
+  expect becomes_true(2s, () => unnamed_places(tab) == [])
 }
 
 // In pixels, across and down from the middle of `circle` to the nearest point of `name`.

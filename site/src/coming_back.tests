@@ -4,7 +4,7 @@ import ./city { Place }
 import ./line { Day }
 import ./model { PlainStop, plain_stops }
 import ./page_helpers {
-  by_heading, expect_answer, figures, her_stop, open_back, pick_stop, warned_of,
+  by_heading, expect_answer, figures, her_stop, open_back, pick_stop, pressed, warned_of,
 }
 import ./reach { Question }
 
@@ -48,6 +48,14 @@ test "she's sent to the stop with the lowest total, though another is nearer" {
   expect tab.texts(css(".figures dt")) == ["Walk", "Average wait", "Average ride", "To the square"]
   expect figures(tab) == ["6.0 min", "5.5 min", "8.5 min", "20.0 min"]
   expect tab.count(css(".lookalikes, .tip")) == 0
+}
+
+test "a stop with just one bus has her wait for that one" {
+  tab = open_tab("/?to=observatory&day=saturday&walk=500&trip=back&stop=quartel")
+  expect tab.texts(css(".ticket h2")) == ["Wait for this one"]
+  expect tab.texts(css(".her-stop")) == ["Walk 467 m to Quartel, about 7 min, and wait there."]
+  expect by_heading(tab) == ["Saudade: 5101 (11)"] and warned_of(tab) == []
+  expect figures(tab) == ["7.0 min", "30.0 min", "11.0 min", "48.0 min"]
 }
 
 test "the address keeps her pick, and the switch drops it" {
@@ -124,6 +132,15 @@ test "if no stop has a card, she's offered the shortest walk that would do" {
   expect tab.texts(css(".tip p")) == ["On Sundays, no bus back stops within 350 m of Santa Casa."]
   tab.click("Walk up to 400 m")
   expect_card_at_saude(tab)
+}
+
+test "a longer walk that she takes coming back puts her on the quicker side going there" {
+  tab = open_tab("/?to=beach&day=weekday&walk=100&side=hills&trip=back")
+  tab.click("Walk up to 350 m")
+  expect her_stop(tab) == "Orla" and figures(tab).last() == "30.9 min"
+  tab.click("Going there")
+  expect pressed(tab) == ["Weekday", "To the sea"] and figures(tab).last() == "30.9 min"
+  expect tab.texts(css(".exit .sign")) == ["875X", "875A", "875P"]
 }
 
 test "she's told when the whole way back is within her walk" {

@@ -29,6 +29,20 @@ test "the letters are in the card's order, and the look-alikes go by single line
   expect warned_of(tab) == ["209A", "5110", "673A", "673G", "857A", "857C"]
 }
 
+test "the size of the signs goes by the lines on the card, however they fold" {
+  tab = open_tab("/?to=museum&day=sunday&walk=500")
+  signs = tab.texts(css(".exit .sign"))
+  expect tab.count(css(".exit small")) == 9 and signs.size == 8 and signs.has("Any 637")
+  smaller = tab.bounding_boxes(css(".exit li > .sign"))[0]
+
+  tab.visit("/?to=mall&day=weekday&walk=500")
+  expect tab.count(css(".exit small")) == 8 and tab.count(css(".exit .sign")) == 8
+  larger = tab.bounding_boxes(css(".exit li > .sign"))[0]
+
+  // Their lettering is 19.2 and 28.8 pixels high.
+  expect (smaller.width / larger.width - 19.2 / 28.8).abs() < 0.01
+}
+
 test "nothing folds across stops" {
   expect by_stop(open_tab("/?to=fort&day=sunday&walk=700"))
     == ["Cais: 290A (16) 637A (21)", "Baluarte: 637C (20) 7103 (20) 857P (32)"]

@@ -161,3 +161,8 @@ test "the printout for coming back gives the stop, the walk and the headings, an
     "30.9 min",
   ]
 }
+
+test "if no stop has a card, the printout only says so" {
+  expect rows(printed("/?to=hospital&day=sunday&walk=350&trip=back"))
+    == ["No stop within your walk will do From Santa Casa back to Praça do Relógio on Sundays"]
+}
