@@ -38,7 +38,7 @@ SIDEWAYS = """() => [...document.querySelectorAll("html, dialog, select")]
     .filter(it => it.scrollWidth > it.clientWidth || it.matches("select") && it.scrollHeight > it.clientHeight)
     .map(it => it.localName)"""
 
-# The ticket's two, then the widest folds, the longest names, the longest card and each kind of tip.
+# Each trip, then the widest folds, the longest names, the longest card and each kind of tip.
 PAGES = [
     "/?day=weekday",
     "/?to=theater&day=sunday&trip=back",

@@ -10,7 +10,7 @@ import ./geometry { walking_meters_a_minute }
 import ./ladder { Ladder }
 import ./line { Day, Direction }
 import ./network { lines }
-import ./origin { Leg, Origin }
+import ./trip { Trip, Origin }
 import ./plan { card_for, quicker_direction }
 import ./printer { BrowserPrinter, Printer }
 import ./question_form { QuestionForm, TripSwitch }
@@ -33,7 +33,7 @@ view Page(
   edit walk: WalkLimit = first_walk,
   edit day: Day? = none,
   edit side: Direction? = none,
-  edit trip: Leg = :there,
+  edit trip: Trip = :there,
   edit stop: Stop? = none,
 ) at "/" {
   <Planner
@@ -52,7 +52,7 @@ view PageByName(
   edit walk: WalkLimit = first_walk,
   edit day: Day? = none,
   edit side: Direction? = none,
-  edit trip: Leg = :there,
+  edit trip: Trip = :there,
   edit stop: Stop? = none,
 ) at "/index.html" {
   <Planner
@@ -71,7 +71,7 @@ view Planner(
   edit walk: WalkLimit,
   edit day: Day?,
   edit side: Direction?,
-  edit trip: Leg,
+  edit trip: Trip,
   edit stop: Stop?,
 ) {
   // The number of the line that she's asking about.
@@ -93,18 +93,18 @@ view Planner(
     if place != @to { (@to, @side, @stop, @picked) = (place, none, none, none) }
   }
 
-  fn switch_to(leg: Leg) {
-    if leg != @trip { (@trip, @stop) = (leg, none) }
+  fn switch_to(other: Trip) {
+    if other != @trip { (@trip, @stop) = (other, none) }
   }
 
   <title>"Which Buses Will Do"</title>
-  <Masthead leg={@trip}/>
+  <Masthead trip={@trip}/>
   <main class="planner">
     <div class="answer">
-      <TripSwitch chosen={@trip} on.leg={switch_to(value)}/>
+      <TripSwitch chosen={@trip} on.trip={switch_to(value)}/>
       <QuestionForm
         question={@question}
-        leg={@trip}
+        trip={@trip}
         on.place={go_to(value)}
         on.walk_limit={@walk = value}
         on.day={@day = value}
@@ -147,7 +147,7 @@ view Planner(
     </div>
     <div class="reasons">
       if not @card.flagged.is_empty() {
-        <Ladder key={(@question, @origin)} card={@card} leg={@trip}/>
+        <Ladder key={(@question, @origin)} card={@card} trip={@trip}/>
       }
       <Board question={@question} origin={@origin} card={@card} picked={edit @picked}/>
       if @trip == :there { <Method/> } else { <MethodBack/> }
@@ -156,13 +156,13 @@ view Planner(
   <toasts.ToastList/>
 }
 
-view Masthead(leg: Leg) {
+view Masthead(trip: Trip) {
   <header class="masthead">
     <div>
       <span class="logo"><Icon name={icons.bus_front}/></span>
       <h1>"Which buses will do?"</h1>
       <p>
-        if leg == :there {
+        if trip == :there {
           "You’re at {busy_stop.label}, in Porto das Garças. Forty lines stop here, and none keeps to a timetable."
         } else {
           "You’re going back to {busy_stop.label}, in Porto das Garças. Forty lines go there, and none keeps to a timetable."

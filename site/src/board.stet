@@ -2,7 +2,7 @@
 import ./card { Card }
 import ./line_details { LineDetails }
 import ./network { line_numbered, lines }
-import ./origin { Origin }
+import ./trip { Origin }
 import ./plan { Verdict }
 import ./reach { Question }
 import ./ruling { rulings }

@@ -5,7 +5,7 @@ import ./city { Place, Stop, busy_stop }
 import ./line { Line }
 import ./map_areas { MapSize, map_height, map_width, square_name }
 import ./network { line_numbered }
-import ./origin { Origin }
+import ./trip { Origin }
 import ./place_pins { PlacePins }
 import ./reach { Question, Ride }
 import ./ruling { rulings }
@@ -30,7 +30,7 @@ pub view CityMap(question: Question, origin: Origin, card: Card, picked: Text?, 
 
   // She walks between these and the place.
   her_stops: List<Stop> = if origin is :stop(her_stop) { [her_stop] } else { card.exits() }
-  scene = MapScene { place, leg: origin.leg(), stops: her_stops, terminus: route?.ahead.last() }
+  scene = MapScene { place, trip: origin.trip(), stops: her_stops, terminus: route?.ahead.last() }
   letterings = MapSize.all.map(size => letter_map(scene, size) else panic("a name has no room"))
 
   <figure class="map">
@@ -52,7 +52,7 @@ pub view CityMap(question: Question, origin: Origin, card: Card, picked: Text?, 
           </svg>
           <PlacePins
             chosen={place}
-            leg={origin.leg()}
+            trip={origin.trip()}
             letterings={letterings}
             is_magnified={@zoom.scale > 1.5}
             on.place={on.place(value)}
@@ -144,7 +144,7 @@ view Stops(scene: MapScene) {
   }
   <circle class="here" cx={busy_stop.x} cy={busy_stop.y} r="105"/>
   <circle class="here-dot" cx={busy_stop.x} cy={busy_stop.y} r="42"/>
-  <text class="here-name" x={busy_stop.x} y={busy_stop.y - 165}>{square_name(scene.leg)}</text>
+  <text class="here-name" x={busy_stop.x} y={busy_stop.y - 165}>{square_name(scene.trip)}</text>
 }
 
 // Each name is given its spot on every size of map, and the styles take the one that fits.

@@ -4,7 +4,7 @@ import ./city { Stop, busy_stop }
 import ./family { CardSign, card_signs }
 import ./line { Heading }
 import ./network { lines }
-import ./origin { Origin }
+import ./trip { Origin }
 import ./plan { Verdict }
 import ./reach { Question, Ride }
 import ./words { distance, fine_decimal }

@@ -4,7 +4,7 @@ import ./card { Card }
 import ./city { Stop }
 import ./family_rule { a_line_has_one_sign, folds, heads_for, is_kin, is_of_family, is_true_sign }
 import ./line { Day, Line }
-import ./origin { Origin }
+import ./trip { Origin }
 import ./reach { Ride }
 import ./reach_rule { gap_for }
 

@@ -3,7 +3,7 @@
 import ./city { Stop }
 import ./family { CardSign }
 import ./line { Day, Direction, Line }
-import ./origin { Origin }
+import ./trip { Origin }
 import ./reach { Ride }
 import ./reach_rule { gap_for, stop_at }
 

@@ -4,13 +4,13 @@ import ./card { Card }
 import ./explain { bus_name }
 import ./habit { Habit }
 import ./line { Heading }
-import ./origin { Leg }
+import ./trip { Trip }
 import ./reach { Ride }
 import ./sign { Sign, line_color }
 import ./words { decimal, fine_decimal, percent }
 
 // The card mustn't be empty. Her ticks are for this card alone, so give the view a key.
-pub view Ladder(card: Card, leg: Leg) {
+pub view Ladder(card: Card, trip: Trip) {
   var ticked = buses_of(card.flagged)
   live rides = card.rides()
   live chosen = Average.of(@rides.filter(ride => @ticked.has(ride.bus())))
@@ -27,13 +27,13 @@ pub view Ladder(card: Card, leg: Leg) {
     <h2>"When does a slow bus beat waiting?"</h2>
     <p>
       "If you let a bus go, you can expect another " <strong>"{fine_decimal(@cutoff)} min"</strong>
-      if leg == :there {
+      if trip == :there {
         " of waiting, riding and walking, however long you’ve stood there. So take any bus whose ride and walk add up to less than that."
       } else {
         " of waiting and riding, however long you’ve stood there. So take any bus whose ride to the square is shorter than that."
       }
     </p>
-    if leg == :there {
+    if trip == :there {
       <p class="key" aria-hidden="true">
         <span><i class="riding"></i>"Riding"</span>
         <span><i class="walking"></i>"Walking"</span>

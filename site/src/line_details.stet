@@ -4,7 +4,7 @@ import ./card { Card }
 import ./city { Stop }
 import ./explain { explain }
 import ./line { Direction, Line }
-import ./origin { Origin }
+import ./trip { Origin }
 import ./plan { Verdict }
 import ./reach { Question }
 import ./ruling { Ruling, rulings }

@@ -1,7 +1,7 @@
 // How much of the map each thing on it takes, in meters. These follow the sizes in city_map.css,
 // place_pins.css and scenery.css, and city_map.tests checks the outcome in a browser.
 import ./city { Place, Stop, busy_stop }
-import ./origin { Leg }
+import ./trip { Trip }
 
 // The part of the city that the map shows.
 pub const map_width = 6300
@@ -84,16 +84,16 @@ pub fn ring_area(stop: Stop) -> Area { Area.around(stop.x, stop.y, 150, 150) }
 // The number of a line that she has picked, beside the stop where it ends.
 pub fn terminus_area(stop: Stop) -> Area { Area.around(stop.x - 225, stop.y, 350, 170) }
 
-pub table square_name(leg: Leg) -> Str {
+pub table square_name(trip: Trip) -> Str {
   :there => "You"
   :back  => "The square"
 }
 
 // The square, the scenery's names and the zoom buttons, which a small map has underneath it.
-pub fn landmark_areas(size: MapSize, leg: Leg) -> List<Area> {
+pub fn landmark_areas(size: MapSize, trip: Trip) -> List<Area> {
   var areas: List<Area> = [
     Area.around(busy_stop.x, busy_stop.y, 240, 240),
-    text_area(square_name(leg), busy_stop.x, busy_stop.y - 165, size.square_lettering),
+    text_area(square_name(trip), busy_stop.x, busy_stop.y - 165, size.square_lettering),
     text_area("Oceano Atlântico", 5560, 4700, 100),
     text_area("Lagoa das Garças", 1960, 4270, 100),
     text_area("Serra Azul", 720, 420, 100),

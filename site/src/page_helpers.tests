@@ -5,7 +5,7 @@ import ./city { Place, Stop }
 import ./line { Day, Direction }
 import ./model { Answer, PlainStop, plain_list, plain_signs, plain_walk }
 import ./network { lines }
-import ./origin { Leg, Origin }
+import ./trip { Trip, Origin }
 import ./plan { card_for }
 import ./reach { Question, Ride, WalkLimit, longest_walk }
 import ./stop_card { stop_cards }
@@ -149,15 +149,15 @@ pub fn every_card(place: Place) -> List<CardAt> {
 }
 
 // The stops that are named on a map, and an address that shows them.
-pub data NamedMap { place: Place, leg: Leg, stops: List<Stop>, address: Text }
+pub data NamedMap { place: Place, trip: Trip, stops: List<Stop>, address: Text }
 
 // Every different set of names that the map can have for `place`.
 pub fn named_maps(place: Place) -> List<NamedMap> {
-  var maps = Map<(Leg, List<Stop>), Text>()
+  var maps = Map<(Trip, List<Stop>), Text>()
   for found in every_card(place) {
     stops: List<Stop> = if found.origin is :stop(stop) { [stop] } else { found.card.exits() }
-    maps[(found.origin.leg(), stops)] = found.address
+    maps[(found.origin.trip(), stops)] = found.address
   }
 
-  maps.map((key, address) => NamedMap { place, leg: key.0, stops: key.1, address })
+  maps.map((key, address) => NamedMap { place, trip: key.0, stops: key.1, address })
 }

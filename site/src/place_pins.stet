@@ -2,18 +2,18 @@
 import icons { Drawing, Icon }
 import ./city { Place }
 import ./map_areas { MapSize, map_height, map_width }
-import ./origin { Leg }
+import ./trip { Trip }
 import ./stop_names { Lettering }
 
 // `letterings` has one for each size of map, and the styles go by the one that fits.
 pub view PlacePins(
   chosen: Place,
-  leg: Leg,
+  trip: Trip,
   letterings: [Lettering],
   is_magnified: Bool,
   on.place: Place,
 ) {
-  verb = if leg == :there { "Go to" } else { "Come back from" }
+  verb = if trip == :there { "Go to" } else { "Come back from" }
 
   for place in Place.all {
     <button

@@ -8,7 +8,7 @@ import ./family { CardSign, card_signs }
 import ./family_sign { FamilySign }
 import ./line { Day }
 import ./network { line_numbered, lines }
-import ./origin { Origin }
+import ./trip { Origin }
 import ./reach { Question }
 import ./ruling { rulings }
 import ./scores { Scores }
@@ -64,14 +64,19 @@ view Wait(question: Question, origin: Origin, card: Card, start: Traffic, on.aga
   <StreetScene bus={@curb.bus} line={@line} direction={question.direction} turn={@curb.passed}/>
   if @is_aboard {
     <p class="result" role="status">
-      if @curb.bus.trip_on(card.rides()) is some(trip) {
-        <strong>"You waited {decimal(trip.wait)} min for the {@name}."</strong>
+      if @curb.bus.outcome_on(card.rides()) is some(outcome) {
+        <strong>"You waited {decimal(outcome.wait)} min for the {@name}."</strong>
       } else {
         <strong class="danger">"The {@name} won’t get you there."</strong>
       }
       " {explain(@ruling.verdict, question, card)}"
     </p>
-    <Scores card={card} leg={origin.leg()} start={start} own={@curb.bus.trip_on(card.rides())}/>
+    <Scores
+      card={card}
+      trip={origin.trip()}
+      start={start}
+      own={@curb.bus.outcome_on(card.rides())}
+    />
     <button class="primary" autofocus on.click={on.again()}>"Wait again"</button>
   } else {
     <p class="arrival" role="status">

@@ -1,21 +1,21 @@
 // Where the rider says where she's going, how far she'll walk, when, and from which side.
 import ./city { Place }
 import ./line { Day, Direction }
-import ./origin { Leg }
+import ./trip { Trip }
 import ./reach { Question, WalkLimit, longest_walk, shortest_walk, walk_step }
 import ./words { distance }
 
-pub view TripSwitch(chosen: Leg, on.leg: Leg) {
+pub view TripSwitch(chosen: Trip, on.trip: Trip) {
   <div class="segmented trip" role="group" aria-label="Trip">
-    for leg in Leg.all {
-      <button aria-pressed={leg == chosen} on.click={on.leg(leg)}>{leg.label}</button>
+    for trip in Trip.all {
+      <button aria-pressed={trip == chosen} on.click={on.trip(trip)}>{trip.label}</button>
     }
   </div>
 }
 
 pub view QuestionForm(
   question: Question,
-  leg: Leg,
+  trip: Trip,
   on.place: Place,
   on.walk_limit: WalkLimit,
   on.day: Day,
@@ -23,7 +23,7 @@ pub view QuestionForm(
 ) {
   <section class="question" aria-label="Your trip">
     <label>
-      if leg == :there { "Where to?" } else { "Where from?" }
+      if trip == :there { "Where to?" } else { "Where from?" }
       <select value={question.place} on.change={on.place(value)}>
         for place in Place.all {
           <option value={place.name}>"{place.label} ({place.english})"</option>
@@ -49,7 +49,7 @@ pub view QuestionForm(
         <button aria-pressed={day == question.day} on.click={on.day(day)}>{day.label}</button>
       }
     </Choices>
-    if leg == :there {
+    if trip == :there {
       <Choices id="side" label="Side of the avenue">
         for direction in Direction.all {
           <button aria-pressed={direction == question.direction} on.click={on.direction(direction)}>

@@ -78,7 +78,7 @@ pub spec fn run_of(line: Line, direction: Direction) -> [Stop] {
 }
 
 // The drive from one stop to the next, and the time spent at the second unless it's skipped.
-spec fn leg_minutes(line: Line, from: Stop, to: Stop) -> Int {
+spec fn minutes_to_next_stop(line: Line, from: Stop, to: Stop) -> Int {
   meters = meters_between(Point { x: from.x, y: from.y }, Point { x: to.x, y: to.y })
   standing = if line.skipped.has(to) { 0 } else { minutes_at_a_stop }
   meters.ceil_div(line.service.meters_a_minute) + standing
@@ -90,7 +90,7 @@ pub spec fn riding_time(line: Line, stretch: [Stop]) -> Int {
 
   if stretch.size < 2 { return 0 }
   last = stretch.size - 1
-  riding_time(line, stretch[..last]) + leg_minutes(line, stretch[last - 1], stretch[last])
+  riding_time(line, stretch[..last]) + minutes_to_next_stop(line, stretch[last - 1], stretch[last])
 }
 
 pub spec fn is_exit(line: Line, stop: Stop, question: Question) -> Bool {

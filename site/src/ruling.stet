@@ -3,7 +3,7 @@ import ./back { verdict_back }
 import ./card { Card }
 import ./city { Stop, busy_stop }
 import ./line { Day, Direction, Heading, Line }
-import ./origin { Origin }
+import ./trip { Origin }
 import ./plan { Verdict, verdict }
 import ./reach { Question }
 

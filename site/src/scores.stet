@@ -1,30 +1,32 @@
 // How her wait went, beside three riders who stood next to her and saw the same buses.
 import ./card { Card }
 import ./habit { Habit }
-import ./origin { Leg }
-import ./traffic { Traffic, Trip }
+import ./trip { Trip }
+import ./traffic { Traffic, Outcome }
 import ./words { decimal, percent }
 
 const many_waits = 1000
 
 // `own` is none if she boarded a bus that doesn't get there.
-pub view Scores(card: Card, leg: Leg, start: Traffic, own: Trip?) {
-  live rivals = Habit.all.map(habit => first_trip(start, habit, card))
-  live longest = max(own?.total() else 0, @rivals.map(trip => trip.total()).max() else 0)
+pub view Scores(card: Card, trip: Trip, start: Traffic, own: Outcome?) {
+  live rivals = Habit.all.map(habit => first_outcome(start, habit, card))
+  live longest = max(own?.total() else 0, @rivals.map(outcome => outcome.total()).max() else 0)
   live means = Habit.all.map(habit => start.mean_total(habit.rides(card), many_waits))
 
   <p class="key">
     "With the same buses, "
     <span class="wait">"waiting"</span>
-    if leg == :there { ", " } else { " and " }
+    if trip == :there { ", " } else { " and " }
     <span class="ride">"riding"</span>
-    if leg == :there { " and " <span class="walk">"walking"</span> }
+    if trip == :there { " and " <span class="walk">"walking"</span> }
     " took:"
   </p>
   <ul class="scores">
-    if own is some(trip) { <Score rider="You" trip={trip} longest={@longest}/> }
+    if own is some(outcome) {
+      <Score rider="You" outcome={outcome} longest={@longest}/>
+    }
     for i, habit in Habit.all key i {
-      <Score rider={habit.label} trip={@rivals[i]} longest={@longest}/>
+      <Score rider={habit.label} outcome={@rivals[i]} longest={@longest}/>
     }
   </ul>
   <p class="long-run">
@@ -35,19 +37,19 @@ pub view Scores(card: Card, leg: Leg, start: Traffic, own: Trip?) {
   </p>
 }
 
-fn first_trip(start: Traffic, habit: Habit, card: Card) -> Trip {
+fn first_outcome(start: Traffic, habit: Habit, card: Card) -> Outcome {
   var traffic = copy start
   traffic.wait_for(habit.rides(card))
 }
 
-view Score(rider: Str, trip: Trip, longest: Int) {
+view Score(rider: Str, outcome: Outcome, longest: Int) {
   <li>
-    <span class="rider">"{rider} " <small>{trip.number}</small></span>
+    <span class="rider">"{rider} " <small>{outcome.number}</small></span>
     <span class="bars">
-      <i class="wait" style.width="{percent(trip.wait, longest)}%"></i>
-      <i class="ride" style.width="{percent(trip.ride, longest)}%"></i>
-      <i class="walk" style.width="{percent(trip.walk, longest)}%"></i>
+      <i class="wait" style.width="{percent(outcome.wait, longest)}%"></i>
+      <i class="ride" style.width="{percent(outcome.ride, longest)}%"></i>
+      <i class="walk" style.width="{percent(outcome.walk, longest)}%"></i>
     </span>
-    <strong>"{decimal(trip.total())} min"</strong>
+    <strong>"{decimal(outcome.total())} min"</strong>
   </li>
 }

@@ -4,10 +4,10 @@ import ./map_areas {
   Area, MapSize, landmark_areas, map_height, map_width, pin_area, place_name_area, ring_area,
   room_for, terminus_area,
 }
-import ./origin { Leg }
+import ./trip { Trip }
 
 // `terminus` is where the line that she has picked ends.
-pub data MapScene { place: Place, leg: Leg, stops: List<Stop>, terminus: Stop? }
+pub data MapScene { place: Place, trip: Trip, stops: List<Stop>, terminus: Stop? }
 
 // `names` has an area for each of the scene's stops, and `hidden` the places whose names give way.
 pub data Lettering { names: List<Area>, hidden: List<Place> }
@@ -66,7 +66,7 @@ fn find_spots(scene: MapScene, size: MapSize, also_clear: [Area]) -> List<Area>?
 
 // What no stop's name may lie over.
 fn kept_clear(scene: MapScene, size: MapSize) -> List<Area> {
-  var areas = landmark_areas(size, scene.leg) + scene.stops.map(ring_area)
+  var areas = landmark_areas(size, scene.trip) + scene.stops.map(ring_area)
   areas.push(pin_area(scene.place, size, true))
   if place_name_area(scene.place, size, true) is some(name) { areas.push(name) }
   areas

@@ -10,7 +10,7 @@ import ./family { CardSign, card_signs }
 import ./family_sign { FamilySign }
 import ./geometry { walking_minutes }
 import ./network { lines }
-import ./origin { Leg }
+import ./trip { Trip }
 import ./reach { Question, Ride }
 import ./sign { Sign, line_color }
 import ./stop_card { StopCard }
@@ -32,7 +32,7 @@ pub view Ticket(question: Question, card: Card) {
       <Exit question={question} card={card} signs={signs} stop={stop}/>
     }
     <Lookalikes numbers={lookalikes(lines, question.day, card)}/>
-    if card.average().estimate() is some(estimate) { <Figures estimate={estimate} leg={:there}/> }
+    if card.average().estimate() is some(estimate) { <Figures estimate={estimate} trip={:there}/> }
   </section>
 }
 
@@ -62,7 +62,7 @@ pub view TicketBack(question: Question, found: StopCard?) {
       }
       <p class="caution"><Icon name={icons.triangle_alert}/><span>{heading_warning}</span></p>
       <Lookalikes numbers={lookalikes_at(lines, question.day, chosen.stop, chosen.card)}/>
-      <Figures estimate={chosen.estimate()} leg={:back}/>
+      <Figures estimate={chosen.estimate()} trip={:back}/>
     }
   </section>
 }
@@ -123,19 +123,19 @@ view Lookalikes(numbers: [Text]) {
   }
 }
 
-view Figures(estimate: Estimate, leg: Leg) {
+view Figures(estimate: Estimate, trip: Trip) {
   <dl class="figures" aria-live="polite" aria-atomic="true">
-    if leg == :back {
+    if trip == :back {
       <div><dt>"Walk"</dt><dd>"{decimal(estimate.walk)} min"</dd></div>
     }
     <div><dt>"Average wait"</dt><dd>"{decimal(estimate.wait)} min"</dd></div>
     <div><dt>"Average ride"</dt><dd>"{decimal(estimate.ride)} min"</dd></div>
-    if leg == :there {
+    if trip == :there {
       <div><dt>"Average walk"</dt><dd>"{decimal(estimate.walk)} min"</dd></div>
     }
     <div class="total">
       <dt>
-        if leg == :there { "To the door" } else { "To the square" }
+        if trip == :there { "To the door" } else { "To the square" }
       </dt>
       <dd>"{decimal(estimate.total)} min"</dd>
     </div>

@@ -4,7 +4,7 @@ import widgets/toasts
 import ./card { Card }
 import ./copier { Copier }
 import ./explain { card_as_text }
-import ./origin { Origin }
+import ./trip { Origin }
 import ./practice { Practice }
 import ./printer { Printer }
 import ./reach { Question }

@@ -6,7 +6,7 @@ import ./city { busy_stop }
 import ./geometry { walking_minutes }
 import ./line { Direction }
 import ./network { lines }
-import ./origin { Leg }
+import ./trip { Trip }
 import ./plan { card_for, quicker_direction }
 import ./reach { Question, WalkLimit }
 import ./words { decimal, distance }
@@ -25,7 +25,7 @@ pub view Tips(question: Question, card: Card, on.cross: Direction, on.walk_farth
       <button on.click={on.walk_farther(meters)}>"Walk up to {distance(meters)}"</button>
     </Tip>
   }
-  <WholeWay question={question} leg={:there}/>
+  <WholeWay question={question} trip={:there}/>
 }
 
 pub view TipsBack(question: Question, has_a_card: Bool, on.walk_farther: WalkLimit) {
@@ -37,12 +37,12 @@ pub view TipsBack(question: Question, has_a_card: Bool, on.walk_farther: WalkLim
       <button on.click={on.walk_farther(meters)}>"Walk up to {distance(meters)}"</button>
     </Tip>
   }
-  <WholeWay question={question} leg={:back}/>
+  <WholeWay question={question} trip={:back}/>
 }
 
-view WholeWay(question: Question, leg: Leg) {
+view WholeWay(question: Question, trip: Trip) {
   on_foot = busy_stop.meters_to(question.place)
-  subject = if leg == :there { "It’s" } else { "The square is" }
+  subject = if trip == :there { "It’s" } else { "The square is" }
 
   if on_foot <= question.walk_limit {
     <Tip icon={icons.footprints}>

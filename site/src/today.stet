@@ -1,4 +1,4 @@
-// Which timetable applies where the rider is.
+// Whether it's a weekday, a Saturday or a Sunday where the rider is.
 import locale
 import ./line { Day, day_of_week }
 

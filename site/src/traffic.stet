@@ -7,8 +7,9 @@ import ./reach { Ride }
 // `after` is how long she has waited when it comes, in tenths of a minute.
 pub data Bus { number: Text, heading: Heading?, after: Int }
 
-// A wait that ended on a bus that gets there. The parts are in tenths of a minute.
-pub data Trip { number: Text, wait: Int, ride: Int, walk: Int }
+// How a wait turned out, once she boarded a bus that gets there. The parts are in tenths of a
+// minute.
+pub data Outcome { number: Text, wait: Int, ride: Int, walk: Int }
 
 // An endless stream of buses. A copy gives the same buses again, so different riders can be tried
 // on one stream. `kinds` has each number and heading that comes, and `rates` its buses a minute.
@@ -56,21 +57,21 @@ pub fn Traffic.next(edit self) -> Bus {
 }
 
 // Lets buses go by until one of `rides` comes. At least one of those has to run today.
-pub fn Traffic.wait_for(edit self, rides: [Ride]) -> Trip {
+pub fn Traffic.wait_for(edit self, rides: [Ride]) -> Outcome {
   require not rides.is_empty()
 
   loop {
-    if @next().trip_on(rides) is some(trip) { return trip }
+    if @next().outcome_on(rides) is some(outcome) { return outcome }
   }
 }
 
 // This is none if the bus isn't one of `rides`.
-pub fn Bus.trip_on(self, rides: [Ride]) -> Trip? {
+pub fn Bus.outcome_on(self, rides: [Ride]) -> Outcome? {
   ride = try rides.first_where(it => it.number == @number and it.heading == @heading)
-  Trip { number: @number, wait: @after, ride: 10 * ride.riding, walk: 10 * ride.walking }
+  Outcome { number: @number, wait: @after, ride: 10 * ride.riding, walk: 10 * ride.walking }
 }
 
-pub fn Trip.total(self) -> Int { @wait + @ride + @walk }
+pub fn Outcome.total(self) -> Int { @wait + @ride + @walk }
 
 // The mean total, in tenths of a minute, of `waits` separate waits for `rides`.
 pub fn Traffic.mean_total(self, rides: [Ride], waits: Int) -> Int {
@@ -104,5 +105,5 @@ pub fn Curb.skip_to(edit self, rides: [Ride]) {
   require not rides.is_empty()
 
   @let_pass()
-  while @bus.trip_on(rides) is none { @let_pass() }
+  while @bus.outcome_on(rides) is none { @let_pass() }
 }
