@@ -85,7 +85,7 @@ class Tab:
     def visit(self, address):
         self.send("Page.navigate", url=self.site + address)
         self.run("""async () => {
-            for (let tries = 0; !document.querySelector(".ticket"); tries++) {
+            for (let tries = 0; !document.querySelector(".her-card"); tries++) {
                 if (tries > 3000) throw Error("the page has no card");
                 await new Promise(done => setTimeout(done, 10));
             }

@@ -57,7 +57,7 @@ def check_the_board(tab, scheme, expect):
 
 def check_the_chart(tab, scheme, expect):
     for part, wanted in ("riding", "solid"), ("walking", "striped"):
-        found = [pattern(picture, scheme) for picture in look(tab, f".ladder .{part}")]
+        found = [pattern(picture, scheme) for picture in look(tab, f".chart .{part}")]
         expect(found == [wanted] * 9, f"{scheme}: the key and eight bars for {part} are {found}")
 
     lines = [any(ink(picture[-1], scheme)) for picture in look(tab, ".cutoff")]

@@ -70,5 +70,5 @@ with Checks() as expect, open_tab(text_size=24) as tab:
     for address, stop, _, _ in sorted(cards, key=lambda card: card[2])[-5:]:
         check_one_sheet(tab, address, stop, expect)
 
-    size = tab.run("() => parseFloat(getComputedStyle(document.querySelector('.ticket p')).fontSize)")
+    size = tab.run("() => parseFloat(getComputedStyle(document.querySelector('.her-card p')).fontSize)")
     expect(size == 20, f"the printout's text is {size} px")

@@ -7,7 +7,7 @@ import ./city { Place, Stop, busy_stop }
 import ./city_map { CityMap }
 import ./copier { BrowserCopier, Copier }
 import ./geometry { walking_meters_a_minute }
-import ./ladder { Ladder }
+import ./chart { Chart }
 import ./line { Day, Direction }
 import ./network { lines }
 import ./trip { Trip, Origin }
@@ -17,8 +17,8 @@ import ./question_form { QuestionForm, TripSwitch }
 import ./reach { Question, WalkLimit }
 import ./stop_card { choose_stop, stop_cards }
 import ./stop_list { StopList }
-import ./ticket { Ticket, TicketBack }
-import ./ticket_actions { TicketActions }
+import ./card_view { CardView, CardViewBack }
+import ./card_actions { CardActions }
 import ./tips { Tips, TipsBack }
 import ./today
 
@@ -111,15 +111,15 @@ view Planner(
         on.direction={@side = value}
       />
       if @trip == :there {
-        <Ticket question={@question} card={@card}/>
+        <CardView question={@question} card={@card}/>
       } else {
         if @chosen is some(chosen) {
           <StopList listed={@stops} chosen={chosen.stop} on.pick={@stop = value}/>
         }
-        <TicketBack question={@question} found={@chosen}/>
+        <CardViewBack question={@question} found={@chosen}/>
       }
       if not @card.flagged.is_empty() {
-        <TicketActions question={@question} origin={@origin} card={@card}/>
+        <CardActions question={@question} origin={@origin} card={@card}/>
       }
       if @trip == :there {
         <Tips
@@ -147,7 +147,7 @@ view Planner(
     </div>
     <div class="reasons">
       if not @card.flagged.is_empty() {
-        <Ladder key={(@question, @origin)} card={@card} trip={@trip}/>
+        <Chart key={(@question, @origin)} card={@card} trip={@trip}/>
       }
       <Board question={@question} origin={@origin} card={@card} picked={edit @picked}/>
       if @trip == :there { <Method/> } else { <MethodBack/> }

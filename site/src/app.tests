@@ -118,7 +118,7 @@ test "a line whose time equals the total stays off the card" {
   expect pressed(tab) == ["Sunday", "To the hills"]
   expect by_stop(tab) == ["Ipês: 470A (12) 7103 (12) 7031 (20)", "Ginásio: 673G (10)"]
   expect figures(tab) == ["12.0 min", "13.3 min", "6.7 min", "32.0 min"]
-  expect tab.texts(css(".ladder .slow .sign")) == ["5011", "637A"]
+  expect tab.texts(css(".chart .slow .sign")) == ["5011", "637A"]
   tab.click("5011, too slow")
   expect tab.has_text(
     css(".reason"),
@@ -128,7 +128,7 @@ test "a line whose time equals the total stays off the card" {
 
 test "the page explains that the walk counts" {
   tab = open_tab("/?day=weekday")
-  expect tab.has_text(css(".ladder"), "another 28.9 min of waiting, riding and walking")
+  expect tab.has_text(css(".chart"), "another 28.9 min of waiting, riding and walking")
   expect tab.has_text(css(".method"), "the one that gets you to the door soonest")
 }
 
@@ -223,7 +223,7 @@ test "the address keeps the whole question" {
   shared = open_tab(tab.address())
   expect pressed(shared) == ["Saturday", "To the hills"]
   expect shared.texts(css("output")) == ["350 m"]
-  expect shared.texts(css(".ticket h2")) == ["Wait for this one"] and flagged(shared) == ["637C"]
+  expect shared.texts(css(".her-card h2")) == ["Wait for this one"] and flagged(shared) == ["637C"]
 }
 
 test "/index.html opens the page, and keeps her choices" {
@@ -261,7 +261,7 @@ test "whatever the address asks, /index.html shows what / does, and stays /index
 
 test "any other address has nothing at it" {
   tab = open_tab(each("/index", "/index.htm", "/fort", "/fort/index.html", "/index.html/fort"))
-  expect tab.has_text(css("body"), "nothing at this address") and tab.count(css(".ticket")) == 0
+  expect tab.has_text(css("body"), "nothing at this address") and tab.count(css(".her-card")) == 0
 }
 
 test "a garbled address still gives a card" {

@@ -52,7 +52,7 @@ test "she's sent to the stop with the lowest total, though another is nearer" {
 
 test "a stop with just one bus has her wait for that one" {
   tab = open_tab("/?to=observatory&day=saturday&walk=500&trip=back&stop=quartel")
-  expect tab.texts(css(".ticket h2")) == ["Wait for this one"]
+  expect tab.texts(css(".her-card h2")) == ["Wait for this one"]
   expect tab.texts(css(".her-stop")) == ["Walk 467 m to Quartel, about 7 min, and wait there."]
   expect by_heading(tab) == ["Saudade: 5101 (11)"] and warned_of(tab) == []
   expect figures(tab) == ["7.0 min", "30.0 min", "11.0 min", "48.0 min"]

@@ -14,7 +14,7 @@ test "two 875s share a sign on the card and in its copy, but not on the board or
   expect copied_rows(tab).last()
     == "5110, 637A, 673C, 7103, 857C, any 875, 5118: get off at Ouvidor and walk 407 m."
   expect tab.count(css(".tile[data-standing=flagged]")) == 8
-  expect tab.texts(css(".ladder .sign"))
+  expect tab.texts(css(".chart .sign"))
     == ["5110", "637A", "673C", "7103", "857C", "875A", "875C", "5118"]
 }
 
@@ -130,7 +130,7 @@ test "the widest folds are readable on a small phone, with each letter under its
 
   tab.resize(320, 700)
   expect not tab.overflows_horizontally(css("html"))
-  card = tab.bounding_box(css(".ticket"))
+  card = tab.bounding_box(css(".her-card"))
   signs = tab.bounding_boxes(css(".family .sign"))
   letters = tab.bounding_boxes(css(".family small"))
   expect not letters.is_empty()

@@ -60,8 +60,8 @@ fn by_group(tab: BrowserTab, kind: Str) -> List<Text> {
 // `answer`. If she's coming back, `back` has her stop.
 pub fn expect_answer(tab: BrowserTab, question: Question, answer: Answer, back: PlainStop? = none) {
   (to_take, to_pass) = (numbers(answer.flagged), numbers(answer.passed))
-  expect tab.texts(css(".ladder li:not(.slow) .sign")) == to_take
-  expect tab.texts(css(".ladder .slow .sign")) == to_pass
+  expect tab.texts(css(".chart li:not(.slow) .sign")) == to_take
+  expect tab.texts(css(".chart .slow .sign")) == to_pass
   expect tab.count(css("polyline.flagged")) == to_take.size
   expect tab.count(css("polyline.passed")) == to_pass.size
 

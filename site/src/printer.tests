@@ -83,12 +83,12 @@ test "whatever she has opened, the printout is the same" {
   ]
 
   tab = printed("/?day=weekday&side=hills")
-  (card, box) = (rows(tab), tab.bounding_box(css(".ticket")))
+  (card, box) = (rows(tab), tab.bounding_box(css(".her-card")))
   tab.set_printing(false)
   for target in each(presses) { tab.click(target) }
   tab.set_printing(true)
   expect rows(tab) == card
-  expect tab.bounding_box(css(".ticket")).height == box.height
+  expect tab.bounding_box(css(".her-card")).height == box.height
 }
 
 test "an empty card is printed without the suggestion under it" {
@@ -106,7 +106,7 @@ test "the cards with the most lines and the most stops fit on one sheet, with no
   expect tab.bounding_box(css("html")).height <= F64(sheet_height)
   expect not tab.overflows_horizontally(css("html"))
 
-  card = tab.bounding_box(css(".ticket"))
+  card = tab.bounding_box(css(".her-card"))
   signs = tab.bounding_boxes(css(".exit .sign"))
   expect signs.size == size
   for i, sign in signs {

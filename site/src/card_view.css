@@ -1,5 +1,5 @@
 /* The card is yellow paper with dark ink, in a dark room too. */
-.ticket {
+.her-card {
   --ink: #261f08;
   --soft-ink: #5c4b10;
   --inset: 1.4rem;
@@ -123,13 +123,13 @@ dd {
 }
 
 @media screen and (width < 20rem) {
-  .ticket {
+  .her-card {
     --inset: 0.7rem;
   }
 }
 
 @media print {
-  .ticket {
+  .her-card {
     border: 2px solid var(--ink);
     background: none;
     box-shadow: none;

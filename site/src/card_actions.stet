@@ -9,7 +9,7 @@ import ./practice { Practice }
 import ./printer { Printer }
 import ./reach { Question }
 
-pub view TicketActions(question: Question, origin: Origin, card: Card) {
+pub view CardActions(question: Question, origin: Origin, card: Card) {
   var is_practicing = false
 
   <div class="row">

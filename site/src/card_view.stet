@@ -19,11 +19,11 @@ import ./words { decimal, distance }
 // A card with more lines than this has smaller signs.
 const roomy_size = 8
 
-pub view Ticket(question: Question, card: Card) {
+pub view CardView(question: Question, card: Card) {
   is_crowded = card.flagged.size > roomy_size
   signs = card_signs(lines, question.day, :square, card)
 
-  <section class="ticket" class.crowded={is_crowded} aria-label="Your card">
+  <section class="her-card" class.crowded={is_crowded} aria-label="Your card">
     <header>
       <h2>{headline(card.flagged.size)}</h2>
       <p>{describe_trip(question)}</p>
@@ -37,10 +37,10 @@ pub view Ticket(question: Question, card: Card) {
 }
 
 // `found` is none if no stop has a card.
-pub view TicketBack(question: Question, found: StopCard?) {
+pub view CardViewBack(question: Question, found: StopCard?) {
   size = found?.card.flagged.size else 0
 
-  <section class="ticket" class.crowded={size > roomy_size} aria-label="Your card">
+  <section class="her-card" class.crowded={size > roomy_size} aria-label="Your card">
     <header>
       <h2>
         if found is none { "No stop within your walk will do" } else { {headline(size)} }

@@ -11,13 +11,13 @@ fn outcome(tab: BrowserTab) -> Text { tab.texts(css(".outcome")).join("") }
 
 test "the total falls with each line on the card, and rises with the next" {
   tab = open_fort()
-  expect tab.texts(css(".ladder .sign")) == ["857X", "637C", "857P", "637G"]
-  expect tab.texts(css(".ladder small"))[0] == "12 min ride + 5 min walk, about every 36 min"
+  expect tab.texts(css(".chart .sign")) == ["857X", "637C", "857P", "637G"]
+  expect tab.texts(css(".chart small"))[0] == "12 min ride + 5 min walk, about every 36 min"
 
   // These are 5300 / 100, 8300 / 220, 13628 / 364 and 17678 / 454.
   expect tab.texts(css(".running")) == ["53.0", "↓ 37.7", "↓ 37.4", "↑ 38.9"]
-  expect tab.texts(css(".ladder .slow .sign")) == ["637G"]
-  expect tab.texts(css(".ladder > p strong")) == ["37.4 min"]
+  expect tab.texts(css(".chart .slow .sign")) == ["637G"]
+  expect tab.texts(css(".chart > p strong")) == ["37.4 min"]
 }
 
 test "the bars and the cutoff are drawn to one scale" {
@@ -27,14 +27,14 @@ test "the bars and the cutoff are drawn to one scale" {
     expect tab.count(css("li:nth-child({row + 1}) .bar[style*='width: {width}%']")) == 1
   }
 
-  expect tab.count(css(".ladder[style*='--cutoff: 79%']")) == 1
+  expect tab.count(css(".chart[style*='--cutoff: 79%']")) == 1
 }
 
 test "the cutoff line crosses every bar, and none of the captions" {
   tab = open_tab("/?day=weekday&trip={each("there", "back")}")
   tab.resize(each(340, 1280), 800)
-  pieces = tab.bounding_boxes(css(".ladder .cutoff"))
-  captions = tab.bounding_boxes(css(".ladder small"))
+  pieces = tab.bounding_boxes(css(".chart .cutoff"))
+  captions = tab.bounding_boxes(css(".chart small"))
   bars = tab.bounding_boxes(css(".bar"))
   figure = tab.bounding_box(css(".heads b"))
   expect bars.size > 1 and pieces.size == bars.size and captions.size == bars.size
@@ -95,7 +95,7 @@ test "her ticks start over with a new question" {
   tab.click("Saturday")
   expect tab.is_checked("Take 857X")
   tab.type("How far will you walk?", "100")
-  expect tab.count(css(".ladder")) == 0
+  expect tab.count(css(".chart")) == 0
 }
 
 test "only the fastest means all the lines that tie for it" {
@@ -123,10 +123,10 @@ test "a line that leaves the total as it is gets no arrow" {
 test "a time that only just beats waiting is shorter than the figure that she's given" {
   // The card takes 32.030 minutes, and 875P takes 20 + 12.
   tab = open_tab("/?to=fort&walk=900&day=saturday")
-  on_card = tab.texts(css(".ladder li:not(.slow) .sign"))
+  on_card = tab.texts(css(".chart li:not(.slow) .sign"))
   expect on_card.size == 7 and on_card.last() == "875P"
   expect tab.texts(css(".figures .total dd")) == ["32.0 min"]
-  expect tab.texts(css(".ladder > p strong, .heads b")) == ["32.04 min", "32.04"]
+  expect tab.texts(css(".chart > p strong, .heads b")) == ["32.04 min", "32.04"]
   tab.click(css(".tile", text: "875P"))
   expect tab.has_text(
     css(".reason"),
@@ -142,22 +142,22 @@ test "coming back, the cutoff counts only waiting and riding" {
   )
 
   tab = open_back(place, day, walk)
-  expect tab.has_text(css(".ladder"), "another {cutoff} min of waiting and riding, however")
-  expect tab.texts(css(".heads b")) == [cutoff] and not tab.has_text(css(".ladder"), "alk")
+  expect tab.has_text(css(".chart"), "another {cutoff} min of waiting and riding, however")
+  expect tab.texts(css(".heads b")) == [cutoff] and not tab.has_text(css(".chart"), "alk")
 }
 
 test "coming back, a ride that equals the shown cutoff is too slow" {
   // The card takes 10,952 / 914 minutes, which is 11.98.
   tab = open_back("samba_school", "weekday", 450)
-  expect tab.texts(css(".ladder .slow .sign"))[..5] == ["673A", "673C", "875M", "9021", "9120"]
+  expect tab.texts(css(".chart .slow .sign"))[..5] == ["673A", "673C", "875M", "9021", "9120"]
   expect tab.texts(css(".slow .running"))[..5].all(total => total == "↑ 12.0")
 }
 
 test "each way of a circular line has its own bar and its own tick" {
   // In 3,600 minutes, these send 60, 120, 72 and 60 buses.
   tab = open_back("fort", "sunday", 500)
-  expect tab.texts(css(".ladder .sign")) == ["637C", "7103", "857P", "637C"]
-  expect tab.texts(css(".ladder small")) == [
+  expect tab.texts(css(".chart .sign")) == ["637C", "7103", "857P", "637C"]
+  expect tab.texts(css(".chart small")) == [
     "20 min ride heading for Cais, about every 60 min",
     "20 min ride heading for Orla, about every 30 min",
     "32 min ride heading for Cais, about every 50 min",

@@ -10,7 +10,7 @@ import ./sign { Sign, line_color }
 import ./words { decimal, fine_decimal, percent }
 
 // The card mustn't be empty. Her ticks are for this card alone, so give the view a key.
-pub view Ladder(card: Card, trip: Trip) {
+pub view Chart(card: Card, trip: Trip) {
   var ticked = buses_of(card.flagged)
   live rides = card.rides()
   live chosen = Average.of(@rides.filter(ride => @ticked.has(ride.bus())))
@@ -23,7 +23,7 @@ pub view Ladder(card: Card, trip: Trip) {
     if @ticked.has(bus) { @ticked.swap_remove(bus) } else { @ticked.add(bus) }
   }
 
-  <section class="part ladder" style.--cutoff="{percent(@cutoff, @scale)}%">
+  <section class="part chart" style.--cutoff="{percent(@cutoff, @scale)}%">
     <h2>"When does a slow bus beat waiting?"</h2>
     <p>
       "If you let a bus go, you can expect another " <strong>"{fine_decimal(@cutoff)} min"</strong>
