@@ -48,26 +48,6 @@ pub proof fn no_passed_line_helps(card: Card, index: Int) {
   claim not is_quicker(card.flagged + [card.passed[index]], card.flagged)
 }
 
-// Following the card never costs her time. No other choice of the lines that get there is quicker.
-pub proof fn no_choice_is_quicker(card: Card, numbers: Set<Text>) {
-  spec choice = (card.flagged + card.passed).filter(ride => numbers.has(ride.number))
-  claim not is_quicker(choice, card.flagged)
-
-  spec buses = bus_count(card.flagged)
-  spec minutes = minute_count(card.flagged)
-  spec kept = card.flagged.filter(ride => numbers.has(ride.number))
-  spec added = card.passed.filter(ride => numbers.has(ride.number))
-
-  // Dropping a flagged line gives up a saving, and adding a passed one brings a cost.
-  dropping_never_helps(card.flagged, numbers, buses, minutes)
-  adding_never_helps(added, buses, minutes)
-  prove bus_count(choice) == bus_count(kept) + bus_count(added)
-  prove minute_count(choice) == minute_count(kept) + minute_count(added) - period
-
-  // The card's own excess is `-period * buses`, and to be quicker a choice would have to have less.
-  prove excess(choice, buses, minutes) >= -period * buses
-}
-
 // Whether `rides` has one with the same number and heading as `ride` that takes no longer.
 pub spec fn is_matched_in(ride: Ride, rides: [Ride]) -> Bool {
   any own in rides { is_no_slower(own, ride) }
@@ -80,7 +60,8 @@ spec fn is_no_slower(own: Ride, ride: Ride) -> Bool {
     and time_of(own) <= time_of(ride)
 }
 
-// The same, for a list of rides on the card's lines, in any order, which may end at other stops.
+// Following the card never costs her time. No other choice of its lines is quicker, in any order,
+// even if she gets off them at other stops.
 pub proof fn no_selection_is_quicker(card: Card, choice: [Ride]) {
   require every ride in choice { is_matched_in(ride, card.flagged + card.passed) }
   require choice.all_distinct(ride => (ride.number, ride.heading))
@@ -94,24 +75,6 @@ spec fn excess(rides: [Ride], buses: Int, minutes: Int) -> Int {
   (minute_count(rides) - period) * buses - bus_count(rides) * minutes
 }
 
-proof fn dropping_never_helps(rides: [Ride], numbers: Set<Text>, buses: Int, minutes: Int) {
-  require every ride in rides { time_of(ride) * buses < minutes }
-
-  spec kept = rides.filter(ride => numbers.has(ride.number))
-  claim excess(kept, buses, minutes) >= excess(rides, buses, minutes)
-
-  if rides.size > 0 {
-    dropping_never_helps(rides[..rides.size - 1], numbers, buses, minutes)
-  }
-}
-
-proof fn adding_never_helps(rides: [Ride], buses: Int, minutes: Int) {
-  require every ride in rides { time_of(ride) * buses >= minutes }
-  claim excess(rides, buses, minutes) >= 0
-
-  if rides.size > 0 { adding_never_helps(rides[..rides.size - 1], buses, minutes) }
-}
-
 // `savers` has a match for every ride in `choice` that's below the cutoff, and no ride that isn't.
 proof fn selecting_never_helps(choice: [Ride], savers: [Ride], buses: Int, minutes: Int) {
   require every ride in savers { time_of(ride) * buses < minutes }
@@ -121,7 +84,7 @@ proof fn selecting_never_helps(choice: [Ride], savers: [Ride], buses: Int, minut
 
   require choice.all_distinct(ride => (ride.number, ride.heading)) and buses >= 0
   claim excess(choice, buses, minutes) >= excess(savers, buses, minutes)
-  decreases choice.size
+  decreases choice.size + savers.size
 
   if choice.last() is some(last) {
     spec rest = choice[..choice.size - 1]
@@ -133,8 +96,10 @@ proof fn selecting_never_helps(choice: [Ride], savers: [Ride], buses: Int, minut
     } else {
       selecting_never_helps(rest, savers, buses, minutes)
     }
-  } else {
-    dropping_never_helps(savers, Set<Text>(), buses, minutes)
+  } else if not savers.is_empty() {
+    // Each saver that she leaves out gives up a saving.
+    excess_without(savers, 0, buses, minutes)
+    selecting_never_helps(choice, savers.without(0), buses, minutes)
   }
 }
 
