@@ -4,6 +4,7 @@
 
 :root {
   --page: #f8f4e9;
+  --card-yellow: #ffd23f;
   --sign-panel: #17150f;
   --sign-light: #ffbe2e;
   --font-sign: ui-monospace, "SF Mono", "Cascadia Mono", Menlo, "DejaVu Sans Mono", monospace;

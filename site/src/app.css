@@ -1,5 +1,5 @@
 .masthead {
-  border-bottom: 4px solid #ffd23f;
+  border-bottom: 4px solid var(--card-yellow);
   background: #0a4a36;
   color: #fffbea;
 }
@@ -26,7 +26,7 @@
   width: 2.3rem;
   height: 2.3rem;
   border-radius: 50%;
-  background: #ffd23f;
+  background: var(--card-yellow);
   color: #0a4a36;
   font-size: 1.2rem;
 }

@@ -52,7 +52,7 @@
 
 [data-standing="slow"] {
   border-color: var(--warning-mark);
-  background: #ffd23f40;
+  background: color-mix(in srgb, var(--card-yellow) 25%, transparent);
   color: var(--foreground);
 }
 

@@ -7,7 +7,7 @@
   gap: 1rem;
   padding: 1.25rem var(--inset);
   border-radius: 1rem;
-  background: linear-gradient(160deg, #ffe37a, #ffd23f);
+  background: linear-gradient(160deg, #ffe37a, var(--card-yellow));
   color: var(--ink);
   box-shadow: 0 10px 24px -14px #4a380099;
 }

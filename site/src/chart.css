@@ -31,7 +31,7 @@ li {
   margin-left: var(--cutoff);
   padding: 0.15rem 0.4rem;
   border-radius: 0.3rem;
-  background: #ffd23f;
+  background: var(--card-yellow);
   color: #261f08;
   translate: -50% 0;
 }
@@ -57,7 +57,7 @@ li .track::before {
   z-index: -1;
   inset: 0 auto 0 0;
   width: var(--cutoff);
-  background: #ffd23f26;
+  background: color-mix(in srgb, var(--card-yellow) 15%, transparent);
 }
 
 /* The line crosses each bar, and stops short of the caption above it. */

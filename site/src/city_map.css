@@ -105,7 +105,7 @@ line {
 }
 
 .walking-range {
-  fill: #ffd23f55;
+  fill: color-mix(in srgb, var(--card-yellow) 33.3%, transparent);
   stroke: #c99700;
   stroke-width: 12;
 }
@@ -239,7 +239,7 @@ figcaption .key-range {
   height: 0.9rem;
   border: 1px solid #c99700;
   border-radius: 50%;
-  background: #ffd23f55;
+  background: color-mix(in srgb, var(--card-yellow) 33.3%, transparent);
 }
 
 .hint {

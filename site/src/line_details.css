@@ -62,7 +62,7 @@ mark {
 }
 
 mark {
-  background: #ffd23f;
+  background: var(--card-yellow);
   color: #261f08;
   font-weight: 700;
 }

@@ -25,7 +25,7 @@
 
 .pin[aria-pressed="true"] {
   z-index: 1;
-  background: #ffd23f;
+  background: var(--card-yellow);
   color: #261f08;
   box-shadow: 0 0 0 2px #261f08, 0 2px 8px #0008;
   scale: 1.15;

@@ -30,7 +30,7 @@ small {
 }
 
 .wait {
-  background: #ffd23f;
+  background: var(--card-yellow);
   color: #261f08;
 }
 
