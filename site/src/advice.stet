@@ -3,10 +3,11 @@ import ./back_rule { has_a_card }
 import ./card { Card }
 import ./city { Stop }
 import ./line { Day, Direction, Line }
-import ./plan { card_for, quicker_direction }
+import ./plan { card_for }
 import ./reach { Question, WalkLimit, longest_walk, walk_step }
 import ./reach_rule { gap_for, qualifies }
 import ./stop_card { stop_cards }
+import ./trip { Trip }
 
 // The lines that she'll see today and might mistake for one on her card, though they aren't on it.
 pub fn lookalikes(lines: [Line], day: Day, card: Card) -> List<Text> {
@@ -65,50 +66,42 @@ fn look_alike(a: Str, b: Str) -> Bool {
   differences == 1 or a.bytes.sorted() == b.bytes.sorted()
 }
 
-spec fn has_a_bus(lines: [Line], question: Question, walk_limit: WalkLimit) -> Bool {
+// Whether a bus from either side would get her there, or some stop would have a card for coming
+// back.
+spec fn would_do(lines: [Line], question: Question, trip: Trip, walk_limit: WalkLimit) -> Bool {
+  if trip == :back {
+    return any stop: Stop { has_a_card(stop, lines, Question { ..question, walk_limit }) }
+  }
+
   any line in lines {
     qualifies(line, Question { ..question, walk_limit, direction: :hills })
       or qualifies(line, Question { ..question, walk_limit, direction: :sea })
   }
 }
 
-// The shortest walk, beyond her limit, with which a bus from either side would get her there.
-pub fn walk_that_would_do(lines: [Line], question: Question) -> WalkLimit? {
+// The shortest walk, beyond her limit, with which she could have a card for `trip`.
+pub fn walk_that_would_do(lines: [Line], question: Question, trip: Trip) -> WalkLimit? {
   claim if result is some(found) {
-    found > question.walk_limit and found % walk_step == 0 and has_a_bus(lines, question, found)
+    found > question.walk_limit
+      and found % walk_step == 0
+      and would_do(lines, question, trip, found)
   }
 
   // No shorter step of the slider would do.
   claim every shorter in question.walk_limit + 1..(result else longest_walk + 1) {
-    if shorter % walk_step == 0 { not has_a_bus(lines, question, shorter) }
+    if shorter % walk_step == 0 { not would_do(lines, question, trip, shorter) }
   }
 
   for meters in (question.walk_limit + 1).round_up(walk_step)..=longest_walk by walk_step {
     farther = Question { ..question, walk_limit: meters }
-    best = Question { ..farther, direction: quicker_direction(lines, farther) }
-    if not card_for(lines, best).flagged.is_empty() { return best.walk_limit }
-  }
+    has_some_card = match trip {
+      :there => Direction.all.any(
+        direction => not card_for(lines, Question { ..farther, direction }).flagged.is_empty()
+      )
+      :back => not stop_cards(lines, farther).is_empty()
+    }
 
-  none
-}
-
-spec fn has_a_stop(lines: [Line], question: Question, walk_limit: WalkLimit) -> Bool {
-  any stop: Stop { has_a_card(stop, lines, Question { ..question, walk_limit }) }
-}
-
-// The shortest walk, beyond her limit, with which some stop would have a card for coming back.
-pub fn walk_back_that_would_do(lines: [Line], question: Question) -> WalkLimit? {
-  claim if result is some(found) {
-    found > question.walk_limit and found % walk_step == 0 and has_a_stop(lines, question, found)
-  }
-
-  claim every shorter in question.walk_limit + 1..(result else longest_walk + 1) {
-    if shorter % walk_step == 0 { not has_a_stop(lines, question, shorter) }
-  }
-
-  for meters in (question.walk_limit + 1).round_up(walk_step)..=longest_walk by walk_step {
-    farther = Question { ..question, walk_limit: meters }
-    if not stop_cards(lines, farther).is_empty() { return farther.walk_limit }
+    if has_some_card { return farther.walk_limit }
   }
 
   none

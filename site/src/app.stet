@@ -1,26 +1,24 @@
 // The page. The rider's question is kept in the address, so a card can be bookmarked or shared.
 import icons { Icon }
 import widgets/toasts
+import ./answer { Answer }
 import ./board { Board }
-import ./card { Card }
+import ./card_actions { CardActions }
+import ./card_view { CardView }
+import ./chart { Chart }
 import ./city { Place, Stop, busy_stop }
 import ./city_map { CityMap }
 import ./copier { BrowserCopier, Copier }
 import ./geometry { walking_meters_a_minute }
-import ./chart { Chart }
 import ./line { Day, Direction }
 import ./network { lines }
-import ./trip { Trip, Origin }
-import ./plan { card_for, quicker_direction }
 import ./printer { BrowserPrinter, Printer }
 import ./question_form { QuestionForm, TripSwitch }
 import ./reach { Question, WalkLimit }
-import ./stop_card { choose_stop, stop_cards }
 import ./stop_list { StopList }
-import ./card_view { CardView, CardViewBack }
-import ./card_actions { CardActions }
-import ./tips { Tips, TipsBack }
+import ./tips { Tips }
 import ./today
+import ./trip { Trip }
 
 with Printer = BrowserPrinter {}
 with Copier = BrowserCopier {}
@@ -77,16 +75,17 @@ view Planner(
   // The number of the line that she's asking about.
   var picked: Text? = none
 
-  live asked = Question { place: @to, walk_limit: @walk, day: @day else today.day, direction: :sea }
-  live question = Question { ..@asked, direction: @side else quicker_direction(lines, @asked) }
-  live stops = if @trip == :back { stop_cards(lines, @asked) } else { [] }
-  live chosen = choose_stop(@stops, @stop)
-  live origin: Origin = match @chosen {
-    some(found) => :stop(found.stop)
-    none => if @trip == :there { :square } else { :no_stop }
+  live question = Question {
+    place: @to,
+    walk_limit: @walk,
+    day: @day else today.day,
+    direction: :sea,
   }
 
-  live card = if @trip == :there { card_for(lines, @question) } else { @chosen?.card else Card([]) }
+  live answer = match @trip {
+    :there => Answer.going_there(@question, @side)
+    :back => Answer.coming_back(@question, @stop)
+  }
 
   // A side or a stop that suited the last place is as likely as not to be wrong for this one.
   fn go_to(place: Place) {
@@ -103,54 +102,30 @@ view Planner(
     <div class="answer">
       <TripSwitch chosen={@trip} on.trip={switch_to(value)}/>
       <QuestionForm
-        question={@question}
-        trip={@trip}
+        answer={@answer}
         on.place={go_to(value)}
         on.walk_limit={@walk = value}
         on.day={@day = value}
         on.direction={@side = value}
       />
-      if @trip == :there {
-        <CardView question={@question} card={@card}/>
-      } else {
-        if @chosen is some(chosen) {
-          <StopList listed={@stops} chosen={chosen.stop} on.pick={@stop = value}/>
-        }
-        <CardViewBack question={@question} found={@chosen}/>
-      }
-      if not @card.flagged.is_empty() {
-        <CardActions question={@question} origin={@origin} card={@card}/>
-      }
-      if @trip == :there {
-        <Tips
-          question={@question}
-          card={@card}
-          on.cross={@side = value}
-          on.walk_farther={(@walk, @side) = (value, none)}
-        />
-      } else {
-        <TipsBack
-          question={@question}
-          has_a_card={@chosen is not none}
-          on.walk_farther={(@walk, @side) = (value, none)}
-        />
-      }
-    </div>
-    <div class="map-column">
-      <CityMap
-        question={@question}
-        origin={@origin}
-        card={@card}
-        picked={@picked}
-        on.place={go_to(value)}
+      <StopList answer={@answer} on.pick={@stop = value}/>
+      <CardView answer={@answer}/>
+      if @answer.has_a_card() { <CardActions answer={@answer}/> }
+      <Tips
+        answer={@answer}
+        on.cross={@side = value}
+        on.walk_farther={(@walk, @side) = (value, none)}
       />
     </div>
+    <div class="map-column">
+      <CityMap answer={@answer} picked={@picked} on.place={go_to(value)}/>
+    </div>
     <div class="reasons">
-      if not @card.flagged.is_empty() {
-        <Chart key={(@question, @origin)} card={@card} trip={@trip}/>
+      if @answer.has_a_card() {
+        <Chart key={(@answer.question, @answer.origin)} answer={@answer}/>
       }
-      <Board question={@question} origin={@origin} card={@card} picked={edit @picked}/>
-      if @trip == :there { <Method/> } else { <MethodBack/> }
+      <Board answer={@answer} picked={edit @picked}/>
+      <Method trip={@trip}/>
     </div>
   </main>
   <toasts.ToastList/>
@@ -172,32 +147,31 @@ view Masthead(trip: Trip) {
   </header>
 }
 
-view Method() {
-  <section class="part method">
-    <h2>"How it’s worked out"</h2>
-    <p>
-      "A line counts only if it runs that day, and stops near your destination after it leaves your side of the avenue. Everyone gets off at the end of the line, even on a circular one."
-    </p>
-    <p>
-      "Buses are taken to come at random, so the average wait for one line is its whole gap. Each line that you add shortens the wait, but may lengthen the ride or the walk. Lines join the card in order of their time to the door, for as long as the total of all three falls."
-    </p>
-    <p>
-      "Of the stops that are within your walk, you get off at the one that gets you to the door soonest. Walks are measured in a straight line, at {walking_meters_a_minute} m a minute. The city and its buses are made up."
-    </p>
-  </section>
-}
+view Method(trip: Trip) {
+  small_print = "Walks are measured in a straight line, at {walking_meters_a_minute} m a minute. The city and its buses are made up."
 
-view MethodBack() {
   <section class="part method">
     <h2>"How it’s worked out"</h2>
-    <p>
-      "A bus counts only if it runs that day, picks you up at your stop, and goes on to the square. You can flag one going either way, so check its heading, which is the next stop on its route. Everyone gets off at the end of the line, even on a circular one."
-    </p>
-    <p>
-      "Buses are taken to come at random, so the average wait for one line, going one way, is its whole gap. Each bus that you add shortens the wait, but may lengthen the ride. They join the card in order of their rides, for as long as the total of the two falls."
-    </p>
-    <p>
-      "Of the stops that are within your walk, the quickest is the one with the lowest total of walking, waiting and riding. Walks are measured in a straight line, at {walking_meters_a_minute} m a minute. The city and its buses are made up."
-    </p>
+    if trip == :there {
+      <p>
+        "A line counts only if it runs that day, and stops near your destination after it leaves your side of the avenue. Everyone gets off at the end of the line, even on a circular one."
+      </p>
+      <p>
+        "Buses are taken to come at random, so the average wait for one line is its whole gap. Each line that you add shortens the wait, but may lengthen the ride or the walk. Lines join the card in order of their time to the door, for as long as the total of all three falls."
+      </p>
+      <p>
+        "Of the stops that are within your walk, you get off at the one that gets you to the door soonest. {small_print}"
+      </p>
+    } else {
+      <p>
+        "A bus counts only if it runs that day, picks you up at your stop, and goes on to the square. You can flag one going either way, so check its heading, which is the next stop on its route. Everyone gets off at the end of the line, even on a circular one."
+      </p>
+      <p>
+        "Buses are taken to come at random, so the average wait for one line, going one way, is its whole gap. Each bus that you add shortens the wait, but may lengthen the ride. They join the card in order of their rides, for as long as the total of the two falls."
+      </p>
+      <p>
+        "Of the stops that are within your walk, the quickest is the one with the lowest total of walking, waiting and riding. {small_print}"
+      </p>
+    }
   </section>
 }

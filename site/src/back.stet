@@ -67,7 +67,7 @@ fn rides_on(line: Line, day: Day, stop: Stop) -> List<Ride> {
   rides.sorted_by(ride => ride.next_stop().sort_key())
 }
 
-// `card` has to be the one for `day` and `stop`.
+// A bus that qualifies is too slow unless `card` has it.
 pub fn verdict_back(line: Line, direction: Direction, day: Day, stop: Stop, card: Card) -> Verdict {
   claim match result {
     :flag_down(ride) =>

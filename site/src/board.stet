@@ -1,11 +1,10 @@
 // All forty numbers, for asking about the bus that's coming.
-import ./card { Card }
+import ./answer { Answer }
 import ./line_details { LineDetails }
 import ./network { line_numbered, lines }
-import ./trip { Origin }
 import ./plan { Verdict }
-import ./reach { Question }
 import ./ruling { rulings }
+import ./trip { Origin }
 
 table Standing | label: Str {
   flagged      | "on your card"
@@ -29,12 +28,12 @@ fn introduce(origin: Origin) -> Text {
   }
 }
 
-pub view Board(question: Question, origin: Origin, card: Card, edit picked: Text?) {
-  live standings = lines.map(line => standing(rulings(line, question, origin, card)[0].verdict))
+pub view Board(answer: Answer, edit picked: Text?) {
+  live standings = lines.map(line => standing(rulings(line, answer)[0].verdict))
 
   <section class="part board">
     <h2>"What about the one that’s coming?"</h2>
-    <p>"{introduce(origin)} Pick a number to see where it goes."</p>
+    <p>"{introduce(answer.origin)} Pick a number to see where it goes."</p>
     <div class="tiles">
       for i, line in lines {
         is_picked = @picked == line.number
@@ -58,7 +57,7 @@ pub view Board(question: Question, origin: Origin, card: Card, edit picked: Text
     </ul>
     <div aria-live="polite">
       if @picked is some(number) {
-        <LineDetails line={line_numbered(number)} question={question} origin={origin} card={card}/>
+        <LineDetails line={line_numbered(number)} answer={answer}/>
       }
     </div>
   </section>

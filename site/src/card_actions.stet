@@ -1,22 +1,20 @@
 // What she can do with a card that isn't empty.
 import icons { Icon }
 import widgets/toasts
-import ./card { Card }
+import ./answer { Answer }
 import ./copier { Copier }
 import ./explain { card_as_text }
-import ./trip { Origin }
 import ./practice { Practice }
 import ./printer { Printer }
-import ./reach { Question }
 
-pub view CardActions(question: Question, origin: Origin, card: Card) {
+pub view CardActions(answer: Answer) {
   var is_practicing = false
 
   <div class="row">
     <button class="primary" on.click={@is_practicing = true}>
       <Icon name={icons.hand}/>"Try it at the stop"
     </button>
-    <button class="ghost" on.click={copy_card(card_as_text(question, origin, card))}>
+    <button class="ghost" on.click={copy_card(card_as_text(answer))}>
       <Icon name={icons.copy_icon}/>"Copy"
     </button>
     <button class="ghost" on.click={Printer.print()}><Icon name={icons.printer}/>"Print"</button>
@@ -25,10 +23,8 @@ pub view CardActions(question: Question, origin: Origin, card: Card) {
   // If the day turns while she's practicing, her wait starts over with the new day's buses.
   if @is_practicing {
     <Practice
-      key={(question, origin)}
-      question={question}
-      origin={origin}
-      card={card}
+      key={(answer.question, answer.origin)}
+      answer={answer}
       on.close={@is_practicing = false}
     />
   }

@@ -1,76 +1,66 @@
 // The card itself: the numbers to flag down, grouped by where to get off, or by heading if she's
 // coming back.
 import icons { Icon }
-import ./advice { lookalikes, lookalikes_at }
+import ./advice { lookalikes }
+import ./answer { Answer }
 import ./average { Estimate }
 import ./card { Card }
 import ./city { Stop }
-import ./explain { describe_trip, describe_trip_back, heading_warning }
-import ./family { CardSign, card_signs }
+import ./explain { describe_trip, heading_warning }
+import ./family { CardSign }
 import ./family_sign { FamilySign }
 import ./geometry { walking_minutes }
-import ./network { lines }
-import ./trip { Trip }
 import ./reach { Question, Ride }
 import ./sign { Sign, line_color }
-import ./stop_card { StopCard }
+import ./trip { Trip }
 import ./words { decimal, distance }
 
 // A card with more lines than this has smaller signs.
 const roomy_size = 8
 
-pub view CardView(question: Question, card: Card) {
-  is_crowded = card.flagged.size > roomy_size
-  signs = card_signs(lines, question.day, :square, card)
+pub view CardView(answer: Answer) {
+  (question, card, signs) = (answer.question, answer.card, answer.signs())
 
-  <section class="her-card" class.crowded={is_crowded} aria-label="Your card">
+  // The other trip's card is a new one, and not a change for a screen reader to read out.
+  <section
+    key={answer.trip()}
+    class="her-card"
+    class.crowded={card.flagged.size > roomy_size}
+    aria-label="Your card"
+  >
     <header>
-      <h2>{headline(card.flagged.size)}</h2>
-      <p>{describe_trip(question)}</p>
+      <h2>{headline(answer.trip(), card.flagged.size)}</h2>
+      <p>{describe_trip(answer)}</p>
     </header>
-    for stop in card.exits() {
-      <Exit question={question} card={card} signs={signs} stop={stop}/>
-    }
-    <Lookalikes numbers={lookalikes(lines, question.day, card)}/>
-    if card.average().estimate() is some(estimate) { <Figures estimate={estimate} trip={:there}/> }
-  </section>
-}
-
-// `found` is none if no stop has a card.
-pub view CardViewBack(question: Question, found: StopCard?) {
-  size = found?.card.flagged.size else 0
-
-  <section class="her-card" class.crowded={size > roomy_size} aria-label="Your card">
-    <header>
-      <h2>
-        if found is none { "No stop within your walk will do" } else { {headline(size)} }
-      </h2>
-      <p>{describe_trip_back(question)}</p>
-    </header>
-    if found is some(chosen) {
-      meters = chosen.meters()
-      signs = card_signs(lines, question.day, :stop(chosen.stop), chosen.card)
-      <p class="her-stop">
-        <Icon name={icons.footprints}/>
-        <span>
-          "Walk {distance(meters)} to " <strong>{chosen.stop.label}</strong>
-          ", about {walking_minutes(meters)} min, and wait there."
-        </span>
-      </p>
-      for next in chosen.card.headings() {
-        <HeadingFor card={chosen.card} signs={signs} next={next}/>
-      }
+    if answer.origin is :stop(stop) {
+      <HerStop stop={stop} meters={stop.meters_to(question.place)}/>
+      for next in card.headings() { <HeadingFor card={card} signs={signs} next={next}/> }
       <p class="caution"><Icon name={icons.triangle_alert}/><span>{heading_warning}</span></p>
-      <Lookalikes numbers={lookalikes_at(lines, question.day, chosen.stop, chosen.card)}/>
-      <Figures estimate={chosen.estimate()} trip={:back}/>
+    } else {
+      for stop in card.exits() {
+        <Exit question={question} card={card} signs={signs} stop={stop}/>
+      }
     }
+    <Lookalikes numbers={answer.warnings()}/>
+    if answer.estimate is some(estimate) { <Figures estimate={estimate} trip={answer.trip()}/> }
   </section>
 }
 
-pub table headline(flagged: Int) -> Str {
-  0    => "No bus from here will do"
-  1    => "Wait for this one"
-  else => "Flag down whichever comes first"
+table headline(trip: Trip, flagged: Int) -> Str {
+  :there | 0 => "No bus from here will do"
+  :back  | 0 => "No stop within your walk will do"
+  _      | 1 => "Wait for this one"
+  _      | _ => "Flag down whichever comes first"
+}
+
+view HerStop(stop: Stop, meters: Int) {
+  <p class="her-stop">
+    <Icon name={icons.footprints}/>
+    <span>
+      "Walk {distance(meters)} to " <strong>{stop.label}</strong>
+      ", about {walking_minutes(meters)} min, and wait there."
+    </span>
+  </p>
 }
 
 view Exit(question: Question, card: Card, signs: [CardSign], stop: Stop) {

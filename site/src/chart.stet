@@ -1,20 +1,19 @@
 // Shows why the card stops where it does, and lets her try to beat it with a choice of her own.
+import ./answer { Answer }
 import ./average { Average }
-import ./card { Card }
 import ./explain { bus_name }
 import ./habit { Habit }
 import ./line { Heading }
-import ./trip { Trip }
 import ./reach { Ride }
 import ./sign { Sign, line_color }
 import ./words { decimal, fine_decimal, percent }
 
 // The card mustn't be empty. Her ticks are for this card alone, so give the view a key.
-pub view Chart(card: Card, trip: Trip) {
-  var ticked = buses_of(card.flagged)
-  live rides = card.rides()
+pub view Chart(answer: Answer) {
+  var ticked = buses_of(answer.card.flagged)
+  live rides = answer.card.rides()
   live chosen = Average.of(@rides.filter(ride => @ticked.has(ride.bus())))
-  live cutoff = card.cutoff() else panic("the card is empty")
+  live cutoff = answer.card.cutoff() else panic("the card is empty")
 
   // The chart is as wide as this many hundredths of a minute.
   live scale = max(@cutoff, 100 * @rides[@rides.size - 1].time()) * 21 / 20
@@ -27,13 +26,13 @@ pub view Chart(card: Card, trip: Trip) {
     <h2>"When does a slow bus beat waiting?"</h2>
     <p>
       "If you let a bus go, you can expect another " <strong>"{fine_decimal(@cutoff)} min"</strong>
-      if trip == :there {
+      if answer.trip() == :there {
         " of waiting, riding and walking, however long you’ve stood there. So take any bus whose ride and walk add up to less than that."
       } else {
         " of waiting and riding, however long you’ve stood there. So take any bus whose ride to the square is shorter than that."
       }
     </p>
-    if trip == :there {
+    if answer.trip() == :there {
       <p class="key" aria-hidden="true">
         <span><i class="riding"></i>"Riding"</span>
         <span><i class="walking"></i>"Walking"</span>
@@ -46,7 +45,7 @@ pub view Chart(card: Card, trip: Trip) {
     </div>
     <ol>
       for rank, ride in @rides {
-        <li class.slow={rank >= card.flagged.size}>
+        <li class.slow={rank >= answer.card.flagged.size}>
           <label>
             <input
               type="checkbox"
@@ -61,7 +60,9 @@ pub view Chart(card: Card, trip: Trip) {
             <div
               class="bar"
               style.width="{percent(100 * ride.time(), @scale)}%"
-              style.color={if rank < card.flagged.size { line_color(rank) } else { "#9a937f" }}
+              style.color={
+                if rank < answer.card.flagged.size { line_color(rank) } else { "#9a937f" }
+              }
             >
               <i class="riding" style.flex-grow={ride.riding}></i>
               <i class="walking" style.flex-grow={ride.walking}></i>
@@ -74,17 +75,17 @@ pub view Chart(card: Card, trip: Trip) {
     </ol>
     <div class="habits" role="group" aria-label="Ways to choose">
       for habit in Habit.all {
-        boarded = habit.rides(card)
+        boarded = habit.rides(answer.card)
         <button
           aria-pressed={@ticked == buses_of(boarded)}
-          on.click={@ticked = buses_of(habit.rides(card))}
+          on.click={@ticked = buses_of(habit.rides(answer.card))}
         >
           <span>{habit.label}</span>
           <strong>"{decimal(total_of(boarded))} min"</strong>
         </button>
       }
     </div>
-    <p class="outcome" role="status">{compare(@chosen, card.average())}</p>
+    <p class="outcome" role="status">{compare(@chosen, answer.card.average())}</p>
   </section>
 }
 

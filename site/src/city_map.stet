@@ -1,11 +1,10 @@
 // The map: how far she'll walk, and the route of each line that gets there.
 import extra/zoomable { Zoom, Zoomable }
-import ./card { Card }
+import ./answer { Answer }
 import ./city { Place, Stop, busy_stop }
 import ./line { Line }
 import ./map_areas { MapSize, map_height, map_width, square_name }
 import ./network { line_numbered }
-import ./trip { Origin }
 import ./place_pins { PlacePins }
 import ./reach { Question, Ride }
 import ./ruling { rulings }
@@ -13,23 +12,24 @@ import ./scenery { Scenery }
 import ./sign { line_color }
 import ./stop_names { Lettering, MapScene, is_stacked, letter_map }
 import ./strands { centerline, strand, stretch_to }
+import ./trip { Origin }
 
 // The routes are drawn out in a race, at this many milliseconds to a minute of riding.
 const drawing_pace = 45
 
-pub view CityMap(question: Question, origin: Origin, card: Card, picked: Text?, on.place: Place) {
+pub view CityMap(answer: Answer, picked: Text?, on.place: Place) {
   var zoom = Zoom.new()
-  place = question.place
+  (question, origin, place) = (answer.question, answer.origin, answer.question.place)
   (from, to) = if origin == :square {
     (busy_stop.label, place.label)
   } else {
     (place.label, busy_stop.label)
   }
 
-  route = picked.map(number => whole_route(line_numbered(number), question, origin, card))
+  route = picked.map(number => whole_route(line_numbered(number), answer))
 
   // She walks between these and the place.
-  her_stops: List<Stop> = if origin is :stop(her_stop) { [her_stop] } else { card.exits() }
+  her_stops: List<Stop> = if origin is :stop(her_stop) { [her_stop] } else { answer.card.exits() }
   scene = MapScene { place, trip: origin.trip(), stops: her_stops, terminus: route?.ahead.last() }
   letterings = MapSize.all.map(size => letter_map(scene, size) else panic("a name has no room"))
 
@@ -45,7 +45,7 @@ pub view CityMap(question: Question, origin: Origin, card: Card, picked: Text?, 
             <Scenery/>
             <circle class="walking-range" cx={place.x} cy={place.y} r={question.walk_limit}/>
             <g class.dimmed={picked is not none}>
-              <Routes question={question} origin={origin} card={card}/>
+              <Routes answer={answer}/>
             </g>
             if route is some(whole) { <WholeLine route={whole}/> }
             <Stops scene={scene}/>
@@ -78,7 +78,8 @@ pub view CityMap(question: Question, origin: Origin, card: Card, picked: Text?, 
   </figure>
 }
 
-view Routes(question: Question, origin: Origin, card: Card) {
+view Routes(answer: Answer) {
+  (question, origin, card) = (answer.question, answer.origin, answer.card)
   paths = card.flagged.map(ride => stops_of(ride, question, origin))
 
   for ride in card.passed {
@@ -106,8 +107,8 @@ view Routes(question: Question, origin: Origin, card: Card) {
 data Route { number: Text, ahead: List<Stop>, behind: List<Stop> }
 
 // If the line leaves her stop both ways, this is the better. If she can't board, it's all ahead.
-fn whole_route(line: Line, question: Question, origin: Origin, card: Card) -> Route {
-  (stop, direction) = rulings(line, question, origin, card)[0].boarding(question, origin)
+fn whole_route(line: Line, answer: Answer) -> Route {
+  (stop, direction) = rulings(line, answer)[0].boarding(answer)
     else return Route { number: line.number, ahead: line.path, behind: [] }
 
   (path, ahead) = (line.path_toward(direction), line.path_from(stop, direction))

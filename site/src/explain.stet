@@ -1,19 +1,19 @@
 // Puts verdicts and cards into sentences.
+import ./answer { Answer }
 import ./card { Card }
 import ./city { Stop, busy_stop }
-import ./family { CardSign, card_signs }
+import ./family { CardSign }
 import ./line { Heading }
-import ./network { lines }
-import ./trip { Origin }
 import ./plan { Verdict }
-import ./reach { Question, Ride }
+import ./reach { Ride }
 import ./words { distance, fine_decimal }
 
 pub const heading_warning =
   "Only the heading shown will do. A bus’s heading is the next stop on its route."
 
 // Why a line got its verdict.
-pub fn explain(verdict: Verdict, question: Question, card: Card) -> Text {
+pub fn explain(verdict: Verdict, answer: Answer) -> Text {
+  (question, card) = (answer.question, answer.card)
   match verdict {
     :flag_down(ride) => "{arrival(ride)}, which beats the {waiting_on(card)}."
     :too_slow(ride) => "{arrival(ride)}, which doesn’t beat the {waiting_on(card)}."
@@ -31,19 +31,18 @@ pub fn bus_name(number: Str, heading: Heading?) -> Text {
   if heading is some(way) { "{number} heading for {way.next.label}" } else { number }
 }
 
-pub fn describe_trip(question: Question) -> Text {
-  "To {question.place.label} on {question.day.plural}, on the side {question.direction.phrase}"
-}
-
-pub fn describe_trip_back(question: Question) -> Text {
-  "From {question.place.label} back to {busy_stop.label} on {question.day.plural}"
+pub fn describe_trip(answer: Answer) -> Text {
+  (place, days) = (answer.question.place.label, answer.question.day.plural)
+  if answer.origin != :square { return "From {place} back to {busy_stop.label} on {days}" }
+  "To {place} on {days}, on the side {answer.question.direction.phrase}"
 }
 
 // The card mustn't be empty.
-pub fn card_as_text(question: Question, origin: Origin, card: Card) -> Text {
-  if origin is :stop(her_stop) { return card_back_as_text(question, her_stop, card) }
-  var rows: List<Text> = [describe_trip(question), "At {busy_stop.label}, take the first of these:"]
-  signs = card_signs(lines, question.day, origin, card)
+pub fn card_as_text(answer: Answer) -> Text {
+  (question, card) = (answer.question, answer.card)
+  if answer.origin is :stop(her_stop) { return card_back_as_text(answer, her_stop) }
+  var rows: List<Text> = [describe_trip(answer), "At {busy_stop.label}, take the first of these:"]
+  signs = answer.signs()
   for stop in card.exits() {
     numbers = numbers_under(stop, signs, card)
     rows.push(
@@ -54,13 +53,14 @@ pub fn card_as_text(question: Question, origin: Origin, card: Card) -> Text {
   rows.join("\n")
 }
 
-fn card_back_as_text(question: Question, stop: Stop, card: Card) -> Text {
+fn card_back_as_text(answer: Answer, stop: Stop) -> Text {
+  (question, card) = (answer.question, answer.card)
   var rows: List<Text> = [
-    describe_trip_back(question),
+    describe_trip(answer),
     "Walk {distance(stop.meters_to(question.place))} to {stop.label}, and take the first of these:",
   ]
 
-  signs = card_signs(lines, question.day, :stop(stop), card)
+  signs = answer.signs()
   for next in card.headings() {
     rows.push("{numbers_under(next, signs, card)}: heading for {next.label}.")
   }

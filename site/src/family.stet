@@ -4,9 +4,9 @@ import ./card { Card }
 import ./city { Stop }
 import ./family_rule { a_line_has_one_sign, folds, heads_for, is_kin, is_of_family, is_true_sign }
 import ./line { Day, Line }
-import ./trip { Origin }
 import ./reach { Ride }
 import ./reach_rule { gap_for }
+import ./trip { Origin }
 
 const family_digits = 3
 
@@ -25,7 +25,7 @@ fn family_of(number: Str) -> Text? {
 // `number` has to have a family.
 pub fn letter_of(number: Str) -> Str { number[family_digits..] }
 
-// In the order of their first lines. `card` has to be the one for `day` and `origin`.
+// In the order of their first lines.
 pub fn card_signs(lines: [Line], day: Day, origin: Origin, card: Card) -> List<CardSign> {
   claim every sign in result { is_true_sign(sign, card.flagged, lines, day, origin) }
 

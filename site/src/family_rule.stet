@@ -3,9 +3,9 @@
 import ./city { Stop }
 import ./family { CardSign }
 import ./line { Day, Direction, Line }
-import ./trip { Origin }
 import ./reach { Ride }
 import ./reach_rule { gap_for, stop_at }
+import ./trip { Origin }
 
 // Whether `number` is the three digits of `family`, and then a letter.
 pub spec fn is_of_family(number: Str, family: Str) -> Bool {

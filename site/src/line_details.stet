@@ -1,23 +1,21 @@
 // One line's verdict, the reason for it, and its stops in the direction that she's facing. Coming
 // back, it has those for each way that it leaves her stop.
-import ./card { Card }
+import ./answer { Answer }
 import ./city { Stop }
 import ./explain { explain }
-import ./line { Direction, Line }
-import ./trip { Origin }
+import ./line { Day, Direction, Line }
 import ./plan { Verdict }
-import ./reach { Question }
 import ./ruling { Ruling, rulings }
 import ./sign { Sign }
 
-pub view LineDetails(line: Line, question: Question, origin: Origin, card: Card) {
-  for i, ruling in rulings(line, question, origin, card) key i {
+pub view LineDetails(line: Line, answer: Answer) {
+  for i, ruling in rulings(line, answer) key i {
     <article class="details">
       <header>
         <Sign number={line.number}/>
         <div>
-          <h3>{title(line, question, origin, ruling)}</h3>
-          <small>{describe(line, question)}</small>
+          <h3>{title(line, answer, ruling)}</h3>
+          <small>{describe(line, answer.question.day)}</small>
         </div>
       </header>
       <p class="reason">
@@ -26,24 +24,24 @@ pub view LineDetails(line: Line, question: Question, origin: Origin, card: Card)
         } else {
           <strong class="danger">"Not this one."</strong>
         }
-        " {explain(ruling.verdict, question, card)}"
+        " {explain(ruling.verdict, answer)}"
       </p>
-      <Itinerary line={line} boarding={ruling.boarding(question, origin)} found={ruling.verdict}/>
+      <Itinerary line={line} boarding={ruling.boarding(answer)} found={ruling.verdict}/>
     </article>
   }
 }
 
-fn title(line: Line, question: Question, origin: Origin, ruling: Ruling) -> Text {
-  if origin == :square { return "To {line.terminus(question.direction).label}" }
+fn title(line: Line, answer: Answer, ruling: Ruling) -> Text {
+  if answer.origin == :square { return "To {line.terminus(answer.question.direction).label}" }
   if ruling.heading is some(heading) { return "Heading for {heading.next.label}" }
   (first, last) = (line.terminus(:hills).label, line.terminus(:sea).label)
   if line.is_circular() { "From {first} and back" } else { "Between {first} and {last}" }
 }
 
-fn describe(line: Line, question: Question) -> Text {
+fn describe(line: Line, day: Day) -> Text {
   var facts: List<Text> = [line.service.label]
   if line.is_circular() { facts.push("circular") }
-  if line.gap_on(question.day) is some(gap) { facts.push("about every {gap} min") }
+  if line.gap_on(day) is some(gap) { facts.push("about every {gap} min") }
   facts.join(", ")
 }
 

@@ -7,12 +7,12 @@ import ./network { lines }
 import ./reach { Question, Ride }
 
 // `total` is the expected minutes to the door, and is none if no line gets there.
-pub data Answer { flagged: List<Ride>, passed: List<Ride>, total: F64? }
+pub data PlainAnswer { flagged: List<Ride>, passed: List<Ride>, total: F64? }
 
 // Totals that are this close count as a tie. Two that really differ are much farther apart.
 const tie = 1e-9
 
-pub fn plain_answer(question: Question) -> Answer {
+pub fn plain_answer(question: Question) -> PlainAnswer {
   rides = lines
     .filter_map(line => plain_ride(line, question))
     .sorted_by(ride => (ride.riding + ride.walking, ride.number[..]))
@@ -20,13 +20,13 @@ pub fn plain_answer(question: Question) -> Answer {
 }
 
 // `rides` are the fastest first.
-fn weigh(rides: [Ride]) -> Answer {
-  if rides.is_empty() { return Answer { flagged: [], passed: [], total: none } }
+fn weigh(rides: [Ride]) -> PlainAnswer {
+  if rides.is_empty() { return PlainAnswer { flagged: [], passed: [], total: none } }
 
   // This works from the other end to the code. It drops the slowest line until that would cost her.
   var kept = rides.size
   while kept > 1 and total_of(rides[..kept - 1]) < total_of(rides[..kept]) + tie { kept -= 1 }
-  Answer { flagged: rides[..kept], passed: rides[kept..], total: total_of(rides[..kept]) }
+  PlainAnswer { flagged: rides[..kept], passed: rides[kept..], total: total_of(rides[..kept]) }
 }
 
 // In a tie, it's `question`'s own side.
@@ -90,7 +90,7 @@ fn plain_ride(line: Line, question: Question) -> Ride? {
 }
 
 // A stop that has a card for coming back. `total` counts the walk, and `answer.total` doesn't.
-pub data PlainStop { stop: Stop, meters: Int, walking: Int, answer: Answer, total: F64 }
+pub data PlainStop { stop: Stop, meters: Int, walking: Int, answer: PlainAnswer, total: F64 }
 
 // The best is first.
 pub fn plain_stops(question: Question) -> List<PlainStop> {

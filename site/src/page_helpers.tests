@@ -3,12 +3,12 @@ import test_tabs { BrowserTab, css, open_tab }
 import ./card { Card }
 import ./city { Place, Stop }
 import ./line { Day, Direction }
-import ./model { Answer, PlainStop, plain_list, plain_signs, plain_walk }
+import ./model { PlainAnswer, PlainStop, plain_list, plain_signs, plain_walk }
 import ./network { lines }
-import ./trip { Trip, Origin }
 import ./plan { card_for }
 import ./reach { Question, Ride, WalkLimit, longest_walk }
 import ./stop_card { stop_cards }
+import ./trip { Origin, Trip }
 
 pub fn open_back(place: Str, day: Str, walk: Int) -> BrowserTab {
   open_tab("/?trip=back&to={place}&day={day}&walk={walk}")
@@ -58,7 +58,12 @@ fn by_group(tab: BrowserTab, kind: Str) -> List<Text> {
 
 // Reads back each part of the page that says which bus to take, and compares it with the model's
 // `answer`. If she's coming back, `back` has her stop.
-pub fn expect_answer(tab: BrowserTab, question: Question, answer: Answer, back: PlainStop? = none) {
+pub fn expect_answer(
+  tab: BrowserTab,
+  question: Question,
+  answer: PlainAnswer,
+  back: PlainStop? = none,
+) {
   (to_take, to_pass) = (numbers(answer.flagged), numbers(answer.passed))
   expect tab.texts(css(".chart li:not(.slow) .sign")) == to_take
   expect tab.texts(css(".chart .slow .sign")) == to_pass

@@ -2,8 +2,8 @@
 import icons { Drawing, Icon }
 import ./city { Place }
 import ./map_areas { MapSize, map_height, map_width }
-import ./trip { Trip }
 import ./stop_names { Lettering }
+import ./trip { Trip }
 
 // `letterings` has one for each size of map, and the styles go by the one that fits.
 pub view PlacePins(

@@ -58,7 +58,7 @@ fn rides_for(lines: [Line], question: Question) -> List<Ride> {
   rides
 }
 
-// `card` has to be the one for `question`.
+// A line that gets there is too slow unless `card` has it.
 pub fn verdict(line: Line, question: Question, card: Card) -> Verdict {
   spec is_on_card = any ride in card.flagged { ride.number == line.number }
   claim match result {

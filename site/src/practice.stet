@@ -1,35 +1,35 @@
 // A wait at the stop, one bus at a time, for trying the card out.
 import icons { Icon }
 import widgets/dialog
+import ./answer { Answer }
 import ./card { Card }
 import ./city { busy_stop }
 import ./explain { bus_name, explain }
-import ./family { CardSign, card_signs }
+import ./family { CardSign }
 import ./family_sign { FamilySign }
-import ./line { Day }
 import ./network { line_numbered, lines }
-import ./trip { Origin }
 import ./reach { Question }
 import ./ruling { rulings }
 import ./scores { Scores }
 import ./sign { Sign }
 import ./street_scene { StreetScene }
 import ./traffic { Traffic }
+import ./trip { Origin }
 import ./words { decimal }
 
 const seeds = 1_000_000_000
 
 // The card mustn't be empty.
-pub view Practice(question: Question, origin: Origin, card: Card, on.close) {
+pub view Practice(answer: Answer, on.close) {
   var seed = Random.below(seeds)
 
   <dialog.Dialog class="practice" aria-label="At the stop" on.close={on.close()}>
     <header>
       <h2>
-        if origin is :stop(stop) {
+        if answer.origin is :stop(stop) {
           "Waiting at {stop.label} for a bus to {busy_stop.label}"
         } else {
-          "Waiting for a bus to {question.place.label}"
+          "Waiting for a bus to {answer.question.place.label}"
         }
       </h2>
       <button class="ghost icon" aria-label="Close" on.click={on.close()}>
@@ -38,10 +38,8 @@ pub view Practice(question: Question, origin: Origin, card: Card, on.close) {
     </header>
     <Wait
       key={@seed}
-      question={question}
-      origin={origin}
-      card={card}
-      start={traffic_at(origin, question, @seed)}
+      answer={answer}
+      start={traffic_at(answer.origin, answer.question, @seed)}
       on.again={@seed = Random.below(seeds)}
     />
   </dialog.Dialog>
@@ -52,31 +50,30 @@ fn traffic_at(origin: Origin, question: Question, seed: Int) -> Traffic {
   Traffic(lines, question.day, seed)
 }
 
-view Wait(question: Question, origin: Origin, card: Card, start: Traffic, on.again) {
+view Wait(answer: Answer, start: Traffic, on.again) {
   var curb = start.at_curb()
   var is_aboard = false
   live line = line_numbered(@curb.bus.number)
   live name = bus_name(@curb.bus.number, @curb.bus.heading)
-  live ruling = rulings(@line, question, origin, card)
-      .first_where(it => it.heading == @curb.bus.heading)
+  live ruling = rulings(@line, answer).first_where(it => it.heading == @curb.bus.heading)
     else panic("the {@name} doesn't leave her stop")
 
-  <StreetScene bus={@curb.bus} line={@line} direction={question.direction} turn={@curb.passed}/>
+  <StreetScene
+    bus={@curb.bus}
+    line={@line}
+    direction={answer.question.direction}
+    turn={@curb.passed}
+  />
   if @is_aboard {
     <p class="result" role="status">
-      if @curb.bus.outcome_on(card.rides()) is some(outcome) {
+      if @curb.bus.outcome_on(answer.card.rides()) is some(outcome) {
         <strong>"You waited {decimal(outcome.wait)} min for the {@name}."</strong>
       } else {
         <strong class="danger">"The {@name} won’t get you there."</strong>
       }
-      " {explain(@ruling.verdict, question, card)}"
+      " {explain(@ruling.verdict, answer)}"
     </p>
-    <Scores
-      card={card}
-      trip={origin.trip()}
-      start={start}
-      own={@curb.bus.outcome_on(card.rides())}
-    />
+    <Scores answer={answer} start={start} own={@curb.bus.outcome_on(answer.card.rides())}/>
     <button class="primary" autofocus on.click={on.again()}>"Wait again"</button>
   } else {
     <p class="arrival" role="status">
@@ -88,8 +85,8 @@ view Wait(question: Question, origin: Origin, card: Card, start: Traffic, on.aga
         <Icon name={icons.hand}/>"Flag it down"
       </button>
     </div>
-    <Reminder day={question.day} origin={origin} card={card}/>
-    <button class="link" on.click={@curb.skip_to(card.rides())}>
+    <Reminder answer={answer}/>
+    <button class="link" on.click={@curb.skip_to(answer.card.rides())}>
       "Skip to the next that gets there"
     </button>
     <p class="aside">
@@ -98,10 +95,10 @@ view Wait(question: Question, origin: Origin, card: Card, start: Traffic, on.aga
   }
 }
 
-view Reminder(day: Day, origin: Origin, card: Card) {
-  signs = card_signs(lines, day, origin, card)
+view Reminder(answer: Answer) {
+  (signs, card) = (answer.signs(), answer.card)
 
-  if origin == :square {
+  if answer.trip() == :there {
     <p class="reminder">
       <span>"Your card:"</span>
       for i, sign in signs key i { <ReminderSign sign={sign} card={card}/> }

@@ -1,8 +1,9 @@
 // Where the rider says where she's going, how far she'll walk, when, and from which side.
+import ./answer { Answer }
 import ./city { Place }
 import ./line { Day, Direction }
+import ./reach { WalkLimit, longest_walk, shortest_walk, walk_step }
 import ./trip { Trip }
-import ./reach { Question, WalkLimit, longest_walk, shortest_walk, walk_step }
 import ./words { distance }
 
 pub view TripSwitch(chosen: Trip, on.trip: Trip) {
@@ -14,13 +15,14 @@ pub view TripSwitch(chosen: Trip, on.trip: Trip) {
 }
 
 pub view QuestionForm(
-  question: Question,
-  trip: Trip,
+  answer: Answer,
   on.place: Place,
   on.walk_limit: WalkLimit,
   on.day: Day,
   on.direction: Direction,
 ) {
+  (question, trip) = (answer.question, answer.trip())
+
   <section class="question" aria-label="Your trip">
     <label>
       if trip == :there { "Where to?" } else { "Where from?" }

@@ -1,27 +1,27 @@
 // What she's told about a line, on either trip.
+import ./answer { Answer }
 import ./back { verdict_back }
 import ./card { Card }
 import ./city { Stop, busy_stop }
 import ./line { Day, Direction, Heading, Line }
-import ./trip { Origin }
 import ./plan { Verdict, verdict }
-import ./reach { Question }
 
 // With a heading, the verdict is just for the line's buses that leave her stop that way.
 pub data Ruling { verdict: Verdict, heading: Heading? = none }
 
 // Where she'd board, and which way the bus would be going. It's none if there's no bus to board.
-pub fn Ruling.boarding(self, question: Question, origin: Origin) -> (Stop, Direction)? {
-  match origin {
-    :square => (busy_stop, question.direction)
+pub fn Ruling.boarding(self, answer: Answer) -> (Stop, Direction)? {
+  match answer.origin {
+    :square => (busy_stop, answer.question.direction)
     :stop(stop) => (stop, (try @heading).direction)
     :no_stop => none
   }
 }
 
-// There's always at least one, and the best is first. `card` has to be the one for `origin`.
-pub fn rulings(line: Line, question: Question, origin: Origin, card: Card) -> List<Ruling> {
-  match origin {
+// There's always at least one, and the best is first.
+pub fn rulings(line: Line, answer: Answer) -> List<Ruling> {
+  (question, card) = (answer.question, answer.card)
+  match answer.origin {
     :square => [Ruling { verdict: verdict(line, question, card) }]
     :stop(stop) => rulings_at(line, question.day, stop, card)
     :no_stop if line.gap_on(question.day) is none => [Ruling { verdict: :misses(:not_today) }]

@@ -1,8 +1,7 @@
-import ./back { card_back }
 import ./city { Place }
 import ./model { plain_stops, plain_walk }
 import ./network { line_numbered, lines }
-import ./reach { WalkLimit }
+import ./reach { Question, WalkLimit }
 import ./stop_card { stop_cards }
 
 test "at every stop that she could pick, each line's rulings agree with the model" {
@@ -15,9 +14,10 @@ test "at every stop that she could pick, each line's rulings agree with the mode
 
   for expected in plain_stops(question) {
     (stop, answer) = (expected.stop, expected.answer)
-    card = card_back(lines, question.day, stop)
+    shown = Answer.coming_back(question, stop)
+    expect shown.origin == :stop(stop)
     for line in lines {
-      found = rulings(line, question, :stop(stop), card)
+      found = rulings(line, shown)
       verdicts = found.map(ruling => ruling.verdict)
       if line.gap_on(question.day) is none {
         expect verdicts == [:misses(:not_today)]

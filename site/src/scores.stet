@@ -1,24 +1,24 @@
 // How her wait went, beside three riders who stood next to her and saw the same buses.
+import ./answer { Answer }
 import ./card { Card }
 import ./habit { Habit }
-import ./trip { Trip }
 import ./traffic { Traffic, Outcome }
 import ./words { decimal, percent }
 
 const many_waits = 1000
 
 // `own` is none if she boarded a bus that doesn't get there.
-pub view Scores(card: Card, trip: Trip, start: Traffic, own: Outcome?) {
-  live rivals = Habit.all.map(habit => first_outcome(start, habit, card))
+pub view Scores(answer: Answer, start: Traffic, own: Outcome?) {
+  live rivals = Habit.all.map(habit => first_outcome(start, habit, answer.card))
   live longest = max(own?.total() else 0, @rivals.map(outcome => outcome.total()).max() else 0)
-  live means = Habit.all.map(habit => start.mean_total(habit.rides(card), many_waits))
+  live means = Habit.all.map(habit => start.mean_total(habit.rides(answer.card), many_waits))
 
   <p class="key">
     "With the same buses, "
     <span class="wait">"waiting"</span>
-    if trip == :there { ", " } else { " and " }
+    if answer.trip() == :there { ", " } else { " and " }
     <span class="ride">"riding"</span>
-    if trip == :there { " and " <span class="walk">"walking"</span> }
+    if answer.trip() == :there { " and " <span class="walk">"walking"</span> }
     " took:"
   </p>
   <ul class="scores">

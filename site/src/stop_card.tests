@@ -1,4 +1,4 @@
-import ./advice { walk_back_that_would_do }
+import ./advice { walk_that_would_do }
 import ./line { Day, Gap, Gaps }
 import ./model { plain_stops }
 import ./network { lines }
@@ -71,6 +71,7 @@ test "the walk that's suggested is the slider's first step that reaches a stop w
   // Saúde is 363 m away.
   expect stops(lines, Question { ..hospital, walk_limit: 362 }) == []
   expect stops(lines, Question { ..hospital, walk_limit: 363 }) == [:saude]
-  expect walk_back_that_would_do(lines, Question { ..hospital, walk_limit: each(100, 362) }) == 400
-  expect walk_back_that_would_do([], hospital) is none
+  expect walk_that_would_do(lines, Question { ..hospital, walk_limit: each(100, 362) }, :back)
+    == 400
+  expect walk_that_would_do([], hospital, :back) is none
 }

@@ -1,12 +1,14 @@
 // The stops that she could come back from, the best first.
+import ./answer { Answer }
 import ./city { Stop }
-import ./stop_card { StopCard }
 import ./words { decimal, distance }
 
-pub view StopList(listed: [StopCard], chosen: Stop, on.pick: Stop) {
+pub view StopList(answer: Answer, on.pick: Stop) {
+  :stop(chosen) = answer.origin else return
+
   <div class="stops" role="group" aria-labelledby="stops">
     <span id="stops">"Where to wait, quickest first"</span>
-    for found in listed key found.stop {
+    for found in answer.stops key found.stop {
       <button aria-pressed={found.stop == chosen} on.click={on.pick(found.stop)}>
         <strong>{found.stop.label}</strong>
         " "

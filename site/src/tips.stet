@@ -1,43 +1,44 @@
 // Suggestions that go under the card, when a different question would serve her better.
 import icons { Drawing, Icon }
-import ./advice { walk_back_that_would_do, walk_that_would_do }
-import ./card { Card }
+import ./advice { walk_that_would_do }
+import ./answer { Answer }
+import ./average { Estimate }
 import ./city { busy_stop }
 import ./geometry { walking_minutes }
 import ./line { Direction }
 import ./network { lines }
-import ./trip { Trip }
-import ./plan { card_for, quicker_direction }
+import ./plan { quicker_direction }
 import ./reach { Question, WalkLimit }
+import ./trip { Trip }
 import ./words { decimal, distance }
 
-pub view Tips(question: Question, card: Card, on.cross: Direction, on.walk_farther: WalkLimit) {
-  live better = Question { ..question, direction: quicker_direction(lines, question) }
+pub view Tips(answer: Answer, on.cross: Direction, on.walk_farther: WalkLimit) {
+  live across = quicker_across(answer)
+  (question, trip) = (answer.question, answer.trip())
 
-  if @better != question and card_for(lines, @better).average().estimate() is some(across) {
+  if @across is some((side, estimate)) {
     <Tip icon={icons.arrow_left_right}>
-      <p>"From the side {@better.direction.phrase}, it takes {decimal(across.total)} min."</p>
-      <button on.click={on.cross(@better.direction)}>"Cross the avenue"</button>
+      <p>"From the side {side.phrase}, it takes {decimal(estimate.total)} min."</p>
+      <button on.click={on.cross(side)}>"Cross the avenue"</button>
     </Tip>
-  } else if card.flagged.is_empty() and walk_that_would_do(lines, question) is some(meters) {
-    <Tip icon={icons.footprints}>
-      <p>"On {question.day.plural}, no bus stops within {distance(question.walk_limit)} of it."</p>
-      <button on.click={on.walk_farther(meters)}>"Walk up to {distance(meters)}"</button>
-    </Tip>
-  }
-  <WholeWay question={question} trip={:there}/>
-}
-
-pub view TipsBack(question: Question, has_a_card: Bool, on.walk_farther: WalkLimit) {
-  if not has_a_card and walk_back_that_would_do(lines, question) is some(meters) {
+  } else if not answer.has_a_card() and walk_that_would_do(lines, question, trip) is some(meters) {
+    (bus, place) = if trip == :there { ("bus", "it") } else { ("bus back", question.place.label) }
     <Tip icon={icons.footprints}>
       <p>
-        "On {question.day.plural}, no bus back stops within {distance(question.walk_limit)} of {question.place.label}."
+        "On {question.day.plural}, no {bus} stops within {distance(question.walk_limit)} of {place}."
       </p>
       <button on.click={on.walk_farther(meters)}>"Walk up to {distance(meters)}"</button>
     </Tip>
   }
-  <WholeWay question={question} trip={:back}/>
+  <WholeWay question={question} trip={trip}/>
+}
+
+// The other side of the avenue and its figures, if she's at the square and that side is quicker.
+fn quicker_across(answer: Answer) -> (Direction, Estimate)? {
+  if answer.origin != :square { return none }
+  better = quicker_direction(lines, answer.question)
+  if better == answer.question.direction { return none }
+  (better, try Answer.going_there(answer.question, better).estimate)
 }
 
 view WholeWay(question: Question, trip: Trip) {

@@ -1,0 +1,57 @@
+// What the page tells her, for one question on one trip. The views are all handed this.
+import ./advice { lookalikes, lookalikes_at }
+import ./average { Estimate }
+import ./card { Card }
+import ./city { Stop }
+import ./family { CardSign, card_signs }
+import ./line { Direction }
+import ./network { lines }
+import ./plan { card_for, quicker_direction }
+import ./reach { Question }
+import ./stop_card { StopCard, choose_stop, stop_cards }
+import ./trip { Origin, Trip }
+
+// No other file can build one, so a card never parts from its question and its origin.
+pub type Answer {
+  pub readonly question: Question,
+  pub readonly origin: Origin,
+  pub readonly card: Card,
+  // The figures at the foot of the card. An empty card has none.
+  pub readonly estimate: Estimate?,
+  // The stops that she could come back from, the best first.
+  pub readonly stops: List<StopCard> = [],
+}
+
+// Until she picks a side, she's on the quicker one, or the sea's in a tie.
+pub fn Answer.going_there(asked: Question, pick: Direction?) -> Answer {
+  question = Question { ..asked, direction: pick else quicker_direction(lines, asked) }
+  card = card_for(lines, question)
+  Answer { question, origin: :square, card, estimate: card.average().estimate() }
+}
+
+// Until she picks a stop, she's at the quickest.
+pub fn Answer.coming_back(question: Question, pick: Stop?) -> Answer {
+  stops = stop_cards(lines, question)
+  chosen = choose_stop(stops, pick)
+    else return Answer { question, origin: :no_stop, card: Card([]), estimate: none }
+
+  Answer {
+    question,
+    origin: :stop(chosen.stop),
+    card: chosen.card,
+    estimate: chosen.estimate(),
+    stops,
+  }
+}
+
+pub fn Answer.trip(self) -> Trip { @origin.trip() }
+
+pub fn Answer.has_a_card(self) -> Bool { not @card.flagged.is_empty() }
+
+pub fn Answer.signs(self) -> List<CardSign> { card_signs(lines, @question.day, @origin, @card) }
+
+// The numbers that she's warned not to be fooled by.
+pub fn Answer.warnings(self) -> List<Text> {
+  if @origin is :stop(stop) { return lookalikes_at(lines, @question.day, stop, @card) }
+  lookalikes(lines, @question.day, @card)
+}
