@@ -69,13 +69,12 @@ fn look_alike(a: Str, b: Str) -> Bool {
 // Whether a bus from either side would get her there, or some stop would have a card for coming
 // back.
 spec fn would_do(lines: [Line], question: Question, trip: Trip, walk_limit: WalkLimit) -> Bool {
-  if trip == :back {
-    return any stop: Stop { has_a_card(stop, lines, Question { ..question, walk_limit }) }
-  }
-
-  any line in lines {
-    qualifies(line, Question { ..question, walk_limit, direction: :hills })
-      or qualifies(line, Question { ..question, walk_limit, direction: :sea })
+  offer = Question { ..question, walk_limit }
+  match trip {
+    :there => any line in lines {
+      qualifies(line, offer, :hills) or qualifies(line, offer, :sea)
+    }
+    :back => any stop: Stop { has_a_card(stop, lines, offer) }
   }
 }
 
@@ -95,9 +94,7 @@ pub fn walk_that_would_do(lines: [Line], question: Question, trip: Trip) -> Walk
   for meters in (question.walk_limit + 1).round_up(walk_step)..=longest_walk by walk_step {
     farther = Question { ..question, walk_limit: meters }
     has_some_card = match trip {
-      :there => Direction.all.any(
-        direction => not card_for(lines, Question { ..farther, direction }).flagged.is_empty()
-      )
+      :there => Direction.all.any(side => not card_for(lines, farther, side).flagged.is_empty())
       :back => not stop_cards(lines, farther).is_empty()
     }
 

@@ -23,10 +23,10 @@ pub type Answer {
 }
 
 // Until she picks a side, she's on the quicker one, or the sea's in a tie.
-pub fn Answer.going_there(asked: Question, pick: Direction?) -> Answer {
-  question = Question { ..asked, direction: pick else quicker_direction(lines, asked) }
-  card = card_for(lines, question)
-  Answer { question, origin: :square, card, estimate: card.average().estimate() }
+pub fn Answer.going_there(question: Question, pick: Direction?) -> Answer {
+  side = pick else quicker_direction(lines, question, :sea)
+  card = card_for(lines, question, side)
+  Answer { question, origin: :square(side), card, estimate: card.average().estimate() }
 }
 
 // Until she picks a stop, she's at the quickest.

@@ -75,13 +75,7 @@ view Planner(
   // The number of the line that she's asking about.
   var picked: Text? = none
 
-  live question = Question {
-    place: @to,
-    walk_limit: @walk,
-    day: @day else today.day,
-    direction: :sea,
-  }
-
+  live question = Question { place: @to, walk_limit: @walk, day: @day else today.day }
   live answer = match @trip {
     :there => Answer.going_there(@question, @side)
     :back => Answer.coming_back(@question, @stop)

@@ -31,9 +31,9 @@ fn expect_advice(tab: BrowserTab, ride: Ride, advice: Str) {
   tab.click(tile)
 }
 
-fn expect_way_there(tab: BrowserTab, question: Question) {
-  answer = plain_answer(question)
-  expect pressed(tab) == [question.day.label, question.direction.label]
+fn expect_way_there(tab: BrowserTab, question: Question, side: Direction) {
+  answer = plain_answer(question, side)
+  expect pressed(tab) == [question.day.label, side.label]
   expect_answer(tab, question, answer)
 
   // The lines on each side of the cutoff are the likeliest to get the wrong advice.
@@ -52,13 +52,13 @@ test "for each place, the page follows her choices and agrees with a plain model
     tab.click(day.label)
     tab.type("How far will you walk?", "{walk_limit}")
 
-    asked = Question { place, walk_limit, day, direction: :sea }
-    quicker = plain_side(asked)
-    expect_way_there(tab, Question { ..asked, direction: quicker })
+    question = Question { place, walk_limit, day }
+    quicker = plain_side(question, :sea)
+    expect_way_there(tab, question, quicker)
 
     slower: Direction = if quicker == :sea { :hills } else { :sea }
     tab.click(slower.label)
-    expect_way_there(tab, Question { ..asked, direction: slower })
+    expect_way_there(tab, question, slower)
   }
 }
 

@@ -8,7 +8,7 @@ import ./card { Card }
 import ./city { Stop, busy_stop }
 import ./line { Day, Direction, Heading, Line }
 import ./plan { Verdict }
-import ./reach { Reach, Ride }
+import ./reach { Miss, Reach, Ride }
 import ./reach_rule { stop_at }
 
 pub fn reach_back(line: Line, direction: Direction, day: Day, stop: Stop) -> Reach {
@@ -16,12 +16,17 @@ pub fn reach_back(line: Line, direction: Direction, day: Day, stop: Stop) -> Rea
   claim if result is :arrives(ride) { is_true_ride_back(ride, line, direction, day, stop) }
   claim if result is :misses(miss) { is_true_reason_back(miss, line, day, stop) }
 
-  gap = line.gap_on(day) else return :misses(:not_today)
+  if ride_back(line, direction, day, stop) is some(ride) { return :arrives(ride) }
+  :misses(why_not_back(line, day, stop))
+}
+
+// This is none if the bus doesn't qualify.
+fn ride_back(line: Line, direction: Direction, day: Day, stop: Stop) -> Ride? {
+  gap = try line.gap_on(day)
+  if line.skipped.has(stop) or line.skipped.has(busy_stop) { return none }
   path = line.path_toward(direction)
-  boarding = path.find(stop) else return :misses(:never_passes(stop))
-  if line.skipped.has(stop) { return :misses(:drives_past(stop)) }
-  between = path[boarding + 1..].find(busy_stop) else return :misses(:wrong_way)
-  if line.skipped.has(busy_stop) { return :misses(:wrong_way) }
+  boarding = try path.find(stop)
+  between = try path[boarding + 1..].find(busy_stop)
 
   // These two positions show that the square comes after her stop.
   prove stop_at(line, direction, boarding) == stop
@@ -29,7 +34,16 @@ pub fn reach_back(line: Line, direction: Direction, day: Day, stop: Stop) -> Rea
 
   heading = Heading { direction, next: path[boarding + 1] }
   riding = line.minutes_along(path[boarding..=boarding + 1 + between])
-  :arrives(Ride { number: line.number, heading, gap, riding, stop: busy_stop, walking: 0 })
+  Ride { number: line.number, heading, gap, riding, stop: busy_stop, walking: 0 }
+}
+
+// Explains a bus that doesn't qualify. The reason is the same whichever way it's going.
+pub fn why_not_back(line: Line, day: Day, stop: Stop) -> Miss {
+  claim is_true_reason_back(result, line, day, stop)
+
+  if line.gap_on(day) is none { return :not_today }
+  if not line.path.has(stop) { return :never_passes(stop) }
+  if line.skipped.has(stop) { :drives_past(stop) } else { :wrong_way }
 }
 
 // The card for someone who's already at `stop`, so it counts only waiting and riding.

@@ -22,7 +22,7 @@ table standing(verdict: Verdict) -> Standing {
 
 fn introduce(origin: Origin) -> Text {
   match origin {
-    :square => "These are all the lines at the square."
+    :square(_) => "These are all the lines at the square."
     :stop(stop) => "These are all forty lines, whether or not they pass {stop.label}."
     :no_stop => "These are all forty lines."
   }

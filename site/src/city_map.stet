@@ -6,7 +6,7 @@ import ./line { Line }
 import ./map_areas { MapSize, map_height, map_width, square_name }
 import ./network { line_numbered }
 import ./place_pins { PlacePins }
-import ./reach { Question, Ride }
+import ./reach { Ride }
 import ./ruling { rulings }
 import ./scenery { Scenery }
 import ./sign { line_color }
@@ -20,7 +20,7 @@ const drawing_pace = 45
 pub view CityMap(answer: Answer, picked: Text?, on.place: Place) {
   var zoom = Zoom.new()
   (question, origin, place) = (answer.question, answer.origin, answer.question.place)
-  (from, to) = if origin == :square {
+  (from, to) = if answer.trip() == :there {
     (busy_stop.label, place.label)
   } else {
     (place.label, busy_stop.label)
@@ -69,7 +69,7 @@ pub view CityMap(answer: Answer, picked: Text?, on.place: Place) {
         if whole.behind.size > 1 {
           <span><i class="key-behind"></i>"Where {whole.number} has already been"</span>
         }
-      } else if origin == :square {
+      } else if answer.trip() == :there {
         <span class="hint">"Pick any place to go there."</span>
       } else {
         <span class="hint">"Pick any place to come back from it."</span>
@@ -80,16 +80,12 @@ pub view CityMap(answer: Answer, picked: Text?, on.place: Place) {
 
 view Routes(answer: Answer) {
   (question, origin, card) = (answer.question, answer.origin, answer.card)
-  paths = card.flagged.map(ride => stops_of(ride, question, origin))
+  paths = card.flagged.map(ride => stops_of(ride, origin))
 
   for ride in card.passed {
-    <polyline
-      class="passed"
-      data-line={ride.number}
-      points={centerline(stops_of(ride, question, origin))}
-    />
+    <polyline class="passed" data-line={ride.number} points={centerline(stops_of(ride, origin))}/>
   }
-  <g key={(question.place, question.direction, origin)}>
+  <g key={(question.place, origin)}>
     for rank, ride in card.flagged {
       <polyline
         class="flagged"
@@ -108,7 +104,7 @@ data Route { number: Text, ahead: List<Stop>, behind: List<Stop> }
 
 // If the line leaves her stop both ways, this is the better. If she can't board, it's all ahead.
 fn whole_route(line: Line, answer: Answer) -> Route {
-  (stop, direction) = rulings(line, answer)[0].boarding(answer)
+  (stop, direction) = rulings(line, answer)[0].boarding(answer.origin)
     else return Route { number: line.number, ahead: line.path, behind: [] }
 
   (path, ahead) = (line.path_toward(direction), line.path_from(stop, direction))
@@ -128,13 +124,13 @@ view WholeLine(route: Route) {
   </g>
 }
 
-fn stops_of(ride: Ride, question: Question, origin: Origin) -> List<Stop> {
+fn stops_of(ride: Ride, origin: Origin) -> List<Stop> {
   line = line_numbered(ride.number)
-  if origin is :stop(her_stop) and ride.heading is some(heading) {
-    return stretch_to(line, heading.direction, her_stop, ride.stop)
+  match (origin, ride.heading) {
+    (:square(side), _) => stretch_to(line, side, busy_stop, ride.stop)
+    (:stop(her_stop), some(heading)) => stretch_to(line, heading.direction, her_stop, ride.stop)
+    else => panic("she has nowhere to board the {ride.number}")
   }
-
-  stretch_to(line, question.direction, busy_stop, ride.stop)
 }
 
 view Stops(scene: MapScene) {

@@ -194,7 +194,7 @@ test "for each place, the best stop and the worst agree with a plain model" {
     tab.click(day.label)
     tab.type("How far will you walk?", "{walk_limit}")
 
-    question = Question { place, walk_limit, day, direction: :sea }
+    question = Question { place, walk_limit, day }
     expected = plain_stops(question)
     expect tab.texts(css(".stops strong")) == expected.map(it => Text(it.stop.label))
     expect_way_back(tab, question, expected[0])

@@ -33,8 +33,8 @@ pub fn bus_name(number: Str, heading: Heading?) -> Text {
 
 pub fn describe_trip(answer: Answer) -> Text {
   (place, days) = (answer.question.place.label, answer.question.day.plural)
-  if answer.origin != :square { return "From {place} back to {busy_stop.label} on {days}" }
-  "To {place} on {days}, on the side {answer.question.direction.phrase}"
+  :square(side) = answer.origin else return "From {place} back to {busy_stop.label} on {days}"
+  "To {place} on {days}, on the side {side.phrase}"
 }
 
 // The card mustn't be empty.

@@ -13,9 +13,9 @@ fn signs_under(under: Stop, day: Day, origin: Origin, card: Card) -> List<PlainS
   })
 }
 
-fn going(place: Place, day: Day, walk: Int, direction: Direction, exit: Stop) -> Text {
-  card = card_for(lines, Question { place, walk_limit: walk, day, direction })
-  signs_under(exit, day, :square, card).map(sign => sign.name).join(", ")
+fn going(place: Place, day: Day, walk: Int, side: Direction, exit: Stop) -> Text {
+  card = card_for(lines, Question { place, walk_limit: walk, day }, side)
+  signs_under(exit, day, :square(side), card).map(sign => sign.name).join(", ")
 }
 
 fn coming(stop: Stop, day: Day, next: Stop) -> Text {
@@ -58,19 +58,19 @@ test "coming back, a line of the family with other headings stops the fold if it
 }
 
 test "an empty card has no signs" {
-  expect card_signs(lines, :sunday, each(Origin.square, Origin.no_stop), Card([])) == []
+  expect card_signs(lines, :sunday, each(Origin.square(:sea), Origin.no_stop), Card([])) == []
 }
 
 test "every card for going there has the model's signs" {
   set_time_limit(120s)
   for place in Place.all {
     for day in Day.all {
-      for direction in Direction.all {
+      for side in Direction.all {
         for walk_limit in shortest_walk..=longest_walk by walk_step {
-          card = card_for(lines, Question { place, walk_limit, day, direction })
+          card = card_for(lines, Question { place, walk_limit, day }, side)
           for stop in card.exits() {
             rides = card.flagged.filter(ride => ride.stop == stop)
-            expect signs_under(stop, day, :square, card) == plain_signs(rides, day)
+            expect signs_under(stop, day, :square(side), card) == plain_signs(rides, day)
           }
         }
       }

@@ -7,6 +7,7 @@ import ./line { Day, Direction, Line }
 import ./plan { Verdict }
 import ./ruling { Ruling, rulings }
 import ./sign { Sign }
+import ./trip { Origin }
 
 pub view LineDetails(line: Line, answer: Answer) {
   for i, ruling in rulings(line, answer) key i {
@@ -14,7 +15,7 @@ pub view LineDetails(line: Line, answer: Answer) {
       <header>
         <Sign number={line.number}/>
         <div>
-          <h3>{title(line, answer, ruling)}</h3>
+          <h3>{title(line, answer.origin, ruling)}</h3>
           <small>{describe(line, answer.question.day)}</small>
         </div>
       </header>
@@ -26,13 +27,13 @@ pub view LineDetails(line: Line, answer: Answer) {
         }
         " {explain(ruling.verdict, answer)}"
       </p>
-      <Itinerary line={line} boarding={ruling.boarding(answer)} found={ruling.verdict}/>
+      <Itinerary line={line} boarding={ruling.boarding(answer.origin)} found={ruling.verdict}/>
     </article>
   }
 }
 
-fn title(line: Line, answer: Answer, ruling: Ruling) -> Text {
-  if answer.origin == :square { return "To {line.terminus(answer.question.direction).label}" }
+fn title(line: Line, origin: Origin, ruling: Ruling) -> Text {
+  if origin is :square(side) { return "To {line.terminus(side).label}" }
   if ruling.heading is some(heading) { return "Heading for {heading.next.label}" }
   (first, last) = (line.terminus(:hills).label, line.terminus(:sea).label)
   if line.is_circular() { "From {first} and back" } else { "Between {first} and {last}" }

@@ -12,9 +12,9 @@ pub data PlainAnswer { flagged: List<Ride>, passed: List<Ride>, total: F64? }
 // Totals that are this close count as a tie. Two that really differ are much farther apart.
 const tie = 1e-9
 
-pub fn plain_answer(question: Question) -> PlainAnswer {
+pub fn plain_answer(question: Question, side: Direction) -> PlainAnswer {
   rides = lines
-    .filter_map(line => plain_ride(line, question))
+    .filter_map(line => plain_ride(line, question, side))
     .sorted_by(ride => (ride.riding + ride.walking, ride.number[..]))
   weigh(rides)
 }
@@ -29,11 +29,11 @@ fn weigh(rides: [Ride]) -> PlainAnswer {
   PlainAnswer { flagged: rides[..kept], passed: rides[kept..], total: total_of(rides[..kept]) }
 }
 
-// In a tie, it's `question`'s own side.
-pub fn plain_side(question: Question) -> Direction {
-  hills = plain_answer(Question { ..question, direction: :hills }).total else 1e9
-  sea = plain_answer(Question { ..question, direction: :sea }).total else 1e9
-  if (hills - sea).abs() < tie { return question.direction }
+// In a tie, it's `side`.
+pub fn plain_side(question: Question, side: Direction) -> Direction {
+  hills = plain_answer(question, :hills).total else 1e9
+  sea = plain_answer(question, :sea).total else 1e9
+  if (hills - sea).abs() < tie { return side }
   if hills < sea { :hills } else { :sea }
 }
 
@@ -67,10 +67,10 @@ fn speed_of(line: Line) -> F64 {
 
 // Follows the bus to the end of the line, with a clock that starts when she boards, and then picks
 // one of the stops that would do.
-fn plain_ride(line: Line, question: Question) -> Ride? {
+fn plain_ride(line: Line, question: Question, side: Direction) -> Ride? {
   gap = try gap_of(line, question.day)
   var run = copy line.path
-  if question.direction == :hills { run.reverse() }
+  if side == :hills { run.reverse() }
   while run[0] != :relogio { run.remove(0) }
 
   var clock = 0, at = Stop.relogio, choices = List<Ride>()

@@ -129,21 +129,21 @@ pub fn every_card(place: Place) -> List<CardAt> {
   var cards = List<CardAt>()
   for day in Day.all {
     start = "/?to={place.name}&day={day.name}"
-    for direction in Direction.all {
+    for side in Direction.all {
       var seen: List<List<Ride>> = [[]]
 
       // A card can only change when the walk brings another stop within reach.
       for walk_limit in Stop.all.filter_map(stop => WalkLimit.of(stop.meters_to(place))) {
-        card = card_for(lines, Question { place, walk_limit, day, direction })
+        card = card_for(lines, Question { place, walk_limit, day }, side)
         if seen.has(card.flagged) { continue }
         seen.push(card.flagged)
-        address = "{start}&walk={walk_limit}&side={direction.name}"
-        cards.push(CardAt { address, day, origin: :square, card })
+        address = "{start}&walk={walk_limit}&side={side.name}"
+        cards.push(CardAt { address, day, origin: :square(side), card })
       }
     }
 
     // A stop's card doesn't depend on her walk, so the longest walk lists them all.
-    question = Question { place, walk_limit: longest_walk, day, direction: :sea }
+    question = Question { place, walk_limit: longest_walk, day }
     for found in stop_cards(lines, question) {
       address = "{start}&walk={longest_walk}&trip=back&stop={found.stop.name}"
       cards.push(CardAt { address, day, origin: :stop(found.stop), card: found.card })

@@ -58,12 +58,7 @@ view Wait(answer: Answer, start: Traffic, on.again) {
   live ruling = rulings(@line, answer).first_where(it => it.heading == @curb.bus.heading)
     else panic("the {@name} doesn't leave her stop")
 
-  <StreetScene
-    bus={@curb.bus}
-    line={@line}
-    direction={answer.question.direction}
-    turn={@curb.passed}
-  />
+  <StreetScene bus={@curb.bus} line={@line} origin={answer.origin} turn={@curb.passed}/>
   if @is_aboard {
     <p class="result" role="status">
       if @curb.bus.outcome_on(answer.card.rides()) is some(outcome) {

@@ -21,11 +21,11 @@ pub view QuestionForm(
   on.day: Day,
   on.direction: Direction,
 ) {
-  (question, trip) = (answer.question, answer.trip())
+  question = answer.question
 
   <section class="question" aria-label="Your trip">
     <label>
-      if trip == :there { "Where to?" } else { "Where from?" }
+      if answer.trip() == :there { "Where to?" } else { "Where from?" }
       <select value={question.place} on.change={on.place(value)}>
         for place in Place.all {
           <option value={place.name}>"{place.label} ({place.english})"</option>
@@ -51,10 +51,10 @@ pub view QuestionForm(
         <button aria-pressed={day == question.day} on.click={on.day(day)}>{day.label}</button>
       }
     </Choices>
-    if trip == :there {
+    if answer.origin is :square(side) {
       <Choices id="side" label="Side of the avenue">
         for direction in Direction.all {
-          <button aria-pressed={direction == question.direction} on.click={on.direction(direction)}>
+          <button aria-pressed={direction == side} on.click={on.direction(direction)}>
             {direction.label}
           </button>
         }

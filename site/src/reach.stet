@@ -14,8 +14,8 @@ pub const walk_step = 50
 
 pub type WalkLimit = Int where shortest_walk <= it <= longest_walk
 
-// All that the rider tells us. `walk_limit` is in meters.
-pub data Question { place: Place, walk_limit: WalkLimit, day: Day, direction: Direction }
+// What the rider tells us on either trip. `walk_limit` is in meters.
+pub data Question { place: Place, walk_limit: WalkLimit, day: Day }
 
 // A way of getting there. She boards the line `number`, gets off at `stop`, and walks to the door.
 // `riding` and `walking` are in whole minutes. Coming back, it ends at the square with no walk, and
@@ -59,10 +59,10 @@ pub fn Question.accepts(self, stop: Stop) -> Bool {
   meters <= @walk_limit and meters < busy_stop.meters_to(@place)
 }
 
-pub fn reach(line: Line, question: Question) -> Reach {
-  claim (result is :arrives(_)) == qualifies(line, question)
-  claim if result is :arrives(ride) { is_true_ride(ride, line, question) }
-  claim if result is :misses(miss) { is_true_reason(miss, line, question) }
+pub fn reach(line: Line, question: Question, side: Direction) -> Reach {
+  claim (result is :arrives(_)) == qualifies(line, question, side)
+  claim if result is :arrives(ride) { is_true_ride(ride, line, question, side) }
+  claim if result is :misses(miss) { is_true_reason(miss, line, question, side) }
 
   // No bus leaves her with more walking than she agreed to, or than if she'd never boarded.
   claim if result is :arrives(ride) { not strands_her(ride.stop, question) }
@@ -71,15 +71,15 @@ pub fn reach(line: Line, question: Question) -> Reach {
   claim if result is :arrives(ride) { ride.riding > 0 }
 
   gap = line.gap_on(question.day) else return :misses(:not_today)
-  path = line.path_toward(question.direction)
+  path = line.path_toward(side)
   boarding = path.find(busy_stop) else return :misses(:nowhere_near)
   if line.skipped.has(busy_stop) { return :misses(:drives_past(busy_stop)) }
   leaving =
     best_exit(line, path, boarding, question) else return :misses(why_not(path, boarding, question))
 
   // These two positions show that her stop comes after the square.
-  prove stop_at(line, question.direction, boarding) == busy_stop
-  prove stop_at(line, question.direction, leaving) == path[leaving]
+  prove stop_at(line, side, boarding) == busy_stop
+  prove stop_at(line, side, leaving) == path[leaving]
 
   proof her_stop_never_strands_her(path[leaving], question)
 

@@ -63,9 +63,9 @@ spec fn calls_after_boarding(line: Line, direction: Direction, stop: Stop) -> Bo
     }
 }
 
-pub spec fn qualifies(line: Line, question: Question) -> Bool {
+pub spec fn qualifies(line: Line, question: Question, side: Direction) -> Bool {
   gap_for(line, question.day) is not none and any stop: Stop {
-    calls_after_boarding(line, question.direction, stop) and is_her_stop(stop, question)
+    calls_after_boarding(line, side, stop) and is_her_stop(stop, question)
   }
 }
 
@@ -128,8 +128,13 @@ pub spec fn is_best_exit(
 }
 
 // Whether `ride` is the run from the square to her best exit, and takes as long as that does.
-pub spec fn is_timed_to_best_exit(ride: Ride, line: Line, question: Question) -> Bool {
-  run = run_of(line, question.direction)
+pub spec fn is_timed_to_best_exit(
+  ride: Ride,
+  line: Line,
+  question: Question,
+  side: Direction,
+) -> Bool {
+  run = run_of(line, side)
   boarding = run.find(busy_stop) else return false
   any leaving in 0..run.size {
     is_best_exit(line, run, boarding, leaving, question)
@@ -139,20 +144,20 @@ pub spec fn is_timed_to_best_exit(ride: Ride, line: Line, question: Question) ->
 }
 
 // Whether `ride` is the one that she'd really take on `line`.
-pub spec fn is_true_ride(ride: Ride, line: Line, question: Question) -> Bool {
+pub spec fn is_true_ride(ride: Ride, line: Line, question: Question, side: Direction) -> Bool {
   ride.number == line.number
     and ride.heading is none
     and gap_for(line, question.day) == some(ride.gap)
-    and calls_after_boarding(line, question.direction, ride.stop)
+    and calls_after_boarding(line, side, ride.stop)
     and is_her_stop(ride.stop, question)
     and ride.walking == walking_time(ride.stop, question.place)
-    and is_timed_to_best_exit(ride, line, question)
+    and is_timed_to_best_exit(ride, line, question, side)
 }
 
 // Whether she could take `ride` on `line`, by getting off at any stop that will do. This doesn't
 // depend on which of them the page would choose.
-pub spec fn is_possible_ride(ride: Ride, line: Line, question: Question) -> Bool {
-  run = run_of(line, question.direction)
+pub spec fn is_possible_ride(ride: Ride, line: Line, question: Question, side: Direction) -> Bool {
+  run = run_of(line, side)
   boarding = run.find(busy_stop) else return false
   ride.number == line.number
     and ride.heading is none
@@ -167,21 +172,33 @@ pub spec fn is_possible_ride(ride: Ride, line: Line, question: Question) -> Bool
 }
 
 // A line is weighed at its best, so it never loses its place on the card by having other stops.
-pub proof fn no_possible_ride_is_shorter(ride: Ride, other: Ride, line: Line, question: Question) {
-  require is_true_ride(ride, line, question) and is_possible_ride(other, line, question)
-  claim is_possible_ride(ride, line, question) and time_of(ride) <= time_of(other)
+pub proof fn no_possible_ride_is_shorter(
+  ride: Ride,
+  other: Ride,
+  line: Line,
+  question: Question,
+  side: Direction,
+) {
+  require is_true_ride(ride, line, question, side) and is_possible_ride(other, line, question, side)
+  claim is_possible_ride(ride, line, question, side) and time_of(ride) <= time_of(other)
 }
 
 // The definition leaves nothing open, so a claim that a ride is true fixes all of it.
-pub proof fn a_line_has_one_true_ride(a: Ride, b: Ride, line: Line, question: Question) {
-  require is_true_ride(a, line, question) and is_true_ride(b, line, question)
+pub proof fn a_line_has_one_true_ride(
+  a: Ride,
+  b: Ride,
+  line: Line,
+  question: Question,
+  side: Direction,
+) {
+  require is_true_ride(a, line, question, side) and is_true_ride(b, line, question, side)
   claim a == b
 }
 
 // Whether `miss` is true of a line that doesn't qualify. She's given it as the reason.
-pub spec fn is_true_reason(miss: Miss, line: Line, question: Question) -> Bool {
+pub spec fn is_true_reason(miss: Miss, line: Line, question: Question, side: Direction) -> Bool {
   if gap_for(line, question.day) is none { return miss == :not_today }
-  run = run_of(line, question.direction)
+  run = run_of(line, side)
   boarding = run.find(busy_stop) else return miss == :nowhere_near
   if line.skipped.has(busy_stop) { return miss == :drives_past(busy_stop) }
   (behind, ahead) = (run[..boarding], run[boarding..])

@@ -5,12 +5,7 @@ import ./reach { Question, WalkLimit }
 import ./stop_card { stop_cards }
 
 test "at every stop that she could pick, each line's rulings agree with the model" {
-  question = Question {
-    place: each(Place.all),
-    walk_limit: 1000,
-    day: each(Day.all),
-    direction: :sea,
-  }
+  question = Question { place: each(Place.all), walk_limit: 1000, day: each(Day.all) }
 
   for expected in plain_stops(question) {
     (stop, answer) = (expected.stop, expected.answer)
@@ -54,7 +49,7 @@ test "if no stop has a card, no line comes within her walk" {
   (place, day) = (each(Place.all), each(Day.all))
   nearest = Stop.all.map(stop => plain_walk(stop, place)).min() else panic("there are no stops")
   walk_limit = WalkLimit.of(nearest) else panic("the nearest stop is off the slider")
-  expect not stop_cards(lines, Question { place, walk_limit, day, direction: :sea }).is_empty()
+  expect not stop_cards(lines, Question { place, walk_limit, day }).is_empty()
 }
 
 test "a bus can be boarded each way that it leaves a stop, unless it drives past" {

@@ -1,4 +1,4 @@
-// Which stop to wait at, coming back. None of this depends on the question's side of the avenue.
+// Which stop to wait at, coming back.
 import ./average { Average, Estimate, bus_count, is_nearest_tenth, minute_count, walking_count }
 import ./back { card_back }
 import ./back_rule { are_true_rides_back, has_a_card, minutes_back }

@@ -3,7 +3,7 @@ import ./line { Day, Gap, Gaps }
 import ./model { plain_stops }
 import ./network { lines }
 
-const hospital = Question { place: :hospital, walk_limit: 450, day: :sunday, direction: :sea }
+const hospital = Question { place: :hospital, walk_limit: 450, day: :sunday }
 
 fn stops(network: [Line], question: Question) -> List<Stop> {
   stop_cards(network, question).map(found => found.stop)

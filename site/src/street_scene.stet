@@ -1,7 +1,8 @@
 // The view from the curb, with a bus pulling in. The clock shows how long she has waited.
 import unicode
-import ./line { Direction, Line }
+import ./line { Line }
 import ./traffic { Bus }
+import ./trip { Origin }
 
 // Each is a left edge, a height and a color.
 const houses: List<(Int, Int, Literal)> = [
@@ -11,10 +12,10 @@ const houses: List<(Int, Int, Literal)> = [
 ]
 
 // `turn` counts the buses, so that two in a row on one line each pull in.
-pub view StreetScene(bus: Bus, line: Line, direction: Direction, turn: Int) {
-  sign = match bus.heading {
-    some(heading) => "→ {heading.next.label}"
-    none => Text(line.terminus(direction).label)
+pub view StreetScene(bus: Bus, line: Line, origin: Origin, turn: Int) {
+  sign = match (origin, bus.heading) {
+    (:square(side), _) => Text(line.terminus(side).label)
+    (_, heading) => "→ {heading?.next.label else panic("the {line.number} has no heading")}"
   }
 
   <svg viewBox="0 0 520 250" aria-hidden="true">

@@ -35,9 +35,9 @@ pub view Tips(answer: Answer, on.cross: Direction, on.walk_farther: WalkLimit) {
 
 // The other side of the avenue and its figures, if she's at the square and that side is quicker.
 fn quicker_across(answer: Answer) -> (Direction, Estimate)? {
-  if answer.origin != :square { return none }
-  better = quicker_direction(lines, answer.question)
-  if better == answer.question.direction { return none }
+  :square(side) = answer.origin else return none
+  better = quicker_direction(lines, answer.question, side)
+  if better == side { return none }
   (better, try Answer.going_there(answer.question, better).estimate)
 }
 

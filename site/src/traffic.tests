@@ -17,8 +17,7 @@ test "buses come in order, and only on lines that run that day" {
 
 // This checks the formula itself, which the proofs take as given.
 test "simulated riders take as long as the formula says, to within 3%" {
-  card =
-    card_for(lines, Question { place: :beach, walk_limit: 500, day: :weekday, direction: :sea })
+  card = card_for(lines, Question { place: :beach, walk_limit: 500, day: :weekday }, :sea)
   rides = each(Habit.all).rides(card)
   expected = Average.of(rides).estimate()?.total else panic("the card is empty")
   simulated = Traffic(lines, :weekday, 7).mean_total(rides, 10_000)
