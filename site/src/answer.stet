@@ -50,6 +50,21 @@ pub fn Answer.has_a_card(self) -> Bool { not @card.flagged.is_empty() }
 
 pub fn Answer.signs(self) -> List<CardSign> { card_signs(lines, @question.day, @origin, @card) }
 
+// The signs under one stop to get off at, or one heading.
+pub data SignGroup { key under: Stop, signs: List<CardSign> }
+
+pub fn Answer.groups(self) -> List<SignGroup> {
+  signs = @signs()
+  @card.groups(@origin)
+    .map(under => SignGroup { under, signs: signs.filter(sign => sign.under == under) })
+}
+
+// She walks between these and the place. They're where she gets off, or where she waits to come
+// back.
+pub fn Answer.her_stops(self) -> List<Stop> {
+  if @origin is :stop(stop) { [stop] } else { @card.groups(@origin) }
+}
+
 // The numbers that she's warned not to be fooled by.
 pub fn Answer.warnings(self) -> List<Text> {
   if @origin is :stop(stop) { return lookalikes_at(lines, @question.day, stop, @card) }

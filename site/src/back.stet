@@ -78,7 +78,7 @@ fn rides_on(line: Line, day: Day, stop: Stop) -> List<Ride> {
   var rides = List<Ride>()
   if reach_back(line, :hills, day, stop) is :arrives(ride) { rides.push(ride) }
   if reach_back(line, :sea, day, stop) is :arrives(ride) { rides.push(ride) }
-  rides.sorted_by(ride => ride.next_stop().sort_key())
+  rides.sorted_by(ride => ride.heading.next.sort_key())
 }
 
 // A bus that qualifies is too slow unless `card` has it.

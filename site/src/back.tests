@@ -4,7 +4,7 @@ import ./sample_lines { line_along }
 const avenue = line_along([:estacao, :relogio, :matriz, :ouvidor, :paineiras])
 
 fn listed(rides: [Ride]) -> List<Text> {
-  rides.map(ride => "{ride.number} {ride.next_stop().label} {ride.riding}")
+  rides.map(ride => "{ride.number} {ride.heading.next.label} {ride.riding}")
 }
 
 test "the ride is timed from her stop to the square, with its heading and that day's gap" {

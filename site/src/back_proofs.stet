@@ -41,10 +41,9 @@ proof fn some_line_brings_her_back(ride: Ride, lines: [Line], day: Day, stop: St
     any direction: Direction { qualifies_back(line, direction, day, stop) }
   }
 
-  if ride.heading is some(heading)
-      and lines.first_where(it => is_true_ride_back(ride, it, heading.direction, day, stop))
-        is some(line) {
-    a_true_ride_brings_her_back(ride, line, heading.direction, day, stop)
+  spec direction = ride.heading.direction
+  if lines.first_where(it => is_true_ride_back(ride, it, direction, day, stop)) is some(line) {
+    a_true_ride_brings_her_back(ride, line, direction, day, stop)
   }
 }
 
@@ -89,10 +88,9 @@ proof fn no_ride_is_overlooked(ride: Ride, rides: [Ride], lines: [Line], day: Da
   require are_true_rides_back(rides, lines, day, stop) and is_ride_back(ride, lines, day, stop)
   claim is_matched_in(ride, rides)
 
-  if ride.heading is some(heading)
-      and lines.first_where(it => is_true_ride_back(ride, it, heading.direction, day, stop))
-        is some(line) {
-    a_true_ride_brings_her_back(ride, line, heading.direction, day, stop)
+  spec direction = ride.heading.direction
+  if lines.first_where(it => is_true_ride_back(ride, it, direction, day, stop)) is some(line) {
+    a_true_ride_brings_her_back(ride, line, direction, day, stop)
   }
 }
 

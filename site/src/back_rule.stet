@@ -24,10 +24,9 @@ pub spec fn qualifies_back(line: Line, direction: Direction, day: Day, stop: Sto
 
 // Whether she gets to the square by flagging down the number and the heading that `ride` shows.
 pub spec fn brings_her_back(ride: Ride, line: Line, day: Day, stop: Stop) -> Bool {
-  heading = ride.heading else return false
   ride.number == line.number and any step in 0..line.path.size - 1 {
-    picks_her_up(line, heading.direction, day, stop, step)
-      and stop_at(line, heading.direction, step + 1) == heading.next
+    picks_her_up(line, ride.heading.direction, day, stop, step)
+      and stop_at(line, ride.heading.direction, step + 1) == ride.heading.next
   }
 }
 
@@ -40,15 +39,14 @@ pub spec fn is_true_ride_back(
   stop: Stop,
 ) -> Bool {
   run = run_of(line, direction)
-  heading = ride.heading else return false
   boarding = run.find(stop) else return false
   between = run[boarding + 1..].find(busy_stop) else return false
   ride.number == line.number
     and gap_for(line, day) == some(ride.gap)
     and not line.skipped.has(stop)
     and not line.skipped.has(busy_stop)
-    and heading.direction == direction
-    and heading.next == run[boarding + 1]
+    and ride.heading.direction == direction
+    and ride.heading.next == run[boarding + 1]
     and ride.riding == riding_time(line, run[boarding..=boarding + 1 + between])
     and ride.stop == busy_stop
     and ride.walking == 0

@@ -2,8 +2,10 @@
 // waiting, riding and walking. card_proofs.stet shows that this follows from the claims here.
 import ./average { Average, bus_count, minute_count, walking_count }
 import ./city { Stop }
+import ./family_rule { comes_under }
 import ./reach { Ride }
 import ./reach_rule { time_of }
+import ./trip { Origin }
 
 // The lines that get there, split into those to flag down and those to let pass.
 pub type Card { pub readonly flagged: List<Ride>, pub readonly passed: List<Ride> }
@@ -91,32 +93,18 @@ pub fn Card.cutoff(self) -> Int? {
 
 pub fn Card.flags(self, number: Str) -> Bool { @flagged.any(ride => ride.number == number) }
 
-// The stops that a card for coming back has buses heading for, beginning with the fastest's.
-pub fn Card.headings(self) -> List<Stop> {
-  claim every ride in @flagged {
-    ride.heading is some(heading) and result.count_of(heading.next) == 1
-  }
-
-  var stops = List<Stop>()
-  for ride in @flagged {
-    if not stops.has(ride.next_stop()) { stops.push(ride.next_stop()) }
-  }
-
-  stops
-}
-
-// The stops at which the flagged lines let her off, beginning with the fastest line's.
-pub fn Card.exits(self) -> List<Stop> {
-  // The card is drawn and copied a stop at a time, so each line has to come under just one of
-  // these.
-  claim every ride in @flagged { result.count_of(ride.stop) == 1 }
+// The stops that the flagged lines are listed under, beginning with the fastest line's.
+pub fn Card.groups(self, origin: Origin) -> List<Stop> {
+  // The card is drawn and copied a group at a time, so each line has to come under just one.
+  claim every ride in @flagged { result.count(stop => comes_under(ride, stop, origin)) == 1 }
   claim every stop in result {
-    any ride in @flagged { ride.stop == stop }
+    any ride in @flagged { comes_under(ride, stop, origin) }
   }
 
   var stops = List<Stop>()
   for ride in @flagged {
-    if not stops.has(ride.stop) { stops.push(ride.stop) }
+    under = ride.listed_under(origin)
+    if not stops.has(under) { stops.push(under) }
   }
 
   stops

@@ -1,5 +1,5 @@
 import ./average { Estimate }
-import ./line { Gap }
+import ./line { Gap, Heading }
 
 type RideMinutes = Int where 1 <= it <= 90
 type WalkMinutes = Int where 0 <= it <= 14
@@ -7,7 +7,14 @@ type WalkMinutes = Int where 0 <= it <= 14
 const gaps: List<Gap> = [5, 10, 12, 15, 20, 25, 30, 40, 45, 60, 90, 120]
 
 fn ride(number: Str, gap: Gap, riding: Int, walking: Int = 0) -> Ride {
-  Ride { number, gap, riding, stop: :orla, walking }
+  Ride {
+    number,
+    heading: Heading { direction: :sea, next: :matriz },
+    gap,
+    riding,
+    stop: :orla,
+    walking,
+  }
 }
 
 fn flagged(rides: [Ride]) -> List<Text> { Card(rides).flagged.map(it => it.number) }

@@ -2,15 +2,15 @@
 // coming back.
 import icons { Icon }
 import ./advice { lookalikes }
-import ./answer { Answer }
+import ./answer { Answer, SignGroup }
 import ./average { Estimate }
 import ./card { Card }
-import ./city { Stop }
+import ./city { Place, Stop }
 import ./explain { describe_trip, heading_warning }
 import ./family { CardSign }
 import ./family_sign { FamilySign }
 import ./geometry { walking_minutes }
-import ./reach { Question, Ride }
+import ./reach { Ride }
 import ./sign { Sign, line_color }
 import ./trip { Trip }
 import ./words { decimal, distance }
@@ -19,27 +19,23 @@ import ./words { decimal, distance }
 const roomy_size = 8
 
 pub view CardView(answer: Answer) {
-  (question, card, signs) = (answer.question, answer.card, answer.signs())
+  size = answer.card.flagged.size
 
   // The other trip's card is a new one, and not a change for a screen reader to read out.
   <section
     key={answer.trip()}
     class="her-card"
-    class.crowded={card.flagged.size > roomy_size}
+    class.crowded={size > roomy_size}
     aria-label="Your card"
   >
     <header>
-      <h2>{headline(answer.trip(), card.flagged.size)}</h2>
+      <h2>{headline(answer.trip(), size)}</h2>
       <p>{describe_trip(answer)}</p>
     </header>
-    if answer.origin is :stop(stop) {
-      <HerStop stop={stop} meters={stop.meters_to(question.place)}/>
-      for next in card.headings() { <HeadingFor card={card} signs={signs} next={next}/> }
+    if answer.origin is :stop(stop) { <HerStop stop={stop} place={answer.question.place}/> }
+    for group in answer.groups() { <Group answer={answer} group={group}/> }
+    if answer.origin is :stop(_) {
       <p class="caution"><Icon name={icons.triangle_alert}/><span>{heading_warning}</span></p>
-    } else {
-      for stop in card.exits() {
-        <Exit question={question} card={card} signs={signs} stop={stop}/>
-      }
     }
     <Lookalikes numbers={answer.warnings()}/>
     if answer.estimate is some(estimate) { <Figures estimate={estimate} trip={answer.trip()}/> }
@@ -53,7 +49,9 @@ table headline(trip: Trip, flagged: Int) -> Str {
   _      | _ => "Flag down whichever comes first"
 }
 
-view HerStop(stop: Stop, meters: Int) {
+view HerStop(stop: Stop, place: Place) {
+  meters = stop.meters_to(place)
+
   <p class="her-stop">
     <Icon name={icons.footprints}/>
     <span>
@@ -63,31 +61,33 @@ view HerStop(stop: Stop, meters: Int) {
   </p>
 }
 
-view Exit(question: Question, card: Card, signs: [CardSign], stop: Stop) {
-  meters = stop.meters_to(question.place)
-
-  <div class="exit">
-    <p>
-      <Icon name={icons.footprints}/>
-      <span>
-        "Get off at " <strong>{stop.label}</strong>
-        " and walk {distance(meters)}, about {walking_minutes(meters)} min."
-      </span>
-    </p>
-    <SignsUnder card={card} signs={signs} under={stop}/>
-  </div>
+view Group(answer: Answer, group: SignGroup) {
+  if answer.trip() == :there {
+    meters = group.under.meters_to(answer.question.place)
+    <div class="exit">
+      <p>
+        <Icon name={icons.footprints}/>
+        <span>
+          "Get off at " <strong>{group.under.label}</strong>
+          " and walk {distance(meters)}, about {walking_minutes(meters)} min."
+        </span>
+      </p>
+      <Signs signs={group.signs} card={answer.card}/>
+    </div>
+  } else {
+    <div class="heading">
+      <p>
+        <Icon name={icons.signpost}/>
+        <span>"Heading for " <strong>{group.under.label}</strong></span>
+      </p>
+      <Signs signs={group.signs} card={answer.card}/>
+    </div>
+  }
 }
 
-view HeadingFor(card: Card, signs: [CardSign], next: Stop) {
-  <div class="heading">
-    <p><Icon name={icons.signpost}/><span>"Heading for " <strong>{next.label}</strong></span></p>
-    <SignsUnder card={card} signs={signs} under={next}/>
-  </div>
-}
-
-view SignsUnder(card: Card, signs: [CardSign], under: Stop) {
+view Signs(signs: [CardSign], card: Card) {
   <ul>
-    for i, sign in signs if sign.under == under key i {
+    for i, sign in signs key i {
       if sign.family is some(family) {
         <li><FamilySign family={family} ranks={sign.ranks} card={card}/></li>
       } else {

@@ -6,6 +6,7 @@ import ./habit { Habit }
 import ./line { Heading }
 import ./reach { Ride }
 import ./sign { Sign, line_color }
+import ./trip { Trip }
 import ./words { decimal, fine_decimal, percent }
 
 // The card mustn't be empty. Her ticks are for this card alone, so give the view a key.
@@ -18,7 +19,7 @@ pub view Chart(answer: Answer) {
   // The chart is as wide as this many hundredths of a minute.
   live scale = max(@cutoff, 100 * @rides[@rides.size - 1].time()) * 21 / 20
 
-  fn toggle(bus: (Text, Heading?)) {
+  fn toggle(bus: (Text, Heading)) {
     if @ticked.has(bus) { @ticked.swap_remove(bus) } else { @ticked.add(bus) }
   }
 
@@ -49,14 +50,14 @@ pub view Chart(answer: Answer) {
           <label>
             <input
               type="checkbox"
-              aria-label="Take {bus_name(ride.number, ride.heading)}"
+              aria-label="Take {bus_name(ride.number, ride.heading, answer.trip())}"
               checked={@ticked.has(ride.bus())}
               on.change={toggle(ride.bus())}
             />
             <Sign number={ride.number}/>
           </label>
           <div class="track">
-            <small>{caption(ride)}</small>
+            <small>{caption(ride, answer.trip())}</small>
             <div
               class="bar"
               style.width="{percent(100 * ride.time(), @scale)}%"
@@ -89,12 +90,12 @@ pub view Chart(answer: Answer) {
   </section>
 }
 
-fn buses_of(rides: [Ride]) -> Set<(Text, Heading?)> { Set.of(rides.map(ride => ride.bus())) }
+fn buses_of(rides: [Ride]) -> Set<(Text, Heading)> { Set.of(rides.map(ride => ride.bus())) }
 
-fn caption(ride: Ride) -> Text {
-  detail = match ride.heading {
-    some(heading) => "heading for {heading.next.label}"
-    none => "+ {ride.walking} min walk"
+fn caption(ride: Ride, trip: Trip) -> Text {
+  detail = match trip {
+    :there => "+ {ride.walking} min walk"
+    :back => "heading for {ride.heading.next.label}"
   }
 
   "{ride.riding} min ride {detail}, about every {ride.gap} min"

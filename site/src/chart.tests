@@ -116,7 +116,8 @@ test "only the fastest goes by the time to the door, and not by the ride" {
 }
 
 test "a line that leaves the total as it is gets no arrow" {
-  fast = Ride { number: "1", gap: 10, riding: 10, stop: :orla, walking: 0 }
+  heading = Heading { direction: :sea, next: :matriz }
+  fast = Ride { number: "1", heading, gap: 10, riding: 10, stop: :orla, walking: 0 }
   expect running_total([fast, Ride { ..fast, number: "2", riding: 20 }], 1) == "= 20.0"
 }
 

@@ -19,18 +19,16 @@ const drawing_pace = 45
 
 pub view CityMap(answer: Answer, picked: Text?, on.place: Place) {
   var zoom = Zoom.new()
-  (question, origin, place) = (answer.question, answer.origin, answer.question.place)
-  (from, to) = if answer.trip() == :there {
+  (question, trip, place) = (answer.question, answer.trip(), answer.question.place)
+  (from, to) = if trip == :there {
     (busy_stop.label, place.label)
   } else {
     (place.label, busy_stop.label)
   }
 
   route = picked.map(number => whole_route(line_numbered(number), answer))
-
-  // She walks between these and the place.
-  her_stops: List<Stop> = if origin is :stop(her_stop) { [her_stop] } else { answer.card.exits() }
-  scene = MapScene { place, trip: origin.trip(), stops: her_stops, terminus: route?.ahead.last() }
+  her_stops = answer.her_stops()
+  scene = MapScene { place, trip, stops: her_stops, terminus: route?.ahead.last() }
   letterings = MapSize.all.map(size => letter_map(scene, size) else panic("a name has no room"))
 
   <figure class="map">
@@ -52,7 +50,7 @@ pub view CityMap(answer: Answer, picked: Text?, on.place: Place) {
           </svg>
           <PlacePins
             chosen={place}
-            trip={origin.trip()}
+            trip={trip}
             letterings={letterings}
             is_magnified={@zoom.scale > 1.5}
             on.place={on.place(value)}
@@ -69,7 +67,7 @@ pub view CityMap(answer: Answer, picked: Text?, on.place: Place) {
         if whole.behind.size > 1 {
           <span><i class="key-behind"></i>"Where {whole.number} has already been"</span>
         }
-      } else if answer.trip() == :there {
+      } else if trip == :there {
         <span class="hint">"Pick any place to go there."</span>
       } else {
         <span class="hint">"Pick any place to come back from it."</span>
@@ -125,12 +123,8 @@ view WholeLine(route: Route) {
 }
 
 fn stops_of(ride: Ride, origin: Origin) -> List<Stop> {
-  line = line_numbered(ride.number)
-  match (origin, ride.heading) {
-    (:square(side), _) => stretch_to(line, side, busy_stop, ride.stop)
-    (:stop(her_stop), some(heading)) => stretch_to(line, heading.direction, her_stop, ride.stop)
-    else => panic("she has nowhere to board the {ride.number}")
-  }
+  start = origin.waiting_stop() else panic("she has nowhere to board the {ride.number}")
+  stretch_to(line_numbered(ride.number), ride.heading.direction, start, ride.stop)
 }
 
 view Stops(scene: MapScene) {

@@ -1,11 +1,12 @@
 // Puts verdicts and cards into sentences.
 import ./answer { Answer }
 import ./card { Card }
-import ./city { Stop, busy_stop }
+import ./city { Place, Stop, busy_stop }
 import ./family { CardSign }
 import ./line { Heading }
 import ./plan { Verdict }
 import ./reach { Ride }
+import ./trip { Trip }
 import ./words { distance, fine_decimal }
 
 pub const heading_warning =
@@ -15,8 +16,8 @@ pub const heading_warning =
 pub fn explain(verdict: Verdict, answer: Answer) -> Text {
   (question, card) = (answer.question, answer.card)
   match verdict {
-    :flag_down(ride) => "{arrival(ride)}, which beats the {waiting_on(card)}."
-    :too_slow(ride) => "{arrival(ride)}, which doesn’t beat the {waiting_on(card)}."
+    :flag_down(ride) => "{arrival(ride, answer.trip())}, which beats the {waiting_on(card)}."
+    :too_slow(ride) => "{arrival(ride, answer.trip())}, which doesn’t beat the {waiting_on(card)}."
     :misses(:not_today) => "It doesn’t run on {question.day.plural}."
     :misses(:drives_past(stop)) => "It drives past {stop.label} without stopping."
     :misses(:already_been(stop)) => "It passed {stop.label} on its way here, and isn’t going back."
@@ -27,8 +28,8 @@ pub fn explain(verdict: Verdict, answer: Answer) -> Text {
 }
 
 // Coming back, a bus is known by its heading as well as its number.
-pub fn bus_name(number: Str, heading: Heading?) -> Text {
-  if heading is some(way) { "{number} heading for {way.next.label}" } else { number }
+pub fn bus_name(number: Str, heading: Heading, trip: Trip) -> Text {
+  if trip == :back { "{number} heading for {heading.next.label}" } else { number }
 }
 
 pub fn describe_trip(answer: Answer) -> Text {
@@ -39,46 +40,36 @@ pub fn describe_trip(answer: Answer) -> Text {
 
 // The card mustn't be empty.
 pub fn card_as_text(answer: Answer) -> Text {
-  (question, card) = (answer.question, answer.card)
-  if answer.origin is :stop(her_stop) { return card_back_as_text(answer, her_stop) }
-  var rows: List<Text> = [describe_trip(answer), "At {busy_stop.label}, take the first of these:"]
-  signs = answer.signs()
-  for stop in card.exits() {
-    numbers = numbers_under(stop, signs, card)
-    rows.push(
-      "{numbers}: get off at {stop.label} and walk {distance(stop.meters_to(question.place))}."
-    )
+  place = answer.question.place
+  start = match answer.origin {
+    :stop(stop) => "Walk {distance(stop.meters_to(place))} to {stop.label}, and"
+    else => "At {busy_stop.label},"
   }
 
+  var rows: List<Text> = [describe_trip(answer), "{start} take the first of these:"]
+  for group in answer.groups() {
+    numbers = group.signs.map(sign => sign_as_text(sign, answer.card)).join(", ")
+    rows.push("{numbers}: {describe_group(group.under, place, answer.trip())}.")
+  }
+
+  if answer.trip() == :back { rows.push(heading_warning) }
   rows.join("\n")
 }
 
-fn card_back_as_text(answer: Answer, stop: Stop) -> Text {
-  (question, card) = (answer.question, answer.card)
-  var rows: List<Text> = [
-    describe_trip(answer),
-    "Walk {distance(stop.meters_to(question.place))} to {stop.label}, and take the first of these:",
-  ]
+fn sign_as_text(sign: CardSign, card: Card) -> Text {
+  sign.family.map(family => "any {family}") else card.flagged[sign.ranks[0]].number
+}
 
-  signs = answer.signs()
-  for next in card.headings() {
-    rows.push("{numbers_under(next, signs, card)}: heading for {next.label}.")
+fn describe_group(under: Stop, place: Place, trip: Trip) -> Text {
+  match trip {
+    :there => "get off at {under.label} and walk {distance(under.meters_to(place))}"
+    :back => "heading for {under.label}"
   }
-
-  rows.push(heading_warning)
-  rows.join("\n")
 }
 
-fn numbers_under(under: Stop, signs: [CardSign], card: Card) -> Text {
-  signs
-    .filter(sign => sign.under == under)
-    .map(sign => sign.family.map(family => "any {family}") else card.flagged[sign.ranks[0]].number)
-    .join(", ")
-}
-
-fn arrival(ride: Ride) -> Text {
+fn arrival(ride: Ride, trip: Trip) -> Text {
   reaches = "It reaches {ride.stop.label} in {ride.riding} min"
-  if ride.heading is not none { return reaches }
+  if trip == :back { return reaches }
   "{reaches}, and {ride.walking} on foot make {ride.time()}"
 }
 

@@ -62,24 +62,22 @@ pub fn card_signs(lines: [Line], day: Day, origin: Origin, card: Card) -> List<C
 fn sign_for(lines: [Line], day: Day, origin: Origin, rides: [Ride], rank: Int) -> CardSign {
   claim is_true_sign(result, rides, lines, day, origin) and result.ranks.has(rank)
 
-  under = rides[rank].heading?.next else rides[rank].stop
+  under = rides[rank].listed_under(origin)
   alone = CardSign { under, family: none, ranks: [rank] }
   family = family_of(rides[rank].number) else return alone
 
   var ranks = List<Int>()
   for i, ride in rides {
-    invariant ranks.size == rides[..i].count(it => is_kin(it, family, under))
+    invariant ranks.size == rides[..i].count(it => is_kin(it, family, under, origin))
     invariant every j: Int {
-      ranks.has(j) == (0 <= j < i and is_kin(rides[j], family, under))
+      ranks.has(j) == (0 <= j < i and is_kin(rides[j], family, under, origin))
     }
 
     invariant every later in 0..ranks.size {
       every earlier in 0..later { ranks[earlier] < ranks[later] }
     }
 
-    if family_of(ride.number) == family and (ride.heading?.next else ride.stop) == under {
-      ranks.push(i)
-    }
+    if family_of(ride.number) == family and ride.listed_under(origin) == under { ranks.push(i) }
   }
 
   is_whole = lines.all(line => {

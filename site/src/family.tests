@@ -68,7 +68,7 @@ test "every card for going there has the model's signs" {
       for side in Direction.all {
         for walk_limit in shortest_walk..=longest_walk by walk_step {
           card = card_for(lines, Question { place, walk_limit, day }, side)
-          for stop in card.exits() {
+          for stop in card.groups(:square(side)) {
             rides = card.flagged.filter(ride => ride.stop == stop)
             expect signs_under(stop, day, :square(side), card) == plain_signs(rides, day)
           }
@@ -82,8 +82,8 @@ test "every card for coming back has the model's signs" {
   for stop in Stop.all {
     for day in Day.all {
       card = card_back(lines, day, stop)
-      for next in card.headings() {
-        rides = card.flagged.filter(ride => ride.next_stop() == next)
+      for next in card.groups(:stop(stop)) {
+        rides = card.flagged.filter(ride => ride.heading.next == next)
         expect signs_under(next, day, :stop(stop), card)
           == plain_signs(rides, day, back: (stop, card.flagged))
       }

@@ -43,7 +43,7 @@ pub proof fn any_of_them_brings_her_back(lines: [Line], day: Day, stop: Stop, li
         and is_of_family(line.number, family)
         and heads_for(line, stop, sign.under) {
       any ride in card.flagged {
-        brings_her_back(ride, line, day, stop) and ride.heading?.next == sign.under
+        brings_her_back(ride, line, day, stop) and ride.heading.next == sign.under
       }
     }
   }

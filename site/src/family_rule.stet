@@ -15,12 +15,13 @@ pub spec fn is_of_family(number: Str, family: Str) -> Bool {
     and number.bytes[..3] == family.bytes
 }
 
-pub spec fn comes_under(ride: Ride, under: Stop) -> Bool {
-  if ride.heading is some(heading) { heading.next == under } else { ride.stop == under }
+// Whether `under` is where she gets off, or the ride's heading if she's coming back.
+pub spec fn comes_under(ride: Ride, under: Stop, origin: Origin) -> Bool {
+  if origin is :square(_) { ride.stop == under } else { ride.heading.next == under }
 }
 
-pub spec fn is_kin(ride: Ride, family: Str, under: Stop) -> Bool {
-  is_of_family(ride.number, family) and comes_under(ride, under)
+pub spec fn is_kin(ride: Ride, family: Str, under: Stop, origin: Origin) -> Bool {
+  is_of_family(ride.number, family) and comes_under(ride, under, origin)
 }
 
 // Whether the line's route goes straight from `stop` to `next`, whether or not it stops at either.
@@ -57,9 +58,11 @@ pub spec fn folds(
   day: Day,
   origin: Origin,
 ) -> Bool {
-  rides.count(ride => is_kin(ride, family, under)) >= 2 and every line in lines {
+  rides.count(ride => is_kin(ride, family, under, origin)) >= 2 and every line in lines {
     if is_meant(line, family, under, day, origin) {
-      any ride in rides { ride.number == line.number and comes_under(ride, under) }
+      any ride in rides {
+        ride.number == line.number and comes_under(ride, under, origin)
+      }
     } else if is_in_sight(line, family, day, origin) {
       any ride in rides { ride.number == line.number }
     }
@@ -78,14 +81,16 @@ pub spec fn is_true_sign(
   if ranks.is_empty() or any rank in ranks { rank < 0 or rank >= rides.size } { return false }
   if sign.family is some(family) {
     return folds(family, under, rides, lines, day, origin)
-      and (every rank in 0..rides.size { ranks.has(rank) == is_kin(rides[rank], family, under) })
+      and (every rank in 0..rides.size {
+        ranks.has(rank) == is_kin(rides[rank], family, under, origin)
+      })
       and every later in 0..ranks.size {
         every earlier in 0..later { ranks[earlier] < ranks[later] }
       }
   }
 
   ride = rides[ranks[0]]
-  ranks.size == 1 and comes_under(ride, under) and every family: Text {
+  ranks.size == 1 and comes_under(ride, under, origin) and every family: Text {
     not (is_of_family(ride.number, family) and folds(family, under, rides, lines, day, origin))
   }
 }

@@ -20,8 +20,8 @@ pub table Direction | label: Str     | phrase: Str {
   sea               | "To the sea"   | "toward the sea"
 }
 
-// The way that a bus leaves the stop where she waits to come back. `next` is the next stop on its
-// route, even one that it drives past.
+// The way that a bus leaves the stop where she waits. `next` is the next stop on its route, even
+// one that it drives past.
 pub data Heading { direction: Direction, next: Stop }
 
 pub table Service | label: Str | meters_a_minute: Int {

@@ -73,6 +73,7 @@ fn plain_ride(line: Line, question: Question, side: Direction) -> Ride? {
   if side == :hills { run.reverse() }
   while run[0] != :relogio { run.remove(0) }
 
+  heading = Heading { direction: side, next: run[1] }
   var clock = 0, at = Stop.relogio, choices = List<Ride>()
   for stop in run[1..] {
     clock += rounded_up(F64(meters(stop.x - at.x, stop.y - at.y)) / speed_of(line))
@@ -82,7 +83,7 @@ fn plain_ride(line: Line, question: Question, side: Direction) -> Ride? {
     walk = plain_walk(stop, question.place)
     if walk <= question.walk_limit and walk < plain_walk(:relogio, question.place) {
       walking = rounded_up(F64(walk) / 75.0)
-      choices.push(Ride { number: line.number, gap, riding: clock, stop, walking })
+      choices.push(Ride { number: line.number, heading, gap, riding: clock, stop, walking })
     }
   }
 
@@ -102,7 +103,7 @@ pub fn plain_stops(question: Question) -> List<PlainStop> {
       .flat_map(
         line => Direction.all.filter_map(way => plain_ride_back(line, way, question.day, stop))
       )
-      .sorted_by(ride => (ride.riding, ride.number[..], spelling(ride.heading?.next else stop)))
+      .sorted_by(ride => (ride.riding, ride.number[..], spelling(ride.heading.next)))
     (answer, walking) = (weigh(rides), rounded_up(F64(walk) / 75.0))
     at_the_stop = answer.total else continue
     stops.push(PlainStop { stop, meters: walk, walking, answer, total: F64(walking) + at_the_stop })
@@ -124,12 +125,19 @@ fn plain_ride_back(line: Line, direction: Direction, day: Day, her_stop: Stop) -
   for i in 1..run.size {
     (at, next) = (run[i - 1], run[i])
     if at == her_stop and not line.skipped.has(at) { heading = Heading { direction, next } }
-    if heading is none { continue }
+    boarded = heading else continue
     clock += rounded_up(F64(meters(next.x - at.x, next.y - at.y)) / speed_of(line))
     if line.skipped.has(next) { continue }
     clock += 1
     if next == :relogio {
-      return Ride { number: line.number, heading, gap, riding: clock, stop: next, walking: 0 }
+      return Ride {
+        number: line.number,
+        heading: boarded,
+        gap,
+        riding: clock,
+        stop: next,
+        walking: 0,
+      }
     }
   }
 
@@ -157,7 +165,7 @@ pub fn plain_signs(rides: [Ride], day: Day, back: (Stop, List<Ride>)? = none) ->
   if back is some((stop, whole_card)) {
     running.retain(line => line.path.has(stop))
     strays = running.filter(line => whole_card.all(ride => ride.number != line.number))
-    running.retain(line => neighbors(line, stop).has(rides[0].next_stop()))
+    running.retain(line => neighbors(line, stop).has(rides[0].heading.next))
   }
 
   in_sight = running.map(line => line.number)

@@ -1,14 +1,13 @@
 // What the page tests share: ways to open the page and read it back, and every card that it has.
 import test_tabs { BrowserTab, css, open_tab }
-import ./card { Card }
+import ./answer { Answer }
 import ./city { Place, Stop }
 import ./line { Day, Direction }
 import ./model { PlainAnswer, PlainStop, plain_list, plain_signs, plain_walk }
 import ./network { lines }
-import ./plan { card_for }
 import ./reach { Question, Ride, WalkLimit, longest_walk }
 import ./stop_card { stop_cards }
-import ./trip { Origin, Trip }
+import ./trip { Trip }
 
 pub fn open_back(place: Str, day: Str, walk: Int) -> BrowserTab {
   open_tab("/?trip=back&to={place}&day={day}&walk={walk}")
@@ -91,7 +90,7 @@ fn numbers(rides: [Ride]) -> List<Text> { rides.map(ride => ride.number) }
 fn expect_groups(tab: BrowserTab, question: Question, flagged: [Ride], back_from: Stop?) {
   var groups = Map<Stop, List<Ride>>()
   for ride in flagged {
-    groups.get_or_insert(if back_from is none { ride.stop } else { ride.next_stop() }, [])
+    groups.get_or_insert(if back_from is none { ride.stop } else { ride.heading.next }, [])
       .push(ride)
   }
 
@@ -120,8 +119,8 @@ fn expect_groups(tab: BrowserTab, question: Question, flagged: [Ride], back_from
   expect rows[2..rows.size - (if back_from is none { 0 } else { 1 })] == message
 }
 
-// A card, and an address that shows it.
-pub data CardAt { address: Text, day: Day, origin: Origin, card: Card }
+// An answer, and an address that shows it.
+pub data CardAt { address: Text, answer: Answer }
 
 // Every different card for `place` that isn't empty, on both trips. This goes by the meter, since
 // an address can ask for a walk that's between two of the slider's steps.
@@ -134,11 +133,10 @@ pub fn every_card(place: Place) -> List<CardAt> {
 
       // A card can only change when the walk brings another stop within reach.
       for walk_limit in Stop.all.filter_map(stop => WalkLimit.of(stop.meters_to(place))) {
-        card = card_for(lines, Question { place, walk_limit, day }, side)
-        if seen.has(card.flagged) { continue }
-        seen.push(card.flagged)
-        address = "{start}&walk={walk_limit}&side={side.name}"
-        cards.push(CardAt { address, day, origin: :square(side), card })
+        answer = Answer.going_there(Question { place, walk_limit, day }, side)
+        if seen.has(answer.card.flagged) { continue }
+        seen.push(answer.card.flagged)
+        cards.push(CardAt { address: "{start}&walk={walk_limit}&side={side.name}", answer })
       }
     }
 
@@ -146,7 +144,7 @@ pub fn every_card(place: Place) -> List<CardAt> {
     question = Question { place, walk_limit: longest_walk, day }
     for found in stop_cards(lines, question) {
       address = "{start}&walk={longest_walk}&trip=back&stop={found.stop.name}"
-      cards.push(CardAt { address, day, origin: :stop(found.stop), card: found.card })
+      cards.push(CardAt { address, answer: Answer.coming_back(question, found.stop) })
     }
   }
 
@@ -160,8 +158,7 @@ pub data NamedMap { place: Place, trip: Trip, stops: List<Stop>, address: Text }
 pub fn named_maps(place: Place) -> List<NamedMap> {
   var maps = Map<(Trip, List<Stop>), Text>()
   for found in every_card(place) {
-    stops: List<Stop> = if found.origin is :stop(stop) { [stop] } else { found.card.exits() }
-    maps[(found.origin.trip(), stops)] = found.address
+    maps[(found.answer.trip(), found.answer.her_stops())] = found.address
   }
 
   maps.map((key, address) => NamedMap { place, trip: key.0, stops: key.1, address })

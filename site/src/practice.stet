@@ -8,13 +8,11 @@ import ./explain { bus_name, explain }
 import ./family { CardSign }
 import ./family_sign { FamilySign }
 import ./network { line_numbered, lines }
-import ./reach { Question }
 import ./ruling { rulings }
 import ./scores { Scores }
 import ./sign { Sign }
 import ./street_scene { StreetScene }
 import ./traffic { Traffic }
-import ./trip { Origin }
 import ./words { decimal }
 
 const seeds = 1_000_000_000
@@ -39,26 +37,21 @@ pub view Practice(answer: Answer, on.close) {
     <Wait
       key={@seed}
       answer={answer}
-      start={traffic_at(answer.origin, answer.question, @seed)}
+      start={Traffic(lines, answer.question.day, answer.origin, @seed)}
       on.again={@seed = Random.below(seeds)}
     />
   </dialog.Dialog>
-}
-
-fn traffic_at(origin: Origin, question: Question, seed: Int) -> Traffic {
-  if origin is :stop(stop) { return Traffic.at_stop(lines, question.day, stop, seed) }
-  Traffic(lines, question.day, seed)
 }
 
 view Wait(answer: Answer, start: Traffic, on.again) {
   var curb = start.at_curb()
   var is_aboard = false
   live line = line_numbered(@curb.bus.number)
-  live name = bus_name(@curb.bus.number, @curb.bus.heading)
-  live ruling = rulings(@line, answer).first_where(it => it.heading == @curb.bus.heading)
+  live name = bus_name(@curb.bus.number, @curb.bus.heading, answer.trip())
+  live ruling = rulings(@line, answer).first_where(it => it.covers(@curb.bus.heading))
     else panic("the {@name} doesn't leave her stop")
 
-  <StreetScene bus={@curb.bus} line={@line} origin={answer.origin} turn={@curb.passed}/>
+  <StreetScene bus={@curb.bus} line={@line} trip={answer.trip()} turn={@curb.passed}/>
   if @is_aboard {
     <p class="result" role="status">
       if @curb.bus.outcome_on(answer.card.rides()) is some(outcome) {
@@ -90,28 +83,30 @@ view Wait(answer: Answer, start: Traffic, on.again) {
   }
 }
 
+// Going there it's one row, in order of time, since where she gets off doesn't matter yet.
 view Reminder(answer: Answer) {
-  (signs, card) = (answer.signs(), answer.card)
-
   if answer.trip() == :there {
-    <p class="reminder">
-      <span>"Your card:"</span>
-      for i, sign in signs key i { <ReminderSign sign={sign} card={card}/> }
-    </p>
+    <ReminderRow label="Your card:" signs={answer.signs()} card={answer.card}/>
   } else {
-    for next in card.headings() {
-      <p class="reminder">
-        <span>"Your card, heading for {next.label}:"</span>
-        for i, sign in signs if sign.under == next key i { <ReminderSign sign={sign} card={card}/> }
-      </p>
+    for group in answer.groups() {
+      <ReminderRow
+        label="Your card, heading for {group.under.label}:"
+        signs={group.signs}
+        card={answer.card}
+      />
     }
   }
 }
 
-view ReminderSign(sign: CardSign, card: Card) {
-  if sign.family is some(family) {
-    <FamilySign family={family} ranks={sign.ranks} card={card}/>
-  } else {
-    <Sign number={card.flagged[sign.ranks[0]].number}/>
-  }
+view ReminderRow(label: Str, signs: [CardSign], card: Card) {
+  <p class="reminder">
+    <span>{label}</span>
+    for i, sign in signs key i {
+      if sign.family is some(family) {
+        <FamilySign family={family} ranks={sign.ranks} card={card}/>
+      } else {
+        <Sign number={card.flagged[sign.ranks[0]].number}/>
+      }
+    }
+  </p>
 }

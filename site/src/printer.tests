@@ -129,10 +129,10 @@ test "every card fits on one sheet, with its warning going there and its stop co
   tab = printed("/")
   for found in every_card(each(Place.all)) {
     tab.visit(found.address)
-    if found.origin is :stop(stop) {
+    if found.answer.origin is :stop(stop) {
       expect tab.texts(css(".her-stop strong")) == [stop.label]
     } else {
-      expect warned_of(tab) == lookalikes(lines, found.day, found.card)
+      expect warned_of(tab) == lookalikes(lines, found.answer.question.day, found.answer.card)
     }
 
     expect tab.bounding_box(css("html")).height <= F64(sheet_height)

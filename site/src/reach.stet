@@ -7,6 +7,7 @@ import ./reach_rule {
   her_stop_never_strands_her, is_best_exit, is_exit, is_true_reason, is_true_ride, qualifies,
   stop_at, strands_her, time_by, time_of, walk_from,
 }
+import ./trip { Origin }
 
 pub const shortest_walk = 100
 pub const longest_walk = 1000
@@ -17,12 +18,11 @@ pub type WalkLimit = Int where shortest_walk <= it <= longest_walk
 // What the rider tells us on either trip. `walk_limit` is in meters.
 pub data Question { place: Place, walk_limit: WalkLimit, day: Day }
 
-// A way of getting there. She boards the line `number`, gets off at `stop`, and walks to the door.
-// `riding` and `walking` are in whole minutes. Coming back, it ends at the square with no walk, and
-// has a `heading`, since the number alone doesn't say which bus to take.
+// She boards the line `number` as it leaves with `heading`, gets off at `stop`, and walks to the
+// door. `riding` and `walking` are in whole minutes. A ride back ends at the square, with no walk.
 pub data Ride {
   key number: Text,
-  key heading: Heading? = none,
+  key heading: Heading,
   gap: Gap,
   riding: Int,
   stop: Stop,
@@ -37,10 +37,12 @@ pub fn Ride.time(self) -> Int {
 }
 
 // What tells its bus from the others at her stop.
-pub fn Ride.bus(self) -> (Text, Heading?) { (@number, @heading) }
+pub fn Ride.bus(self) -> (Text, Heading) { (@number, @heading) }
 
-// The stop that the bus is heading for as she boards. It has to be a ride back.
-pub fn Ride.next_stop(self) -> Stop { @heading?.next else panic("{@number} has no heading") }
+// Her card groups its lines by where she gets off, or by their heading if she's coming back.
+pub fn Ride.listed_under(self, origin: Origin) -> Stop {
+  if origin.trip() == :there { @stop } else { @heading.next }
+}
 
 // Why a line doesn't qualify. The last two are only for coming back.
 pub type Miss =
@@ -83,9 +85,10 @@ pub fn reach(line: Line, question: Question, side: Direction) -> Reach {
 
   proof her_stop_never_strands_her(path[leaving], question)
 
+  heading = Heading { direction: side, next: path[boarding + 1] }
   riding = line.minutes_along(path[boarding..=leaving])
   walking = walking_minutes(path[leaving].meters_to(question.place))
-  :arrives(Ride { number: line.number, gap, riding, stop: path[leaving], walking })
+  :arrives(Ride { number: line.number, heading, gap, riding, stop: path[leaving], walking })
 }
 
 // The position in `path` at which to get off, which is the one with the least time to the door. In

@@ -6,8 +6,9 @@ const to_the_beach = Question { place: :beach, walk_limit: 400, day: :weekday }
 const avenue = line_along([:estacao, :relogio, :matriz, :ouvidor, :paineiras, :orla])
 
 test "the ride is timed from the square and the walk from her stop, and it has that day's gap" {
+  heading = Heading { direction: :sea, next: :matriz }
   expect reach(avenue, to_the_beach, :sea)
-    == :arrives(Ride { number: "1", gap: 10, riding: 16, stop: :orla, walking: 5 })
+    == :arrives(Ride { number: "1", heading, gap: 10, riding: 16, stop: :orla, walking: 5 })
   expect reach(avenue, Question { ..to_the_beach, day: :saturday }, :sea)
     is :arrives(Ride { gap: 30, .. })
 }

@@ -143,10 +143,17 @@ pub spec fn is_timed_to_best_exit(
   }
 }
 
+// Whether `ride` has the heading with which `line` leaves the square, on `side`.
+spec fn leaves_the_square(ride: Ride, line: Line, side: Direction) -> Bool {
+  run = run_of(line, side)
+  boarding = run.find(busy_stop) else return false
+  ride.heading.direction == side and run.get(boarding + 1) == ride.heading.next
+}
+
 // Whether `ride` is the one that she'd really take on `line`.
 pub spec fn is_true_ride(ride: Ride, line: Line, question: Question, side: Direction) -> Bool {
   ride.number == line.number
-    and ride.heading is none
+    and leaves_the_square(ride, line, side)
     and gap_for(line, question.day) == some(ride.gap)
     and calls_after_boarding(line, side, ride.stop)
     and is_her_stop(ride.stop, question)
@@ -160,7 +167,7 @@ pub spec fn is_possible_ride(ride: Ride, line: Line, question: Question, side: D
   run = run_of(line, side)
   boarding = run.find(busy_stop) else return false
   ride.number == line.number
-    and ride.heading is none
+    and leaves_the_square(ride, line, side)
     and gap_for(line, question.day) == some(ride.gap)
     and not line.skipped.has(busy_stop)
     and ride.walking == walking_time(ride.stop, question.place)

@@ -10,6 +10,8 @@ import ./trip { Origin }
 // With a heading, the verdict is just for the line's buses that leave her stop that way.
 pub data Ruling { verdict: Verdict, heading: Heading? = none }
 
+pub fn Ruling.covers(self, heading: Heading) -> Bool { @heading is none or @heading == heading }
+
 // Where she'd board, and which way the bus would be going. It's none if there's no bus to board.
 pub fn Ruling.boarding(self, origin: Origin) -> (Stop, Direction)? {
   match origin {

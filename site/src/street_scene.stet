@@ -2,7 +2,7 @@
 import unicode
 import ./line { Line }
 import ./traffic { Bus }
-import ./trip { Origin }
+import ./trip { Trip }
 
 // Each is a left edge, a height and a color.
 const houses: List<(Int, Int, Literal)> = [
@@ -12,10 +12,10 @@ const houses: List<(Int, Int, Literal)> = [
 ]
 
 // `turn` counts the buses, so that two in a row on one line each pull in.
-pub view StreetScene(bus: Bus, line: Line, origin: Origin, turn: Int) {
-  sign = match (origin, bus.heading) {
-    (:square(side), _) => Text(line.terminus(side).label)
-    (_, heading) => "→ {heading?.next.label else panic("the {line.number} has no heading")}"
+pub view StreetScene(bus: Bus, line: Line, trip: Trip, turn: Int) {
+  sign = match trip {
+    :there => Text(line.terminus(bus.heading.direction).label)
+    :back => "→ {bus.heading.next.label}"
   }
 
   <svg viewBox="0 0 520 250" aria-hidden="true">
@@ -28,7 +28,7 @@ pub view StreetScene(bus: Bus, line: Line, origin: Origin, turn: Int) {
     <rect width="520" height="250" fill="#cdeaf2"/>
     <path d="M0 110 Q60 10 150 70 T300 60 Q380 -10 440 60 T520 70 V180 H0 Z" fill="#9fcba5"/>
     for (x, height, color) in houses key x { <House x={x} height={height} color={color}/> }
-    <StreetClock tenths={bus.after} is_at_the_square={bus.heading is none}/>
+    <StreetClock tenths={bus.after} is_at_the_square={trip == :there}/>
     <rect y="172" width="520" height="56" fill="#5c5d61"/>
     <path d="M0 198 H520" stroke="#f4efe2" stroke-width="2" stroke-dasharray="26 22"/>
     <rect y="226" width="520" height="24" fill="url(#paving)"/>

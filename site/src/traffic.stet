@@ -1,11 +1,11 @@
 // Buses arriving at her stop at random, as the card's arithmetic assumes that they do.
 import random
-import ./city { Stop }
-import ./line { Day, Gap, Heading, Line }
+import ./line { Day, Heading, Line }
 import ./reach { Ride }
+import ./trip { Origin }
 
 // `after` is how long she has waited when it comes, in tenths of a minute.
-pub data Bus { number: Text, heading: Heading?, after: Int }
+pub data Bus { number: Text, heading: Heading, after: Int }
 
 // How a wait turned out, once she boarded a bus that gets there. The parts are in tenths of a
 // minute.
@@ -15,36 +15,23 @@ pub data Outcome { number: Text, wait: Int, ride: Int, walk: Int }
 // on one stream. `kinds` has each number and heading that comes, and `rates` its buses a minute.
 pub type Traffic {
   rng: random.Rng,
-  kinds: List<(Text, Heading?)>,
+  kinds: List<(Text, Heading)>,
   rates: List<F64>,
   minutes: F64 = 0.0,
 }
 
-// The buses on one side of the square. Some line has to run on `day`.
-pub fn Traffic.new(lines: [Line], day: Day, seed: Int) -> Traffic {
+// The buses that she could board at `origin`. There has to be one on `day`.
+pub fn Traffic.new(lines: [Line], day: Day, origin: Origin, seed: Int) -> Traffic {
   var traffic = Traffic { rng: random.new(seed), kinds: [], rates: [] }
   for line in lines {
     gap = line.gap_on(day) else continue
-    traffic.add(line.number, none, gap)
+    for heading in origin.headings_of(line) {
+      traffic.kinds.push((line.number, heading))
+      traffic.rates.push(1.0 / F64(gap))
+    }
   }
 
   traffic
-}
-
-// The buses that she could board at `stop`, going both ways. There has to be one on `day`.
-pub fn Traffic.at_stop(lines: [Line], day: Day, stop: Stop, seed: Int) -> Traffic {
-  var traffic = Traffic { rng: random.new(seed), kinds: [], rates: [] }
-  for line in lines {
-    gap = line.gap_on(day) else continue
-    for heading in line.headings_from(stop) { traffic.add(line.number, heading, gap) }
-  }
-
-  traffic
-}
-
-fn Traffic.add(edit self, number: Str, heading: Heading?, gap: Gap) {
-  @kinds.push((number, heading))
-  @rates.push(1.0 / F64(gap))
 }
 
 pub fn Traffic.next(edit self) -> Bus {

@@ -1,13 +1,14 @@
 import ./average { Average }
 import ./back { card_back }
-import ./explain { bus_name }
+import ./city { Stop }
 import ./habit { Habit }
+import ./line { Direction }
 import ./network { line_numbered, lines }
 import ./plan { card_for }
 import ./reach { Question }
 
 test "buses come in order, and only on lines that run that day" {
-  var traffic = Traffic(lines, :sunday, 1), last = 0
+  var traffic = Traffic(lines, :sunday, :square(each(Direction.all)), 1), last = 0
   for _ in 0..500 {
     bus = traffic.next()
     expect bus.after >= last and line_numbered(bus.number).gap_on(:sunday) is not none
@@ -20,16 +21,16 @@ test "simulated riders take as long as the formula says, to within 3%" {
   card = card_for(lines, Question { place: :beach, walk_limit: 500, day: :weekday }, :sea)
   rides = each(Habit.all).rides(card)
   expected = Average.of(rides).estimate()?.total else panic("the card is empty")
-  simulated = Traffic(lines, :weekday, 7).mean_total(rides, 10_000)
+  simulated = Traffic(lines, :weekday, :square(:sea), 7).mean_total(rides, 10_000)
   expect (simulated - expected).abs() * 100 <= 3 * expected
 }
 
 test "at her stop, just the buses that she could board come, going both ways" {
   // 857X drives past Orla, 7103 isn't running, and 857P, 875A and 875P end there.
-  var traffic = Traffic.at_stop(lines, :weekday, :orla, 1), seen = Set<Text>()
+  var traffic = Traffic(lines, :weekday, :stop(:orla), 1), seen = Set<Text>()
   for _ in 0..1000 {
     bus = traffic.next()
-    seen.add(bus_name(bus.number, bus.heading).replace(" heading for", ""))
+    seen.add("{bus.number} {bus.heading.next.label}")
   }
 
   expected: List<Text> = [
@@ -46,6 +47,6 @@ test "simulated riders come back as quickly as the formula says, to within 3%" {
   (day, stop) = each((Day.weekday, Stop.orla), (Day.sunday, Stop.baluarte))
   rides = each(Habit.all).rides(card_back(lines, day, stop))
   expected = Average.of(rides).estimate()?.total else panic("the card is empty")
-  simulated = Traffic.at_stop(lines, day, stop, 7).mean_total(rides, 10_000)
+  simulated = Traffic(lines, day, :stop(stop), 7).mean_total(rides, 10_000)
   expect (simulated - expected).abs() * 100 <= 3 * expected
 }
