@@ -2,10 +2,9 @@
 // such bus that she could see will do. family_rule.stet defines the terms that the claims use.
 import ./card { Card }
 import ./city { Stop }
-import ./family_rule { a_line_has_one_sign, folds, heads_for, is_kin, is_of_family, is_true_sign }
+import ./family_rule { a_line_has_one_sign, heads_for, is_kin, is_of_family, is_true_sign }
 import ./line { Day, Line }
 import ./reach { Ride }
-import ./reach_rule { gap_for }
 import ./trip { Origin }
 
 const family_digits = 3
@@ -65,6 +64,21 @@ fn sign_for(lines: [Line], day: Day, origin: Origin, rides: [Ride], rank: Int) -
   under = rides[rank].listed_under(origin)
   alone = CardSign { under, family: none, ranks: [rank] }
   family = family_of(rides[rank].number) else return alone
+  ranks = ranks_of(family, under, rides, origin)
+  if ranks.size < 2 or not is_any_true(family, under, rides, lines, day, origin) { return alone }
+  CardSign { under, family, ranks }
+}
+
+// The places in `rides` of the lines of `family` that are listed beneath `under`.
+fn ranks_of(family: Str, under: Stop, rides: [Ride], origin: Origin) -> List<Int> {
+  claim result.size == rides.count(ride => is_kin(ride, family, under, origin))
+  claim every rank: Int {
+    result.has(rank) == (0 <= rank < rides.size and is_kin(rides[rank], family, under, origin))
+  }
+
+  claim every later in 0..result.size {
+    every earlier in 0..later { result[earlier] < result[later] }
+  }
 
   var ranks = List<Int>()
   for i, ride in rides {
@@ -80,37 +94,51 @@ fn sign_for(lines: [Line], day: Day, origin: Origin, rides: [Ride], rank: Int) -
     if family_of(ride.number) == family and ride.listed_under(origin) == under { ranks.push(i) }
   }
 
-  is_whole = lines.all(line => {
-    if family_of(line.number) != family { return true }
-    if comes_by(line, day, origin, under) { return ranks.any(i => rides[i].number == line.number) }
-
-    // She may remember "any 673" and forget the heading.
-    not passes_her_stop(line, day, origin) or rides.any(ride => ride.number == line.number)
-  })
-
-  prove (ranks.size > 1 and is_whole) == folds(family, under, rides, lines, day, origin)
-  if ranks.size > 1 and is_whole { CardSign { under, family, ranks } } else { alone }
+  ranks
 }
 
-// Whether she might see the line and look for it beneath `under`. Coming back, that goes by its
-// heading, and one that drives past counts, as it does among the look-alikes.
-fn comes_by(line: Line, day: Day, origin: Origin, under: Stop) -> Bool {
-  claim result
-    == (gap_for(line, day) is not none
-      and if origin is :stop(stop) { heads_for(line, stop, under) } else { true })
+// Whether she could go by "any" of `family` beneath `under`, and never board a bus that `rides`
+// lack.
+fn is_any_true(
+  family: Str,
+  under: Stop,
+  rides: [Ride],
+  lines: [Line],
+  day: Day,
+  origin: Origin,
+) -> Bool {
+  lines.all(line => {
+    if family_of(line.number) != family or line.gap_on(day) is none { return true }
+    match where_needed(line, under, origin) {
+      :under_the_sign =>
+        rides.any(ride => ride.number == line.number and ride.listed_under(origin) == under)
+      :on_the_card => rides.any(ride => ride.number == line.number)
+      :nowhere => true
+    }
+  })
+}
 
-  if line.gap_on(day) is none { return false }
-  :stop(her_stop) = origin else return true
+type Needed = under_the_sign | on_the_card | nowhere
+
+// Where one of the day's lines has to be, for its family to share a sign beneath `under`.
+fn where_needed(line: Line, under: Stop, origin: Origin) -> Needed {
+  :stop(her_stop) = origin else return :under_the_sign
+  if has_street(line, her_stop, under) { return :under_the_sign }
+
+  // It has some other heading, but she may remember "any 673" and forget the heading.
+  if line.path.has(her_stop) { :on_the_card } else { :nowhere }
+}
+
+// Whether the line runs straight between the two stops, even if it drives past them.
+fn has_street(line: Line, stop: Stop, next: Stop) -> Bool {
+  claim result == heads_for(line, stop, next)
+
   for i in 1..line.path.size {
     street = (line.path[i - 1], line.path[i])
-    if street == (her_stop, under) or street == (under, her_stop) { return true }
+    if street == (stop, next) or street == (next, stop) { return true }
   }
 
   false
-}
-
-fn passes_her_stop(line: Line, day: Day, origin: Origin) -> Bool {
-  line.gap_on(day) is not none and origin is :stop(her_stop) and line.path.has(her_stop)
 }
 
 expect family_of("875A") == "875" and letter_of("875A") == "A"
