@@ -20,8 +20,10 @@ pub fn reach_back(line: Line, direction: Direction, day: Day, stop: Stop) -> Rea
   :misses(why_not_back(line, day, stop))
 }
 
-// This is none if the bus doesn't qualify.
 fn ride_back(line: Line, direction: Direction, day: Day, stop: Stop) -> Ride? {
+  claim (result is not none) == qualifies_back(line, direction, day, stop)
+  claim if result is some(ride) { is_true_ride_back(ride, line, direction, day, stop) }
+
   gap = try line.gap_on(day)
   if line.skipped.has(stop) or line.skipped.has(busy_stop) { return none }
   path = line.path_toward(direction)

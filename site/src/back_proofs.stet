@@ -1,5 +1,5 @@
 // What she's promised about coming back, in terms of the lines themselves.
-import ./average { bus_count }
+import ./average { bus_count, minute_count }
 import ./back { verdict_back }
 import ./back_rule {
   a_true_ride_brings_her_back, minutes_back, qualifies_back, are_true_rides_back, brings_her_back,
@@ -120,4 +120,8 @@ pub proof fn verdicts_back_follow_the_cutoff(
       and card.cutoff() returns shown {
     shown is some(hundredths) and 100 * ride.riding >= hundredths
   }
+
+  // The cutoff's claims need a total that isn't negative, and go by times that have no walk here.
+  prove every own in card.flagged + card.passed { own.riding >= 0 and own.walking == 0 }
+  prove minute_count(card.flagged) >= 0
 }
