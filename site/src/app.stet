@@ -11,7 +11,6 @@ import ./city_map { CityMap }
 import ./copier { BrowserCopier, Copier }
 import ./geometry { walking_meters_a_minute }
 import ./line { Day, Direction }
-import ./network { lines }
 import ./printer { BrowserPrinter, Printer }
 import ./question_form { QuestionForm, TripSwitch }
 import ./reach { Question, WalkLimit }

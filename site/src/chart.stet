@@ -4,10 +4,11 @@ import ./average { Average }
 import ./explain { bus_name }
 import ./habit { Habit }
 import ./line { Heading }
+import ./percent { nearest_percent }
 import ./reach { Ride }
 import ./sign { Sign, line_color }
 import ./trip { Trip }
-import ./words { decimal, fine_decimal, percent }
+import ./words { decimal, fine_decimal }
 
 // The card mustn't be empty. Her ticks are for this card alone, so give the view a key.
 pub view Chart(answer: Answer) {
@@ -23,7 +24,7 @@ pub view Chart(answer: Answer) {
     if @ticked.has(bus) { @ticked.swap_remove(bus) } else { @ticked.add(bus) }
   }
 
-  <section class="part chart" style.--cutoff="{percent(@cutoff, @scale)}%">
+  <section class="part chart" style.--cutoff="{nearest_percent(@cutoff, @scale)}%">
     <h2>"When does a slow bus beat waiting?"</h2>
     <p>
       "If you let a bus go, you can expect another " <strong>"{fine_decimal(@cutoff)} min"</strong>
@@ -60,7 +61,7 @@ pub view Chart(answer: Answer) {
             <small>{caption(ride, answer.trip())}</small>
             <div
               class="bar"
-              style.width="{percent(100 * ride.time(), @scale)}%"
+              style.width="{nearest_percent(100 * ride.time(), @scale)}%"
               style.color={
                 if rank < answer.card.flagged.size { line_color(rank) } else { "#9a937f" }
               }

@@ -120,6 +120,9 @@ line {
 .exit-stop,
 .here {
   fill: var(--card);
+}
+
+.stop {
   stroke: var(--slow);
   stroke-width: 12;
 }
@@ -127,38 +130,35 @@ line {
 .exit-stop,
 .here {
   stroke: var(--map-ink);
-  stroke-width: 26;
 }
 
 .here-dot {
   fill: var(--primary-text);
 }
 
-/* map_areas.stet has to agree with the sizes of lettering, and the widths at which they change. */
 text {
   fill: var(--foreground);
   stroke: var(--land);
   stroke-width: 34;
   stroke-linejoin: round;
   paint-order: stroke;
-  font-size: 110px;
   font-weight: 700;
   text-anchor: middle;
 }
 
 .here-name {
-  font-size: 135px;
+  font-size: calc(var(--square-lettering-large) * 1px);
 }
 
 /* Her stop's name lies over the pins, which can be pressed through it. */
 .exit-name {
-  --meter: calc(100cqw / 6300);
+  --meter: calc(100cqw / var(--map-width));
   position: absolute;
   z-index: 2;
   top: 0;
   left: 0;
   color: var(--foreground);
-  font-size: calc(110 * var(--meter));
+  font-size: calc(var(--stop-lettering-large) * var(--meter));
   font-weight: 700;
   line-height: 1.15;
   text-align: center;
@@ -176,21 +176,25 @@ text {
   white-space: normal;
 }
 
+/* MapSize in map_layout.stet allows for these widths, which a query can't take from a variable. */
 @container (width < 39rem) {
+  .here-name {
+    font-size: calc(var(--square-lettering-medium) * 1px);
+  }
+
   .exit-name {
-    font-size: calc(125 * var(--meter));
+    font-size: calc(var(--stop-lettering-medium) * var(--meter));
     translate: var(--on-medium);
   }
 }
 
 @container (width < 27rem) {
-  text,
   .here-name {
-    font-size: 170px;
+    font-size: calc(var(--square-lettering-small) * 1px);
   }
 
   .exit-name {
-    font-size: calc(170 * var(--meter));
+    font-size: calc(var(--stop-lettering-small) * var(--meter));
     translate: var(--on-small);
   }
 

@@ -3,8 +3,12 @@ import extra/zoomable { Zoom, Zoomable }
 import ./answer { Answer }
 import ./city { Place, Stop, busy_stop }
 import ./line { Line }
-import ./map_areas { MapSize, map_height, map_width, square_name }
+import ./map_layout {
+  MapSize, her_stop_radius, map_height, map_width, plate_height, plate_offset, plate_width,
+  ring_thickness, square_name, square_name_rise, square_radius,
+}
 import ./network { line_numbered }
+import ./percent { percent_rounded_down }
 import ./place_pins { PlacePins }
 import ./reach { Ride }
 import ./ruling { rulings }
@@ -34,7 +38,16 @@ pub view CityMap(answer: Answer, picked: Text?, on.place: Place) {
   <figure class="map">
     <div class="frame">
       <Zoomable label="Map of Porto das Garças" zoom={edit @zoom} most={4.0}>
-        <div class="sheet">
+        <div
+          class="sheet"
+          style.--map-width={map_width}
+          style.--stop-lettering-small={MapSize.small.stop_lettering}
+          style.--stop-lettering-medium={MapSize.medium.stop_lettering}
+          style.--stop-lettering-large={MapSize.large.stop_lettering}
+          style.--square-lettering-small={MapSize.small.square_lettering}
+          style.--square-lettering-medium={MapSize.medium.square_lettering}
+          style.--square-lettering-large={MapSize.large.square_lettering}
+        >
           <svg
             viewBox="0 0 {map_width} {map_height}"
             role="img"
@@ -117,8 +130,14 @@ view WholeLine(route: Route) {
   <polyline class="picked-edge" points={centerline(route.ahead)}/>
   <polyline class="picked-ahead" points={centerline(route.ahead)}/>
   <g class="terminus" transform="translate({terminus.x} {terminus.y})">
-    <rect x="-400" y="-85" width="350" height="170" rx="30"/>
-    <text x="-225" y="42">{route.number}</text>
+    <rect
+      x={plate_offset - plate_width / 2}
+      y={-plate_height / 2}
+      width={plate_width}
+      height={plate_height}
+      rx="30"
+    />
+    <text x={plate_offset} y="42">{route.number}</text>
   </g>
 }
 
@@ -131,11 +150,25 @@ view Stops(scene: MapScene) {
   for stop in Stop.all { <circle class="stop" cx={stop.x} cy={stop.y} r="26"/> }
   for stop in scene.stops {
     <line class="walk" x1={stop.x} y1={stop.y} x2={scene.place.x} y2={scene.place.y}/>
-    <circle class="exit-stop" cx={stop.x} cy={stop.y} r="62"/>
+    <circle
+      class="exit-stop"
+      cx={stop.x}
+      cy={stop.y}
+      r={her_stop_radius}
+      stroke-width={ring_thickness}
+    />
   }
-  <circle class="here" cx={busy_stop.x} cy={busy_stop.y} r="105"/>
+  <circle
+    class="here"
+    cx={busy_stop.x}
+    cy={busy_stop.y}
+    r={square_radius}
+    stroke-width={ring_thickness}
+  />
   <circle class="here-dot" cx={busy_stop.x} cy={busy_stop.y} r="42"/>
-  <text class="here-name" x={busy_stop.x} y={busy_stop.y - 165}>{square_name(scene.trip)}</text>
+  <text class="here-name" x={busy_stop.x} y={busy_stop.y - square_name_rise}>
+    {square_name(scene.trip)}
+  </text>
 }
 
 // Each name is given its spot on every size of map, and the styles take the one that fits.
@@ -157,5 +190,5 @@ view StopNames(stops: [Stop], letterings: [Lettering]) {
   }
 }
 
-// In hundredths of the map's width.
-fn cqw(meters: Int) -> F64 { F64(meters * 10_000 / map_width) / 100.0 }
+// CSS's cqw is one percent of the map's width.
+fn cqw(meters: Int) -> F64 { percent_rounded_down(meters, map_width, decimals: 2) }

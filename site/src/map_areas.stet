@@ -1,20 +1,12 @@
-// How much of the map each thing on it takes, in meters. These follow the sizes in city_map.css,
-// place_pins.css and scenery.css, and city_map.tests checks the outcome in a browser.
+// How much of the map each thing on it takes, in meters. city_map.tests checks the outcome in a
+// browser.
 import ./city { Place, Stop, busy_stop }
-import ./trip { Trip }
-
-// The part of the city that the map shows.
-pub const map_width = 6300
-pub const map_height = 5250
-
-// The styles tell three sizes of map apart, from 270, 432 and 624 pixels wide. Pins and their names
-// take the most meters at the narrow end of each, so that's what is given here. The other columns
-// are heights of lettering, and a small map doesn't name the places.
-pub table MapSize | pin: Int | stop_lettering: Int | square_lettering: Int | place_lettering: Int? {
-  small           | 514      | 170                 | 170                   | none
-  medium          | 321      | 125                 | 135                   | 132
-  large           | 234      | 110                 | 135                   | 92
+import ./map_layout {
+  MapSize, SceneryName, her_stop_radius, is_named_beside_its_pin, map_height, map_width,
+  plate_height, plate_offset, plate_width, ring_thickness, square_name, square_name_rise,
+  square_radius,
 }
+import ./trip { Trip }
 
 pub data Area { left: Int, top: Int, right: Int, bottom: Int }
 
@@ -52,6 +44,10 @@ pub fn room_for(text: Str, lettering: Int) -> Int {
   hundredths * lettering / 100
 }
 
+pub fn room_for_rows(rows: [Str], lettering: Int) -> Int {
+  rows.map(row => room_for(row, lettering)).max() else panic("there are no rows")
+}
+
 // Centered on `x`, and standing on `baseline`.
 fn text_area(text: Str, x: Int, baseline: Int, lettering: Int) -> Area {
   Area.around(x, baseline - lettering * 35 / 100, room_for(text, lettering), lettering * 12 / 10)
@@ -68,9 +64,10 @@ pub fn place_name_area(place: Place, size: MapSize, is_chosen: Bool) -> Area? {
   percent = if is_chosen { 115 } else { 100 }
   (pin, lettering) = (size.pin * percent / 100, (try size.place_lettering) * percent / 100)
   (x, y, line) = (Int(place.x), Int(place.y), lettering * 12 / 10)
-  if place == :beach {
-    right = x + pin * 68 / 100 + room_for("Grande", lettering)
-    return Area { left: x + MapSize.large.pin / 2, top: y - line, right, bottom: y + line }
+  if is_named_beside_its_pin(place) {
+    words = place.label.words().list()
+    (right, rise) = (x + pin * 68 / 100 + room_for_rows(words, lettering), words.size * line / 2)
+    return Area { left: x + MapSize.large.pin / 2, top: y - rise, right, bottom: y + rise }
   }
 
   half = room_for(place.label, lettering) / 2
@@ -78,27 +75,38 @@ pub fn place_name_area(place: Place, size: MapSize, is_chosen: Bool) -> Area? {
   Area { left: x - half, top: y + MapSize.large.pin / 2, right: x + half, bottom }
 }
 
+// Its width is rounded up to ten meters.
+fn circle_area(stop: Stop, radius: Int) -> Area {
+  width = (2 * radius + ring_thickness).round_up(10)
+  Area.around(stop.x, stop.y, width, width)
+}
+
 // The ring round a stop where she gets off or waits.
-pub fn ring_area(stop: Stop) -> Area { Area.around(stop.x, stop.y, 150, 150) }
+pub fn ring_area(stop: Stop) -> Area { circle_area(stop, her_stop_radius) }
 
 // The number of a line that she has picked, beside the stop where it ends.
-pub fn terminus_area(stop: Stop) -> Area { Area.around(stop.x - 225, stop.y, 350, 170) }
-
-pub table square_name(trip: Trip) -> Str {
-  :there => "You"
-  :back  => "The square"
+pub fn terminus_area(stop: Stop) -> Area {
+  Area.around(stop.x + plate_offset, stop.y, plate_width, plate_height)
 }
+
+// scenery.css has slimmer fonts, whose words fit the room for bold lettering of this height.
+const scenery_lettering = 100
 
 // The square, the scenery's names and the zoom buttons, which a small map has underneath it.
 pub fn landmark_areas(size: MapSize, trip: Trip) -> List<Area> {
   var areas: List<Area> = [
-    Area.around(busy_stop.x, busy_stop.y, 240, 240),
-    text_area(square_name(trip), busy_stop.x, busy_stop.y - 165, size.square_lettering),
-    text_area("Oceano Atlântico", 5560, 4700, 100),
-    text_area("Lagoa das Garças", 1960, 4270, 100),
-    text_area("Serra Azul", 720, 420, 100),
-    text_area("1 km", 800, 5060, 100),
+    circle_area(busy_stop, square_radius),
+    text_area(
+      square_name(trip),
+      busy_stop.x,
+      busy_stop.y - square_name_rise,
+      size.square_lettering,
+    ),
   ]
+
+  for name in SceneryName.all {
+    areas.push(text_area(name.label, name.x, name.y, scenery_lettering))
+  }
 
   if size != :small {
     areas.push(Area { left: 4660, top: 4660, right: map_width, bottom: map_height })

@@ -1,4 +1,4 @@
-/* map_areas.stet has to agree with the sizes here. */
+/* MapSize in map_layout.stet, and map_areas.stet, keep room for the sizes here. */
 .pin {
   --size: clamp(22px, 3.7cqw, 34px);
   position: absolute;
@@ -44,8 +44,7 @@
   translate: -50% 0;
 }
 
-/* Under its pin, this name would cover a stop. */
-.pin[data-place="beach"] span {
+.pin span.beside {
   top: 50%;
   left: 118%;
   white-space: normal;

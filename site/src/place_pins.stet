@@ -1,7 +1,8 @@
 // The buttons that choose a place on the map.
 import icons { Drawing, Icon }
 import ./city { Place }
-import ./map_areas { MapSize, map_height, map_width }
+import ./map_layout { MapSize, is_named_beside_its_pin, map_height, map_width }
+import ./percent { percent_rounded_down }
 import ./stop_names { Lettering }
 import ./trip { Trip }
 
@@ -22,12 +23,13 @@ pub view PlacePins(
       data-place={place.name}
       aria-label="{verb} {place.label}"
       aria-pressed={place == chosen}
-      style.left="{percent(place.x, map_width)}%"
-      style.top="{percent(place.y, map_height)}%"
+      style.left="{percent_rounded_down(place.x, map_width, decimals: 1)}%"
+      style.top="{percent_rounded_down(place.y, map_height, decimals: 1)}%"
       on.click={on.place(place)}
     >
       <Icon name={symbol(place)}/>
       <span
+        class.beside={is_named_beside_its_pin(place)}
         class.hidden-on-medium={letterings[Int(MapSize.medium)].hidden.has(place)}
         class.hidden-on-large={letterings[Int(MapSize.large)].hidden.has(place)}
       >
@@ -36,8 +38,6 @@ pub view PlacePins(
     </button>
   }
 }
-
-fn percent(part: Int, whole: Int) -> F64 { F64(part * 1000 / whole) / 10.0 }
 
 table symbol(place: Place) -> Drawing {
   :airport          => icons.plane

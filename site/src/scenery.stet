@@ -1,4 +1,5 @@
 // The parts of the map that never change. These are drawn in meters, inside the map's <svg>.
+import ./map_layout { SceneryName }
 import ./network { lines }
 import ./strands
 
@@ -48,12 +49,17 @@ pub view Scenery() {
   <path class="water" d={sea}/>
   <path fill="url(#waves)" d={sea}/>
   <path class="water" d={lagoon}/>
-  <text class="region" x="5560" y="4700">"Oceano Atlântico"</text>
-  <text class="region" x="1960" y="4270">"Lagoa das Garças"</text>
-  <text class="region highland" x="720" y="420">"Serra Azul"</text>
+  <Name name={:ocean} look="region"/>
+  <Name name={:lagoon} look="region"/>
+  <Name name={:hills} look="region highland"/>
   for i, street in streets key i {
     <line class="street" x1={street.0.x} y1={street.0.y} x2={street.1.x} y2={street.1.y}/>
   }
-  <path class="scale" d="M300 5060 v50 h1000 v-50"/>
-  <text class="scale-label" x="800" y="5060">"1 km"</text>
+  <path class="scale" d="M{SceneryName.scale.x - 500} {SceneryName.scale.y} v50 h1000 v-50"/>
+  <Name name={:scale} look="scale-label"/>
+}
+
+// Words go through SceneryName, so that the names of her stops keep clear of them.
+view Name(name: SceneryName, look: Literal) {
+  <text class={look} x={name.x} y={name.y}>{name.label}</text>
 }

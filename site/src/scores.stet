@@ -2,8 +2,9 @@
 import ./answer { Answer }
 import ./card { Card }
 import ./habit { Habit }
-import ./traffic { Traffic, Outcome }
-import ./words { decimal, percent }
+import ./percent { nearest_percent }
+import ./traffic { Outcome, Traffic }
+import ./words { decimal }
 
 const many_waits = 1000
 
@@ -46,9 +47,9 @@ view Score(rider: Str, outcome: Outcome, longest: Int) {
   <li>
     <span class="rider">"{rider} " <small>{outcome.number}</small></span>
     <span class="bars">
-      <i class="wait" style.width="{percent(outcome.wait, longest)}%"></i>
-      <i class="ride" style.width="{percent(outcome.ride, longest)}%"></i>
-      <i class="walk" style.width="{percent(outcome.walk, longest)}%"></i>
+      <i class="wait" style.width="{nearest_percent(outcome.wait, longest)}%"></i>
+      <i class="ride" style.width="{nearest_percent(outcome.ride, longest)}%"></i>
+      <i class="walk" style.width="{nearest_percent(outcome.walk, longest)}%"></i>
     </span>
     <strong>"{decimal(outcome.total())} min"</strong>
   </li>

@@ -1,9 +1,10 @@
 // Where on the map to write the name of each stop where she gets off or waits.
 import ./city { Place, Stop }
 import ./map_areas {
-  Area, MapSize, landmark_areas, map_height, map_width, pin_area, place_name_area, ring_area,
-  room_for, terminus_area,
+  Area, landmark_areas, pin_area, place_name_area, ring_area, room_for, room_for_rows,
+  terminus_area,
 }
+import ./map_layout { MapSize, map_height, map_width }
 import ./trip { Trip }
 
 // `terminus` is where the line that she has picked ends.
@@ -81,7 +82,7 @@ pub fn is_stacked(stop: Stop) -> Bool { room_for(stop.label, 100) > longest_line
 // of the map slides along.
 fn spots_around(stop: Stop, size: MapSize) -> List<Area> {
   rows: List<Str> = if is_stacked(stop) { stop.label.words().list() } else { [stop.label] }
-  width = rows.map(row => room_for(row, size.stop_lettering)).max() else panic("a stop has no name")
+  width = room_for_rows(rows, size.stop_lettering)
   height = rows.size * size.stop_lettering * 12 / 10
   var spots = List<Area>()
   for gap in 80..=farthest(size) by 25 {

@@ -11,9 +11,6 @@ pub fn fine_decimal(hundredths: Int) -> Text {
 
 pub fn distance(meters: Int) -> Text { "{meters.with_commas()} m" }
 
-// This is rounded to the nearest whole number.
-pub fn percent(part: Int, whole: Int) -> Int { (200 * part + whole) / (2 * whole) }
-
 expect [0, 5, 226].map(decimal) == ["0.0", "0.5", "22.6"]
 expect [500, 503, 2260].map(fine_decimal) == ["5.0", "5.03", "22.6"]
 expect distance(1000) == "1,000 m"
