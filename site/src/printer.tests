@@ -33,8 +33,9 @@ test "Print opens the print dialog, once" with Printer = FakePrinter {} {
   expect Printer.print.calls.size == 1
 }
 
+// This is README.md's example.
 test "the printout is the whole card and nothing else" {
-  tab = open_tab("/?day=weekday")
+  tab = open_tab("/?to=beach&day=weekday&walk=500")
   tab.click(css(".tile", text: "857P"))
   tab.click("Copy")
   tab.click("Print")
